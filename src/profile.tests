@@ -1,0 +1,46 @@
+fn lines_of(text: [u8]) -> List<(Text, Int)> {
+  profile = parse(text)
+  profile.stacks.map(stack => {
+    (stack.frames.value.map(id => profile.names[id]).join(">"), Int(stack.samples))
+  })
+}
+
+test "each line is a chain of names and a count" {
+  expect lines_of("main;parse 3\nmain 1\n") == [("main>parse", 3), ("main", 1)]
+  expect parse("main;parse 3\nmain 1\n").names == ["main", "parse"]
+  expect parse("a 3\na 4").samples == 7
+}
+
+test "a name may have spaces, digits and symbols in it" {
+  expect lines_of("#<Job>;operator new(int, 2) 7 12") == [("#<Job>>operator new(int, 2) 7", 12)]
+}
+
+test "blank lines, CR LF, tabs and spaces around names don't matter" {
+  expect lines_of("\r\n a ; b \t 5 \r\n\n") == [("a>b", 5)]
+}
+
+test "samples with no name are kept" {
+  expect lines_of("a;;b 1\n 2") == [("a>(unnamed)>b", 1), ("(unnamed)", 2)]
+}
+
+test "a count of 0 adds nothing" { expect parse("a;b 0").names.is_empty() }
+
+test "names that aren't UTF-8 are read, and kept apart" {
+  expect parse([0xfe, ';', 0xff, ' ', '1']).names.size == 2
+}
+
+test "a bad line is refused by its number" {
+  expect parse("a 1\n\na;b") fails BadLine { number: 3, problem: :no_count }
+  expect parse("a {each("-1", "+1", "1.5", "x", "1e3")}") fails BadLine { problem: :bad_count, .. }
+}
+
+test "counts are refused only when they don't fit" {
+  expect parse("a 9223372036854775806\nb 1").samples == Int.max_value()
+  expect parse("a 9223372036854775807\nb 1") fails BadLine { number: 2, problem: :too_many_samples }
+  expect parse("a 9223372036854775808") fails BadLine { number: 1, problem: :too_many_samples }
+}
+
+test "any bytes are read or refused" (text: List<u8>) {
+  profile = parse(text) catch _ { return }
+  expect profile.stacks.all(stack => stack.frames.value.all(id => id < profile.names.size))
+}
