@@ -1,0 +1,119 @@
+// A tree as rows on a screen: which branches are open, which row is selected, and how far the rows
+// are scrolled.
+import ./tree { Node, NodeId, Span, Tree }
+
+// The state is copied for each key, so everything that grows with the profile is Frozen.
+pub type Outline {
+  pub readonly tree: Frozen<Tree>,
+  pub readonly is_open: Frozen<List<Bool>>,
+  pub readonly rows: Frozen<List<NodeId>>,
+  // These two are positions in `rows`.
+  pub readonly cursor: Size = 0,
+  pub readonly first_shown: Size = 0,
+} where cursor < rows.size
+
+// From the top down, a branch starts open if it has at least one in this many of the samples.
+const opening_share = 20
+
+// How many rows to keep in view on each side of the selected one.
+const scroll_margin = 4
+
+// The tree can't be empty. An inverted one starts folded, as a ranking of functions.
+pub fn Outline.new(take shown: Tree) -> Outline {
+  least = shown.nodes[..shown.tops().end].sum(node => node.samples).ceil_div(opening_share)
+  is_open = shown.nodes.map(node => shown.direction is :top_down and node.samples >= least)
+  rows = visible_rows(shown, is_open)
+  Outline { tree: Frozen.of(shown), is_open: Frozen.of(is_open), rows: Frozen.of(rows) }
+}
+
+fn visible_rows(shown: Tree, is_open: [Bool]) -> List<NodeId> {
+  var rows = List<NodeId>()
+  walk(shown, shown.tops(), id => {
+    rows.push(id)
+    is_open[id]
+  })
+
+  rows
+}
+
+// Visits these siblings in the order of the screen, and the children of each node for which `visit`
+// returns true.
+fn walk(shown: Tree, siblings: Span, visit: fn(NodeId) -> Bool) {
+  var pending: List<Span> = [siblings]
+  while pending.pop() is some(next) {
+    if next.start == next.end { continue }
+    pending.push(Span { ..next, start: next.start + 1 })
+    if visit(next.start) { pending.push(shown.children(next.start)) }
+  }
+}
+
+pub fn Outline.selected(self) -> NodeId { @rows[@cursor] }
+
+pub fn Outline.selected_node(self) -> Node { @tree.nodes[@selected()] }
+
+// Selects a node, and opens the branches that hide it.
+pub fn Outline.select(edit self, id: NodeId) {
+  claim @selected() == id
+
+  @is_open.edit_value(is_open => {
+    var at = id
+    while @tree.nodes[at].parent is some(parent) {
+      is_open[parent] = true
+      at = parent
+    }
+  })
+
+  rows = visible_rows(@tree.value, @is_open.value)
+  @cursor = rows.find(id) else panic("a node has a row if its ancestors are open")
+  @rows = Frozen.of(rows)
+}
+
+// Moves down, or up if `rows` is negative, and stops at either end.
+pub fn Outline.move_by(edit self, rows: Int) { @cursor = (@cursor + rows).clamp(0, @rows.size - 1) }
+
+// Opens or folds the selected branch. What's open inside it is kept for when it reopens.
+pub fn Outline.set_open(edit self, opens: Bool) {
+  id = @selected()
+  @is_open.edit_value(is_open => is_open[id] = opens)
+  @select(id)
+}
+
+pub fn Outline.toggle(edit self) { @set_open(not @is_open[@selected()]) }
+
+// Opens or folds the selected branch and every branch inside it.
+pub fn Outline.set_all_open(edit self, opens: Bool) {
+  id = @selected()
+  @is_open.edit_value(is_open => walk(@tree.value, Span { start: id, end: id + 1 }, inner => {
+    is_open[inner] = opens
+    true
+  }))
+
+  @select(id)
+}
+
+// Opens the selected branch, or if it's open already, goes to its heaviest child.
+pub fn Outline.step_in(edit self) {
+  if not @tree.has_children(@selected()) { return }
+  if @is_open[@selected()] { @move_by(1) } else { @set_open(true) }
+}
+
+// Folds the selected branch, or if there's nothing to fold, goes to its parent.
+pub fn Outline.step_out(edit self) {
+  if @tree.has_children(@selected()) and @is_open[@selected()] {
+    @set_open(false)
+  } else if @selected_node().parent is some(parent) {
+    @select(parent)
+  }
+}
+
+// Scrolls as little as it can to show the selected row and its neighbors in this many rows.
+pub fn Outline.scroll_to_cursor(edit self, height: Size) {
+  // **A resize keeps me on my row,** and that row is on the screen.
+  claim @selected() == (old self).selected()
+  claim if height > 0 { @first_shown <= @cursor < @first_shown + height }
+
+  if height == 0 { return }
+  margin = min(scroll_margin, (height - 1) / 2)
+  nearest = Int(@first_shown).clamp(@cursor + margin + 1 - height, @cursor - margin)
+  @first_shown = nearest.clamp(0, max(@rows.size - height, 0))
+}

@@ -1,0 +1,102 @@
+import ./model { Line }
+import ./profile
+import ./tree { Direction }
+
+const example = "a;b;c 50\na;b;d 30\na;e;f 4\ng 16"
+
+fn outline_of(text: Str, direction: Direction = :top_down) -> Outline {
+  Outline.new(Tree.new(profile.parse(text).stacks, direction))
+}
+
+// The rows of `example`, with the selected one in brackets.
+fn Outline.describe(self) -> Text {
+  names = profile.parse(example).names
+  @rows.value
+    .map(id => {
+      name = names[@tree.nodes[id].function]
+      if id == @selected() { "[{name}]" } else { name }
+    })
+    .join(" ")
+}
+
+test "heavy branches start open, unless the tree is inverted" {
+  expect outline_of(example).describe() == "[a] b c d e g"
+  expect outline_of(example, :inverted).describe() == "[c] d g f"
+}
+
+test "a branch reopens as it was" {
+  var outline = outline_of(example)
+  outline.toggle()
+  expect outline.describe() == "[a] g"
+  outline.toggle()
+  expect outline.describe() == "[a] b c d e g"
+}
+
+test "a branch can be opened or folded all the way down" {
+  var outline = outline_of(example)
+  outline.set_all_open(true)
+  expect outline.describe() == "[a] b c d e f g"
+  outline.set_all_open(false)
+  outline.toggle()
+  expect outline.describe() == "[a] b e g"
+}
+
+test "stepping in opens and then descends, and stepping out folds and then climbs" {
+  var outline = outline_of(example)
+  outline.move_by(4)
+  for expected in ["a b c d [e] f g", "a b c d e [f] g", "a b c d e [f] g"] {
+    outline.step_in()
+    expect outline.describe() == expected
+  }
+
+  for expected in ["a b c d [e] f g", "a b c d [e] g", "[a] b c d e g", "[a] g", "[a] g"] {
+    outline.step_out()
+    expect outline.describe() == expected
+  }
+}
+
+test "scrolling keeps a margin, and leaves no rows blank after the screen grows" {
+  var outline = outline_of("{"f;".repeat(99)}f 1")
+  outline.move_by(50)
+  outline.scroll_to_cursor(20)
+  expect outline.first_shown == 35
+  outline.move_by(-1)
+  outline.scroll_to_cursor(20)
+  expect outline.first_shown == 35
+  outline.scroll_to_cursor(90)
+  expect outline.first_shown == 10
+}
+
+type Step = move(i8) | toggle | set_all(Bool) | step_in | step_out | select(u8)
+
+test "the rows are the nodes whose ancestors are open, in order" (
+  first: Line,
+  rest: List<Line>,
+  direction: Direction,
+  steps: List<Step>,
+) {
+  var outline = outline_of(model.text_of([first]) + model.text_of(rest), direction)
+  for step in steps {
+    match step {
+      :move(rows) => outline.move_by(rows)
+      :toggle => outline.toggle()
+      :set_all(opens) => outline.set_all_open(opens)
+      :step_in => outline.step_in()
+      :step_out => outline.step_out()
+      :select(choice) => outline.select(choice % outline.tree.nodes.size)
+    }
+  }
+
+  expect outline.rows.value == rows_under(outline, none)
+}
+
+fn rows_under(outline: Outline, parent: NodeId?) -> List<NodeId> {
+  var rows = List<NodeId>()
+  for id, node in outline.tree.nodes {
+    if node.parent != parent { continue }
+    rows.push(id)
+    if outline.is_open[id] { rows.append(rows_under(outline, id)) }
+  }
+
+  rows
+}
