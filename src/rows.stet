@@ -1,0 +1,103 @@
+// Draws the tree: a line of headings, and for each row its two gauges and its function.
+import extra/tui { Color, Frame, Style }
+import ./app { App }
+import ./figures { percent_width }
+import ./profile { Samples }
+import ./tree { NodeId, Tree }
+
+const faint = Style { dim: true }
+
+// The widths of a gauge's parts. A part that there's no room for has a width of 0.
+type Gauge { count_width: Size, bar_width: Size }
+
+fn Gauge.fitting(columns: Size, whole: Samples) -> Gauge {
+  count_width = whole.with_commas().size + 1
+  Gauge {
+    count_width: if columns >= 86 + 2 * count_width { count_width } else { 0 },
+    bar_width: if columns < 40 { 0 } else { min(columns / 11, 20) },
+  }
+}
+
+fn Gauge.width(self) -> Size { @count_width + 1 + percent_width + 1 + @bar_width }
+
+fn Gauge.draw(
+  self,
+  edit frame: Frame,
+  place: (Int, Int),
+  part: Samples,
+  whole: Samples,
+  color: Color,
+) {
+  (column, row) = place
+  count = if @count_width > 0 { part.with_commas().pad_start(@count_width) } else { "" }
+  percent = figures.percent(part, whole).pad_start(percent_width)
+  frame.put(column, row, "{count} {percent} ", Style { dim: part == 0 })
+  frame.append(figures.bar(part, whole, @bar_width), Style { color })
+}
+
+pub fn draw_headings(edit frame: Frame, app: App) {
+  gauge = Gauge.fitting(frame.columns, app.view.samples)
+  for index, title in ["Total", "Own"] {
+    heading = title.pad_start(gauge.width() - gauge.bar_width - 1)
+    frame.put(index * gauge.width(), 0, heading, Style { bold: true })
+  }
+
+  frame.put(2 * gauge.width() + 1, 0, "Function", Style { bold: true })
+}
+
+pub fn draw(edit frame: Frame, app: App) {
+  outline = app.view.outline
+  whole = app.view.samples
+  gauge = Gauge.fitting(frame.columns, whole)
+  tree_column = 2 * gauge.width() + 1
+  for row, id in outline.rows.value[outline.first_shown..].first_items(frame.rows) {
+    node = outline.tree.nodes[id]
+    gauge.draw(edit frame, (0, row), node.samples, whole, :cyan)
+    gauge.draw(edit frame, (gauge.width(), row), node.ending, whole, :yellow)
+    draw_function(edit frame, (tree_column, row), app, id)
+  }
+}
+
+fn draw_function(edit frame: Frame, place: (Int, Int), app: App, id: NodeId) {
+  (column, row) = place
+  outline = app.view.outline
+  frame.put(column, row, guides(outline.tree.value, id), faint)
+
+  is_selected = id == outline.selected()
+  style = Style { reverse: is_selected, bold: is_selected }
+  if outline.tree.has_children(id) {
+    frame.append(if outline.is_open[id] { "▾ " } else { "▸ " }, style)
+  } else {
+    frame.append("· ", Style { ..style, dim: not is_selected })
+  }
+
+  append_fitted(edit frame, app.names[outline.tree.nodes[id].function], style)
+  if is_selected { frame.append(" ".repeat(room(frame)), style) }
+}
+
+// The lines that join a row to its ancestors, two columns for each.
+fn guides(shown: Tree, id: NodeId) -> Text {
+  var pieces = List<Str>(), at = id
+  while shown.nodes[at].parent is some(parent) {
+    is_last = at + 1 == shown.children(parent).end
+    pieces.push(guide(at == id, is_last))
+    at = parent
+  }
+
+  pieces.reverse()
+  pieces.join("")
+}
+
+table guide(is_own_row: Bool, is_last_child: Bool) -> Str {
+  true  | true  => "└─"
+  true  | false => "├─"
+  false | true  => "  "
+  false | false => "│ "
+}
+
+fn append_fitted(edit frame: Frame, text: Str, style: Style) {
+  frame.append(tui.truncate(text, room(frame)), style)
+}
+
+// The columns that are left on the row that's being written.
+fn room(frame: Frame) -> Size { max(frame.columns - frame.write_position().0, 0) }

@@ -1,0 +1,76 @@
+// What the screen shows, and what each key does.
+import extra/term_ui as ui
+import extra/tui { Key, Style }
+import ./app { App }
+import ./figures
+import ./outline { Outline }
+import ./profile { Samples }
+import ./rows
+
+const key_hints = "↑↓ move  ←→ fold  q quit"
+
+// This runs again after every key, so change the state only inside a handler. Scrolling is the
+// exception, since doing it again changes nothing.
+pub fn show(edit app: App) {
+  // A short screen gives up everything else before it gives up the selected row.
+  ui.with_size((_, height) => {
+    if height >= 5 { title_bar(app) }
+    if height >= 4 {
+      ui.canvas(height: :fixed(1), (edit frame) => rows.draw_headings(edit frame, app))
+    }
+
+    ui.with_size((_, page) => {
+      handle_moves(edit app.view.outline, page)
+      app.view.outline.scroll_to_cursor(page)
+      ui.canvas((edit frame) => rows.draw(edit frame, app))
+    })
+
+    if height >= 12 { details(app) }
+    if height >= 2 { ui.label(" {key_hints}", style: Style { dim: true }) }
+  })
+
+  if is_typed('q') { ui.quit() }
+}
+
+fn is_typed(char: Char) -> Bool { ui.is_pressed(:char(char)) }
+
+fn is_either(key: Key, char: Char) -> Bool { ui.is_pressed(key) or is_typed(char) }
+
+fn handle_moves(edit outline: Outline, page: Size) {
+  if is_either(:up, 'k') { outline.move_by(-1) }
+  if is_either(:down, 'j') { outline.move_by(1) }
+  if is_either(:home, 'g') { outline.move_by(-outline.rows.size) }
+  if is_either(:end, 'G') { outline.move_by(outline.rows.size) }
+  if ui.is_pressed(:page_up) { outline.move_by(-page) }
+  if ui.is_pressed(:page_down) { outline.move_by(page) }
+  if is_either(:left, 'h') { outline.step_out() }
+  if is_either(:right, 'l') { outline.step_in() }
+  if is_either(:enter, ' ') { outline.toggle() }
+  if is_typed('e') { outline.set_all_open(true) }
+  if is_typed('c') { outline.set_all_open(false) }
+}
+
+fn title_bar(app: App) {
+  ui.label(" Top down · {count(app.view.samples)} · {app.title}", style: Style {
+    color: :cyan,
+    bold: true,
+  })
+}
+
+fn details(app: App) {
+  node = app.view.outline.selected_node()
+  time = app.view.times[node.function]
+  whole = app.view.samples
+  ui.separator()
+  ui.label(" {app.selected_name()}", style: Style { bold: true })
+  ui.label(" This row    total {share(node.samples, whole)}, own {share(node.ending, whole)}")
+  ui.label(" Everywhere  total {share(time.total, whole)}, own {share(time.own, whole)}")
+}
+
+fn count(samples: Samples) -> Text {
+  "{samples.with_commas()} {if samples == 1 { "sample" } else { "samples" }}"
+}
+
+fn share(part: Samples, whole: Samples) -> Text {
+  "{part.with_commas()} ({figures.percent(part, whole)})"
+}

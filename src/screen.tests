@@ -1,0 +1,88 @@
+// A Session runs the screen with no terminal.
+import ./profile
+
+const example = """
+  main;load;read 10
+  main;load;alloc 5
+  main;eval 10
+  main;eval;eval 20
+  main;eval;eval;alloc 45
+  main;log;write 4
+  alloc 6
+  """
+
+const down = "\x1b[B"
+const right = "\x1b[C"
+const left = "\x1b[D"
+
+type User { app: App, session: ui.Session }
+
+fn User.new(text: Str = example, size: (Int, Int) = (70, 20)) -> User {
+  User { app: App.new("example", profile.parse(text)), session: ui.Session.new(size) }
+}
+
+fn User.press(edit self, keys: Str) -> tui.Frame {
+  @session.send_keys(keys, uses_alt: false)
+  @session.render((edit provider) => with ui.View = edit provider { show(edit @app) })
+}
+
+// The text on the screen after these keys.
+fn User.sees(edit self, keys: Str) -> Text { @press(keys).text() }
+
+// The highlighted row after these keys.
+fn User.is_on(edit self, keys: Str) -> Text { ui.highlighted_text(@press(keys)).trim() }
+
+test "the screen shows the tree, the heaviest branches first" {
+  var user = User(size: (70, 16))
+  expect user.sees("jj").lines().first_items(15).join("\n") == """
+     Top down · 100 samples · example
+      Total           Own        Function
+      94.0% █████▋   0.0%        ▾ main
+      75.0% ████▌   10.0% ▋      ├─▾ eval
+      65.0% ███▉    20.0% █▎     │ └─▾ eval
+      45.0% ██▊     45.0% ██▊    │   └─· alloc
+      15.0% ▉        0.0%        ├─▾ load
+      10.0% ▋       10.0% ▋      │ ├─· read
+       5.0% ▎        5.0% ▎      │ └─· alloc
+       4.0% ▎        0.0%        └─▸ log
+       6.0% ▍        6.0% ▍      · alloc
+    {"─".repeat(70)}
+     eval
+     This row    total 65 (65.0%), own 20 (20.0%)
+     Everywhere  total 75 (75.0%), own 30 (30.0%)
+    """
+}
+
+test "arrows and letters move and fold" {
+  var user = User()
+  expect user.is_on("") == "▾ main"
+  expect user.is_on("{down}j{left}") == "▸ eval"
+  expect user.is_on("{right}l") == "· alloc"
+  expect user.is_on("Gk") == "▸ log"
+  expect user.is_on(" j") == "· write"
+  expect user.is_on("gc\rj") == "▸ eval"
+  expect user.is_on("hejjj") == "· alloc"
+}
+
+test "Page Down and Page Up move by a screenful" {
+  var user = User(List.filled_by(100, n => "f{n} 1\n").join(""), (70, 17))
+  expect user.is_on("\x1b[6~\x1b[6~") == "· f20"
+  expect user.is_on("\x1b[5~") == "· f10"
+}
+
+test "a wide screen has counts too" {
+  var user = User(size: (110, 20))
+  expect user.sees("").contains("94  94.0%")
+}
+
+test "a resize keeps the selected function on the screen" {
+  var user = User()
+  _ = user.press("Gk")
+  user.session.resize((each(30, 50, 200), each(1, 2, 4, 5, 12, 60)))
+  expect user.is_on("") == "▸ log"
+}
+
+test "a name can't send commands to the terminal" {
+  var user = User("\x1b[2Jevil 1")
+  expect user.is_on("") == "· ?[2Jevil"
+}
