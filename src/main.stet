@@ -1,4 +1,5 @@
 // calltree FILE
+// calltree --demo
 //
 // Browses the sampled call stacks in FILE as a tree.
 import cli
@@ -7,13 +8,15 @@ import screen_io { ScreenIo }
 import terminal
 import extra/term_ui as ui
 import ./app { App }
+import ./demo
 import ./profile
 import ./screen
 
 // Browses a profile as a tree of calls.
 data Options {
-  file: cli.File,  // sampled call stacks, with lines such as: main;parse;read 12
-}
+  file: cli.File?,  // sampled call stacks, with lines such as: main;parse;read 12
+  demo: Bool,       // browse a made-up profile
+} where demo == (file is none), "give either a FILE, or --demo for a made-up profile"
 
 Options is cli.Cli { file as "FILE" }
 
@@ -50,7 +53,11 @@ fn open(file: cli.File) -> App {
 
 fn main() -> u8 {
   options = cli.read<Options>("calltree") catch e { return cli.report(e) }
-  var app = open(options.file) catch e { return io.report(1, "calltree: {e.message}") }
+  var app = match options.file {
+    some(file) => open(file) catch e { return io.report(1, "calltree: {e.message}") }
+    none => demo.open()
+  }
+
   ending = run_on_screen(edit app) catch e {
     return io.report(1, "calltree: can't use the terminal: {e}")
   }

@@ -59,3 +59,15 @@ test "a missing file is reported" {
   Env.arguments = ["other.folded"]
   expect main() == 1 and Log.lines.any(line => line.contains("no such file"))
 }
+
+test "--demo needs no file" {
+  run_as_written()
+  Env.arguments = ["--demo"]
+  Stdin.after(1s, "q")
+  expect main() == 0 and Stdout.out.contains("render_page")
+}
+
+test "it asks for a file or the demo, but not both" {
+  Env.arguments = if each(true, false) { [] } else { ["--demo", "app.folded"] }
+  expect main() == 2 and Log.lines.any(line => line.contains("either a FILE, or --demo"))
+}
