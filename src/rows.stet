@@ -43,6 +43,11 @@ pub fn draw_headings(edit frame: Frame, app: App) {
   }
 
   frame.put(2 * gauge.width() + 1, 0, "Function", Style { bold: true })
+  append_fitted(
+    edit frame,
+    if app.view.direction() is :inverted { ", then its callers" } else { "" },
+    faint,
+  )
 }
 
 pub fn draw(edit frame: Frame, app: App) {
@@ -51,9 +56,9 @@ pub fn draw(edit frame: Frame, app: App) {
   gauge = Gauge.fitting(frame.columns, whole)
   tree_column = 2 * gauge.width() + 1
   for row, id in outline.rows.value[outline.first_shown..].first_items(frame.rows) {
-    node = outline.tree.nodes[id]
-    gauge.draw(edit frame, (0, row), node.samples, whole, :cyan)
-    gauge.draw(edit frame, (gauge.width(), row), node.ending, whole, :yellow)
+    (total, own) = app.view.row_times(id)
+    if total is some(samples) { gauge.draw(edit frame, (0, row), samples, whole, :cyan) }
+    gauge.draw(edit frame, (gauge.width(), row), own, whole, :yellow)
     draw_function(edit frame, (tree_column, row), app, id)
   }
 }
@@ -71,7 +76,15 @@ fn draw_function(edit frame: Frame, place: (Int, Int), app: App, id: NodeId) {
     frame.append("· ", Style { ..style, dim: not is_selected })
   }
 
-  append_fitted(edit frame, app.names[outline.tree.nodes[id].function], style)
+  node = outline.tree.nodes[id]
+  append_fitted(edit frame, app.names[node.function], style)
+
+  // No column has these samples, and without them the callers wouldn't add up.
+  if outline.tree.direction is :inverted and 0 < node.ending < node.samples {
+    note = "  ({node.ending.with_commas()} with no caller)"
+    append_fitted(edit frame, note, Style { reverse: is_selected, dim: true })
+  }
+
   if is_selected { frame.append(" ".repeat(room(frame)), style) }
 }
 

@@ -7,7 +7,7 @@ import ./outline { Outline }
 import ./profile { Samples }
 import ./rows
 
-const key_hints = "↑↓ move  ←→ fold  q quit"
+const key_hints = "↑↓ move  ←→ fold  i invert  q quit"
 
 // This runs again after every key, so change the state only inside a handler. Scrolling is the
 // exception, since doing it again changes nothing.
@@ -29,6 +29,7 @@ pub fn show(edit app: App) {
     if height >= 2 { ui.label(" {key_hints}", style: Style { dim: true }) }
   })
 
+  if is_typed('i') { app.view.invert() }
   if is_typed('q') { ui.quit() }
 }
 
@@ -51,20 +52,34 @@ fn handle_moves(edit outline: Outline, page: Size) {
 }
 
 fn title_bar(app: App) {
-  ui.label(" Top down · {count(app.view.samples)} · {app.title}", style: Style {
+  direction = if app.view.direction() is :inverted { "Inverted" } else { "Top down" }
+  ui.label(" {direction} · {count(app.view.samples)} · {app.title}", style: Style {
     color: :cyan,
     bold: true,
   })
 }
 
 fn details(app: App) {
-  node = app.view.outline.selected_node()
-  time = app.view.times[node.function]
+  time = app.view.times[app.view.selected_function()]
   whole = app.view.samples
   ui.separator()
   ui.label(" {app.selected_name()}", style: Style { bold: true })
-  ui.label(" This row    total {share(node.samples, whole)}, own {share(node.ending, whole)}")
+  ui.label(" This row    {describe_row(app)}")
   ui.label(" Everywhere  total {share(time.total, whole)}, own {share(time.own, whole)}")
+}
+
+fn describe_row(app: App) -> Text {
+  outline = app.view.outline
+  node = outline.selected_node()
+  samples = share(node.samples, app.view.samples)
+  match app.view.direction() {
+    :top_down => "total {samples}, own {share(node.ending, app.view.samples)}"
+    :inverted if node.parent is none => "{samples} landed here"
+    :inverted => {
+      landed_in = app.names[outline.tree.path(outline.selected())[0]]
+      "{samples} came this way and landed in {landed_in}"
+    }
+  }
 }
 
 fn count(samples: Samples) -> Text {

@@ -86,3 +86,19 @@ test "a name can't send commands to the terminal" {
   var user = User("\x1b[2Jevil 1")
   expect user.is_on("") == "· ?[2Jevil"
 }
+
+test "the inverted tree starts where samples landed, and its callers add up" {
+  var user = User()
+  expect user.sees("Gi").lines().first_items(9).join("\n") == """
+     Inverted · 100 samples · example
+      Total           Own        Function, then its callers
+      56.0% ███▍    56.0% ███▍   ▾ alloc  (6 with no caller)
+                    45.0% ██▊    ├─▸ eval
+                     5.0% ▎      └─▸ load
+      75.0% ████▌   30.0% █▊     ▸ eval
+      10.0% ▋       10.0% ▋      ▸ read
+       4.0% ▎        4.0% ▎      ▸ write
+    {""}
+    """
+  expect user.sees("j").contains("45 (45.0%) came this way and landed in alloc")
+}

@@ -150,6 +150,19 @@ pub fn Direction.frame(self, stack: Stack, depth: Size) -> FunctionId {
   }
 }
 
+pub fn Direction.opposite(self) -> Direction {
+  match self {
+    :top_down => :inverted
+    :inverted => :top_down
+  }
+}
+
+// Whether the stack is one of those that the node with this path stands for.
+pub fn Direction.begins_with(self, stack: Stack, path: [FunctionId]) -> Bool {
+  path.size <= stack.frames.size
+    and every depth in 0..path.size { @frame(stack, depth) == path[depth] }
+}
+
 // Siblings, from `start` up to but not including `end`.
 pub data Span { start: NodeId, end: NodeId }
 

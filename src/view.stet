@@ -1,13 +1,18 @@
-// A set of samples, with its tree and its functions' times.
+// A set of samples, with its functions' times and its tree in each direction.
 import ./outline { Outline }
 import ./profile { FunctionId, Samples, Stack }
 import ./times { Time }
-import ./tree { Direction, Tree }
+import ./tree { Direction, NodeId, Tree }
 
 pub type View {
   pub readonly samples: Samples,
   pub readonly times: Frozen<List<Time>>,
   pub outline: Outline,
+  stacks: Frozen<List<Stack>>,
+  // The other direction. It isn't built until it's asked for, since it can be far larger.
+  hidden: Outline? = none,
+  // Where the last inversion put the cursor.
+  arrived_at: NodeId? = none,
 }
 
 // There has to be at least one stack.
@@ -16,7 +21,53 @@ pub fn View.new(take stacks: List<Stack>, function_count: Size, direction: Direc
     samples: profile.count_samples(stacks),
     times: Frozen.of(times.measure(stacks, function_count)),
     outline: Outline.new(Tree.new(stacks, direction)),
+    stacks: Frozen.of(stacks),
   }
 }
 
 pub fn View.selected_function(self) -> FunctionId { @outline.selected_node().function }
+
+pub fn View.direction(self) -> Direction { @outline.tree.direction }
+
+// Returns a row's total and own time. In an inverted tree, the rows under a function divide its own
+// time among its callers, so they have no total.
+pub fn View.row_times(self, id: NodeId) -> (Samples?, Samples) {
+  node = @outline.tree.nodes[id]
+  match @direction() {
+    :top_down => (node.samples, node.ending)
+    :inverted if node.parent is none => (@times[node.function].total, node.samples)
+    :inverted => (none, node.samples)
+  }
+}
+
+// Turns the tree over, and stays on the same function. Doing it twice comes back to the same row.
+pub fn View.invert(edit self) {
+  var other = @hidden.take() else Outline.new(Tree.new(@stacks.value, @direction().opposite()))
+  if @arrived_at != @outline.selected() {
+    other.select(@counterpart(other.tree.value))
+    if other.tree.direction is :inverted { other.set_open(true) }
+  }
+
+  @arrived_at = other.selected()
+  @hidden = replace(edit @outline, other)
+}
+
+// Chooses one of the selected function's nodes in the tree of the other direction.
+fn View.counterpart(self, other: Tree) -> NodeId {
+  // A top row of an inverted tree has all of the function's own time, and leads to its callers.
+  if other.direction is :inverted and other.find([@selected_function()]) is some(top) { return top }
+
+  // Otherwise, it's the node that has the most samples in common with the selected one.
+  path = @outline.tree.path(@outline.selected())
+  var in_common = Map<List<FunctionId>, Samples>()
+  for stack in @stacks.value {
+    if not @direction().begins_with(stack, path) { continue }
+    size = stack.frames.size - path.size + 1
+    other_path = List.filled_by(size, depth => other.direction.frame(stack, depth))
+    in_common.get_or_insert(other_path, 0) += stack.samples
+  }
+
+  paths = in_common.entry_list()
+  best = paths.max_by(entry => entry.value) else panic("every node has a stack")
+  other.find(best.key) else panic("both trees have the same stacks")
+}
