@@ -1,5 +1,6 @@
 // A tree as rows on a screen: which branches are open, which row is selected, and how far the rows
 // are scrolled.
+import ./profile { FunctionId }
 import ./tree { Node, NodeId, Span, Tree }
 
 // The state is copied for each key, so everything that grows with the profile is Frozen.
@@ -50,6 +51,8 @@ fn walk(shown: Tree, siblings: Span, visit: fn(NodeId) -> Bool) {
 pub fn Outline.selected(self) -> NodeId { @rows[@cursor] }
 
 pub fn Outline.selected_node(self) -> Node { @tree.nodes[@selected()] }
+
+pub fn Outline.selected_path(self) -> List<FunctionId> { @tree.path(@selected()) }
 
 // Selects a node, and opens the branches that hide it.
 pub fn Outline.select(edit self, id: NodeId) {

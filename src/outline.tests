@@ -1,5 +1,4 @@
 import ./model { Line }
-import ./profile
 import ./tree { Direction }
 
 const example = "a;b;c 50\na;b;d 30\na;e;f 4\ng 16"

@@ -1,4 +1,5 @@
 // What the screen shows, and what each key does.
+import unicode
 import extra/term_ui as ui
 import extra/tui { Key, Style }
 import ./app { App }
@@ -6,15 +7,21 @@ import ./figures
 import ./outline { Outline }
 import ./profile { Samples }
 import ./rows
+import ./view { View }
 
-const key_hints = "↑↓ move  ←→ fold  i invert  q quit"
+const key_hints = "↑↓ move  ←→ fold  z zoom  u unzoom  i invert  q quit"
 
 // This runs again after every key, so change the state only inside a handler. Scrolling is the
 // exception, since doing it again changes nothing.
 pub fn show(edit app: App) {
+  ui.intercept_keys(_ => {
+    app.notice.clear()
+    false
+  })
+
   // A short screen gives up everything else before it gives up the selected row.
-  ui.with_size((_, height) => {
-    if height >= 5 { title_bar(app) }
+  ui.with_size((width, height) => {
+    if height >= 5 { title_bar(app, width) }
     if height >= 4 {
       ui.canvas(height: :fixed(1), (edit frame) => rows.draw_headings(edit frame, app))
     }
@@ -26,9 +33,11 @@ pub fn show(edit app: App) {
     })
 
     if height >= 12 { details(app) }
-    if height >= 2 { ui.label(" {key_hints}", style: Style { dim: true }) }
+    if height >= 2 { bottom_line(app) }
   })
 
+  if is_typed('z') { app.zoom_in() }
+  if is_either(:backspace, 'u') { app.zoom_out() }
   if is_typed('i') { app.view.invert() }
   if is_typed('q') { ui.quit() }
 }
@@ -51,12 +60,39 @@ fn handle_moves(edit outline: Outline, page: Size) {
   if is_typed('c') { outline.set_all_open(false) }
 }
 
-fn title_bar(app: App) {
+fn title_bar(app: App, width: Size) {
   direction = if app.view.direction() is :inverted { "Inverted" } else { "Top down" }
-  ui.label(" {direction} · {count(app.view.samples)} · {app.title}", style: Style {
+  var start = " {direction} · {count(app.view.samples)}", place = app.title
+  if not app.wider.is_empty() {
+    start.add(" ({figures.percent(app.view.samples, app.all_samples())} of all)")
+    for outer in app.wider { place.add(" › {describe_zoom(app, outer)}") }
+  }
+
+  // The latest zoom matters most, so it's the start that's cut off.
+  room = max(width - tui.display_width(start) - 3, 0)
+  ui.label("{start} · {unicode.truncate_start(place, room)}", style: Style {
     color: :cyan,
     bold: true,
   })
+}
+
+// Names the branch that's selected in a view that has been zoomed from.
+fn describe_zoom(app: App, outer: View) -> Text {
+  name = app.names[outer.selected_function()]
+  path = outer.outline.selected_path()
+  match outer.direction() {
+    :top_down => name
+    :inverted if path.size == 1 => "landed in {name}"
+    :inverted => "landed in {app.names[path[0]]} from {name}"
+  }
+}
+
+fn bottom_line(app: App) {
+  if app.notice.is_empty() {
+    ui.label(" {key_hints}", style: Style { dim: true })
+  } else {
+    ui.label(" {app.notice}", style: Style { bold: true })
+  }
 }
 
 fn details(app: App) {
@@ -65,18 +101,18 @@ fn details(app: App) {
   ui.separator()
   ui.label(" {app.selected_name()}", style: Style { bold: true })
   ui.label(" This row    {describe_row(app)}")
-  ui.label(" Everywhere  total {share(time.total, whole)}, own {share(time.own, whole)}")
+  scope = if app.wider.is_empty() { "Everywhere" } else { "This zoom " }
+  ui.label(" {scope}  total {share(time.total, whole)}, own {share(time.own, whole)}")
 }
 
 fn describe_row(app: App) -> Text {
-  outline = app.view.outline
-  node = outline.selected_node()
+  node = app.view.outline.selected_node()
   samples = share(node.samples, app.view.samples)
   match app.view.direction() {
     :top_down => "total {samples}, own {share(node.ending, app.view.samples)}"
     :inverted if node.parent is none => "{samples} landed here"
     :inverted => {
-      landed_in = app.names[outline.tree.path(outline.selected())[0]]
+      landed_in = app.names[app.view.outline.selected_path()[0]]
       "{samples} came this way and landed in {landed_in}"
     }
   }

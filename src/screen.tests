@@ -102,3 +102,37 @@ test "the inverted tree starts where samples landed, and its callers add up" {
     """
   expect user.sees("j").contains("45 (45.0%) came this way and landed in alloc")
 }
+
+test "a zoomed branch is measured against itself, in either direction" {
+  var user = User()
+  expect user.sees("jjjjz").lines().first_items(5).join("\n") == """
+     Top down · 15 samples (15.0% of all) · example › load
+      Total           Own        Function
+     100.0% ██████   0.0%        ▾ load
+      66.7% ████    66.7% ████   ├─· read
+      33.3% ██      33.3% ██     └─· alloc
+    """
+  expect user.sees("Gi").lines().first_items(5).join("\n") == """
+     Inverted · 15 samples (15.0% of all) · example › load
+      Total           Own        Function, then its callers
+      66.7% ████    66.7% ████   ▸ read
+      33.3% ██      33.3% ██     ▾ alloc
+                    33.3% ██     └─· load
+    """
+  expect user.is_on("u") == "▸ alloc  (6 with no caller)"
+  expect user.sees("").contains("Inverted · 100 samples · example")
+}
+
+test "zooming into an inverted row keeps the samples that landed that way" {
+  var user = User()
+  expect user.sees("Gijz").contains("45 samples (45.0% of all) · …")
+  user.session.resize((100, 20))
+  expect user.sees("").contains("example › landed in alloc from eval")
+}
+
+test "a zoom that would change nothing says so, until the next key" {
+  var user = User()
+  expect user.sees("u").contains("This is the whole profile.")
+  expect user.sees("zz").contains("This branch already fills the view.")
+  expect user.sees("j").contains("q quit")
+}

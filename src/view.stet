@@ -1,4 +1,5 @@
-// A set of samples, with its functions' times and its tree in each direction.
+// A set of samples, with its functions' times and its tree in each direction. Zooming makes a new
+// View from the samples of one branch, so a zoomed view works just like the whole profile's.
 import ./outline { Outline }
 import ./profile { FunctionId, Samples, Stack }
 import ./times { Time }
@@ -42,7 +43,7 @@ pub fn View.row_times(self, id: NodeId) -> (Samples?, Samples) {
 
 // Turns the tree over, and stays on the same function. Doing it twice comes back to the same row.
 pub fn View.invert(edit self) {
-  var other = @hidden.take() else Outline.new(Tree.new(@stacks.value, @direction().opposite()))
+  var other = @take_hidden()
   if @arrived_at != @outline.selected() {
     other.select(@counterpart(other.tree.value))
     if other.tree.direction is :inverted { other.set_open(true) }
@@ -52,13 +53,17 @@ pub fn View.invert(edit self) {
   @hidden = replace(edit @outline, other)
 }
 
+fn View.take_hidden(edit self) -> Outline {
+  @hidden.take() else Outline.new(Tree.new(@stacks.value, @direction().opposite()))
+}
+
 // Chooses one of the selected function's nodes in the tree of the other direction.
 fn View.counterpart(self, other: Tree) -> NodeId {
   // A top row of an inverted tree has all of the function's own time, and leads to its callers.
   if other.direction is :inverted and other.find([@selected_function()]) is some(top) { return top }
 
   // Otherwise, it's the node that has the most samples in common with the selected one.
-  path = @outline.tree.path(@outline.selected())
+  path = @outline.selected_path()
   var in_common = Map<List<FunctionId>, Samples>()
   for stack in @stacks.value {
     if not @direction().begins_with(stack, path) { continue }
@@ -70,4 +75,53 @@ fn View.counterpart(self, other: Tree) -> NodeId {
   paths = in_common.entry_list()
   best = paths.max_by(entry => entry.value) else panic("every node has a stack")
   other.find(best.key) else panic("both trees have the same stacks")
+}
+
+// Returns a view of just the selected branch's samples, on the same function. From the top down,
+// that function becomes the root. An inverted branch keeps the rows above it, since those say where
+// its samples landed.
+pub fn View.zoomed(self) -> View {
+  path = @outline.selected_path()
+  left_out = @callers_outside_branch().size
+  stacks = @stacks.value.filter(stack => @direction().begins_with(stack, path)).map(stack => {
+    if left_out == 0 {
+      stack
+    } else {
+      Stack { ..stack, frames: Frozen.of(copy stack.frames.value[left_out..]) }
+    }
+  })
+
+  var inner = View.new(stacks, @times.size, @direction())
+  inner.select_path(path[left_out..])
+  inner.outline.set_open(true)
+  inner
+}
+
+// Whether zooming would show the same stacks again.
+pub fn View.is_filled_by_branch(self) -> Bool {
+  @outline.selected_node().samples == @samples and @callers_outside_branch().is_empty()
+}
+
+// Comes back from the view that `zoomed` returned, and takes over its direction and its function.
+pub fn View.return_from(edit self, inner: View) {
+  callers = if inner.direction() is :top_down { @callers_outside_branch() } else { [] }
+  if inner.direction() != @direction() {
+    other = @take_hidden()
+    @hidden = replace(edit @outline, other)
+    @arrived_at = none
+  }
+
+  @select_path(callers + inner.outline.selected_path())
+}
+
+// The frames that zooming removes from the start of each stack.
+fn View.callers_outside_branch(self) -> List<FunctionId> {
+  match @direction() {
+    :top_down => copy @outline.selected_path()[..@outline.selected_node().depth]
+    :inverted => []
+  }
+}
+
+fn View.select_path(edit self, path: [FunctionId]) {
+  @outline.select(@outline.tree.find(path) else panic("the path is from one of this view's stacks"))
 }

@@ -15,11 +15,11 @@ fn View.go_to(edit self, parsed: Profile, path: Str) {
     FunctionId(parsed.names.find_where(known => known == name) else panic("no {name}"))
   })
 
-  @outline.select(@outline.tree.find(ids) else panic("no {path}"))
+  @select_path(ids)
 }
 
 fn View.place(self, parsed: Profile) -> Text {
-  @outline.tree.path(@outline.selected()).map(function => parsed.names[function]).join(";")
+  @outline.selected_path().map(function => parsed.names[function]).join(";")
 }
 
 test "a function with time of its own inverts to its top row, and back to the same row" {
