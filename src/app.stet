@@ -1,5 +1,7 @@
 // The program's state, and what the user can do to it. This module knows nothing about the screen.
+import ./hot_path { Stop }
 import ./profile { Profile, Samples }
+import ./tree { NodeId }
 import ./view { View }
 
 pub data App {
@@ -44,3 +46,23 @@ pub fn App.zoom_out(edit self) {
   outer.return_from(@view)
   @view = outer
 }
+
+// Marks the hot path from this node, and selects its end with the reason for stopping in sight.
+pub fn App.show_hot_path(edit self, start: NodeId) {
+  path = hot_path.find(@view.outline.tree.value, start)
+  @view.outline.hot = Frozen.of(Set.of(path.steps))
+  @view.outline.select(path.landing())
+  @view.outline.set_open(true)
+  @notice = "Hot path: {explain(path.stop, @view.direction())}"
+}
+
+table explain(stop: Stop, direction: tree.Direction) -> Str {
+  :own_time  | :top_down => "this function's own code is its largest cost."
+  :own_time  | :inverted => "many of these samples have no caller."
+  :spreads   | :top_down => "the time spreads out here. To go on, pick a call and press P."
+  :spreads   | :inverted => "the callers spread out here. To go on, pick one and press P."
+  :dwindles  | _         => "much of the time has branched off above. P goes on from here."
+  :one_chain | _         => "from here, all of these samples have the same callers."
+}
+
+pub fn App.clear_marks(edit self) { @view.outline.hot = Frozen.of(Set()) }

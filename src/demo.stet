@@ -11,4 +11,9 @@ pub fn open() -> App {
   })
 }
 
-test "the demo opens on main" { expect open().selected_name() == "main" }
+test "the demo opens on main, and its hot path lands on the culprit" {
+  var app = open()
+  expect app.selected_name() == "main"
+  app.show_hot_path(0)
+  expect app.selected_name() == "compile_regex"
+}

@@ -8,6 +8,8 @@ pub type Outline {
   pub readonly tree: Frozen<Tree>,
   pub readonly is_open: Frozen<List<Bool>>,
   pub readonly rows: Frozen<List<NodeId>>,
+  // The nodes of the last hot path that was asked for.
+  pub hot: Frozen<Set<NodeId>> = Frozen.of(Set()),
   // These two are positions in `rows`.
   pub readonly cursor: Size = 0,
   pub readonly first_shown: Size = 0,

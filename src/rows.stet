@@ -42,7 +42,7 @@ pub fn draw_headings(edit frame: Frame, app: App) {
     frame.put(index * gauge.width(), 0, heading, Style { bold: true })
   }
 
-  frame.put(2 * gauge.width() + 1, 0, "Function", Style { bold: true })
+  frame.put(2 * gauge.width() + 2, 0, "Function", Style { bold: true })
   append_fitted(
     edit frame,
     if app.view.direction() is :inverted { ", then its callers" } else { "" },
@@ -54,7 +54,7 @@ pub fn draw(edit frame: Frame, app: App) {
   outline = app.view.outline
   whole = app.view.samples
   gauge = Gauge.fitting(frame.columns, whole)
-  tree_column = 2 * gauge.width() + 1
+  tree_column = 2 * gauge.width()
   for row, id in outline.rows.value[outline.first_shown..].first_items(frame.rows) {
     (total, own) = app.view.row_times(id)
     if total is some(samples) { gauge.draw(edit frame, (0, row), samples, whole, :cyan) }
@@ -66,10 +66,17 @@ pub fn draw(edit frame: Frame, app: App) {
 fn draw_function(edit frame: Frame, place: (Int, Int), app: App, id: NodeId) {
   (column, row) = place
   outline = app.view.outline
-  frame.put(column, row, guides(outline.tree.value, id), faint)
+  is_hot = outline.hot.value.has(id)
+  frame.put(column, row, if is_hot { "» " } else { "  " }, Style { color: :red, bold: true })
+  frame.append(guides(outline.tree.value, id), faint)
 
   is_selected = id == outline.selected()
-  style = Style { reverse: is_selected, bold: is_selected }
+  style = Style {
+    color: if is_hot { :red } else { :usual },
+    reverse: is_selected,
+    bold: is_selected or is_hot,
+  }
+
   if outline.tree.has_children(id) {
     frame.append(if outline.is_open[id] { "▾ " } else { "▸ " }, style)
   } else {
@@ -82,7 +89,7 @@ fn draw_function(edit frame: Frame, place: (Int, Int), app: App, id: NodeId) {
   // No column has these samples, and without them the callers wouldn't add up.
   if outline.tree.direction is :inverted and 0 < node.ending < node.samples {
     note = "  ({node.ending.with_commas()} with no caller)"
-    append_fitted(edit frame, note, Style { reverse: is_selected, dim: true })
+    append_fitted(edit frame, note, Style { ..style, bold: false, dim: true })
   }
 
   if is_selected { frame.append(" ".repeat(room(frame)), style) }

@@ -9,7 +9,7 @@ import ./profile { Samples }
 import ./rows
 import ./view { View }
 
-const key_hints = "↑↓ move  ←→ fold  z zoom  u unzoom  i invert  q quit"
+const key_hints = "↑↓ move  ←→ fold  z zoom  u unzoom  i invert  p hot path  q quit"
 
 // This runs again after every key, so change the state only inside a handler. Scrolling is the
 // exception, since doing it again changes nothing.
@@ -39,6 +39,9 @@ pub fn show(edit app: App) {
   if is_typed('z') { app.zoom_in() }
   if is_either(:backspace, 'u') { app.zoom_out() }
   if is_typed('i') { app.view.invert() }
+  if is_typed('p') { app.show_hot_path(app.view.outline.tree.tops().start) }
+  if is_typed('P') { app.show_hot_path(app.view.outline.selected()) }
+  if ui.is_pressed(:escape) { app.clear_marks() }
   if is_typed('q') { ui.quit() }
 }
 

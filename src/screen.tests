@@ -36,16 +36,16 @@ test "the screen shows the tree, the heaviest branches first" {
   var user = User(size: (70, 16))
   expect user.sees("jj").lines().first_items(15).join("\n") == """
      Top down · 100 samples · example
-      Total           Own        Function
-      94.0% █████▋   0.0%        ▾ main
-      75.0% ████▌   10.0% ▋      ├─▾ eval
-      65.0% ███▉    20.0% █▎     │ └─▾ eval
-      45.0% ██▊     45.0% ██▊    │   └─· alloc
-      15.0% ▉        0.0%        ├─▾ load
-      10.0% ▋       10.0% ▋      │ ├─· read
-       5.0% ▎        5.0% ▎      │ └─· alloc
-       4.0% ▎        0.0%        └─▸ log
-       6.0% ▍        6.0% ▍      · alloc
+      Total           Own         Function
+      94.0% █████▋   0.0%         ▾ main
+      75.0% ████▌   10.0% ▋       ├─▾ eval
+      65.0% ███▉    20.0% █▎      │ └─▾ eval
+      45.0% ██▊     45.0% ██▊     │   └─· alloc
+      15.0% ▉        0.0%         ├─▾ load
+      10.0% ▋       10.0% ▋       │ ├─· read
+       5.0% ▎        5.0% ▎       │ └─· alloc
+       4.0% ▎        0.0%         └─▸ log
+       6.0% ▍        6.0% ▍       · alloc
     {"─".repeat(70)}
      eval
      This row    total 65 (65.0%), own 20 (20.0%)
@@ -91,13 +91,13 @@ test "the inverted tree starts where samples landed, and its callers add up" {
   var user = User()
   expect user.sees("Gi").lines().first_items(9).join("\n") == """
      Inverted · 100 samples · example
-      Total           Own        Function, then its callers
-      56.0% ███▍    56.0% ███▍   ▾ alloc  (6 with no caller)
-                    45.0% ██▊    ├─▸ eval
-                     5.0% ▎      └─▸ load
-      75.0% ████▌   30.0% █▊     ▸ eval
-      10.0% ▋       10.0% ▋      ▸ read
-       4.0% ▎        4.0% ▎      ▸ write
+      Total           Own         Function, then its callers
+      56.0% ███▍    56.0% ███▍    ▾ alloc  (6 with no caller)
+                    45.0% ██▊     ├─▸ eval
+                     5.0% ▎       └─▸ load
+      75.0% ████▌   30.0% █▊      ▸ eval
+      10.0% ▋       10.0% ▋       ▸ read
+       4.0% ▎        4.0% ▎       ▸ write
     {""}
     """
   expect user.sees("j").contains("45 (45.0%) came this way and landed in alloc")
@@ -107,17 +107,17 @@ test "a zoomed branch is measured against itself, in either direction" {
   var user = User()
   expect user.sees("jjjjz").lines().first_items(5).join("\n") == """
      Top down · 15 samples (15.0% of all) · example › load
-      Total           Own        Function
-     100.0% ██████   0.0%        ▾ load
-      66.7% ████    66.7% ████   ├─· read
-      33.3% ██      33.3% ██     └─· alloc
+      Total           Own         Function
+     100.0% ██████   0.0%         ▾ load
+      66.7% ████    66.7% ████    ├─· read
+      33.3% ██      33.3% ██      └─· alloc
     """
   expect user.sees("Gi").lines().first_items(5).join("\n") == """
      Inverted · 15 samples (15.0% of all) · example › load
-      Total           Own        Function, then its callers
-      66.7% ████    66.7% ████   ▸ read
-      33.3% ██      33.3% ██     ▾ alloc
-                    33.3% ██     └─· load
+      Total           Own         Function, then its callers
+      66.7% ████    66.7% ████    ▸ read
+      33.3% ██      33.3% ██      ▾ alloc
+                    33.3% ██      └─· load
     """
   expect user.is_on("u") == "▸ alloc  (6 with no caller)"
   expect user.sees("").contains("Inverted · 100 samples · example")
@@ -135,4 +135,16 @@ test "a zoom that would change nothing says so, until the next key" {
   expect user.sees("u").contains("This is the whole profile.")
   expect user.sees("zz").contains("This branch already fills the view.")
   expect user.sees("j").contains("q quit")
+}
+
+test "p marks the hot path from the top, and Esc clears it" {
+  var user = User()
+  expect user.is_on("cGp") == "· alloc" and user.app.view.outline.selected_node().samples == 45
+  expect user.sees("").count("»") == 4 and user.sees("").contains("own code is its largest cost")
+  expect not user.sees("\x1b").contains("»")
+}
+
+test "P starts from the selected row" {
+  var user = User()
+  expect user.is_on("jjjjP") == "· read"
 }

@@ -1,0 +1,49 @@
+import ./tree { Direction }
+
+// The hot path from the heaviest top row. The lines of the profile are separated by commas.
+fn hot(lines: Str, direction: Direction = :top_down) -> (Text, Stop) {
+  parsed = profile.parse(lines.replace(",", "\n"))
+  shown = Tree.new(parsed.stacks, direction)
+  path = find(shown, 0)
+  (path.steps.map(step => parsed.names[shown.nodes[step].function]).join(";"), path.stop)
+}
+
+test "it goes through wrappers to the function that does the work" {
+  expect hot("m;a;b;c 90,m;d 10") == ("m;a;b;c", :own_time)
+  expect hot("m;a 60,m;a;b 40") == ("m;a", :own_time)
+  expect hot("m 1") == ("m", :own_time)
+}
+
+test "it stops where the time spreads out" {
+  expect hot("m;a;x 40,m;a;y 35,m;a;z 25") == ("m;a", :spreads)
+  expect hot("m;x 30,m;a 14,m;b 14,m;c 14,m;d 14,m;e 14") == ("m", :spreads)
+}
+
+test "a call stands out with most of the time, or a third and twice the next" {
+  expect hot("m;x 51,m;y 49") == ("m;x", :own_time)
+  expect hot("m;x 4,m;a 2,m;b 2,m;c 2,m;d 2") == ("m;x", :own_time)
+  expect hot("m;x 4,m;a 3,m;b 2,m;c 2,m;d 1") == ("m", :spreads)
+}
+
+test "it doesn't pick a side in a tie" {
+  expect hot("m;x 50,m;y 50") == ("m", :spreads)
+  expect hot("m 50,m;x 50") == ("m", :own_time)
+}
+
+test "it doesn't follow a recursion down to a trifle" {
+  expect hot("f 40,f;f 24,f;f;f 14,f;f;f;f 22") == ("f;f", :dwindles)
+
+  // Each level passes 1 sample to a side call, and the other 99% or so on down.
+  long = List.filled_by(100, depth => "{"f;".repeat(depth + 1)}side 1").join(",")
+  expect hot(long) == ("{"f;".repeat(90)}f", :dwindles)
+}
+
+test "the largest counts don't overflow" {
+  expect hot("m;x 4611686018427387904,m;y 4611686018427387903") == ("m;x", :own_time)
+}
+
+test "inverted, it finds the caller to blame and doesn't run on to main" {
+  expect hot("m;a;copy;x 5,m;b;copy;x 5", :inverted) == ("x;copy", :spreads)
+  expect hot("m;w;a;x 8,m;b;x 2", :inverted) == ("x;a", :one_chain)
+  expect hot("m;w;x 8", :inverted) == ("x", :one_chain)
+}
