@@ -1,6 +1,7 @@
 // The program's state, and what the user can do to it. This module knows nothing about the screen.
 import ./hot_path { Stop }
 import ./profile { Profile, Samples }
+import ./search { Move, Search }
 import ./tree { NodeId }
 import ./view { View }
 
@@ -10,9 +11,14 @@ pub data App {
   view: View,
   // The views that have been zoomed from, the whole profile's first.
   wider: List<View> = [],
+  search: Search,
+  prompt: Prompt? = none,
   // What the last key has to say for itself.
   notice: Text = "",
 }
+
+// A search that's being typed, and what to go back to if it's canceled.
+pub data Prompt { text: Text = "", view_before: View, search_before: Search }
 
 // The profile has to have some samples.
 pub fn App.new(title: Str, loaded: Profile) -> App {
@@ -20,6 +26,7 @@ pub fn App.new(title: Str, loaded: Profile) -> App {
     title,
     names: Frozen.of(loaded.names),
     view: View.new(loaded.stacks, loaded.names.size, :top_down),
+    search: Search.new("", loaded.names),
   }
 }
 
@@ -65,4 +72,47 @@ table explain(stop: Stop, direction: tree.Direction) -> Str {
   :one_chain | _         => "from here, all of these samples have the same callers."
 }
 
-pub fn App.clear_marks(edit self) { @view.outline.hot = Frozen.of(Set()) }
+pub fn App.clear_marks(edit self) {
+  @view.outline.hot = Frozen.of(Set())
+  @search = Search.new("", @names.value)
+}
+
+pub fn App.start_search(edit self) {
+  @prompt = Prompt { view_before: @view, search_before: @search }
+  @search = Search.new("", @names.value)
+}
+
+// Shows the best match for what's been typed so far. It starts again from the earlier view, so the
+// matches for half a word don't leave their branches open.
+pub fn App.follow_prompt(edit self) {
+  prompt = @prompt else return
+  if prompt.text == @search.query { return }
+
+  @view = prompt.view_before
+  @search = Search.new(prompt.text, @names.value)
+  if not prompt.text.is_empty() { @go_to_match(:first) }
+}
+
+pub fn App.accept_search(edit self) {
+  if @search.query.is_empty() { return @cancel_search() }
+  @prompt = none
+  @go_to_match(:first)
+}
+
+pub fn App.cancel_search(edit self) {
+  prompt = @prompt.take() else return
+  @view = prompt.view_before
+  @search = prompt.search_before
+}
+
+pub fn App.go_to_match(edit self, move: Move) {
+  if @search.query.is_empty() {
+    @notice = "Press / to search."
+  } else if @search.find(@view.outline.tree.value, move) is some(found) {
+    @view.outline.select(found.node)
+    @notice = "Match {found.number.with_commas()} of {found.count.with_commas()}"
+    if @prompt is none and found.count > 1 { @notice.add(". Press n for the next.") }
+  } else {
+    @notice = if @wider.is_empty() { "No match" } else { "No match in this zoom" }
+  }
+}

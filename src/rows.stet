@@ -84,7 +84,13 @@ fn draw_function(edit frame: Frame, place: (Int, Int), app: App, id: NodeId) {
   }
 
   node = outline.tree.nodes[id]
-  append_fitted(edit frame, app.names[node.function], style)
+  name_style = if app.search.has(node.function) {
+    Style { ..style, color: :green, underline: true }
+  } else {
+    style
+  }
+
+  append_fitted(edit frame, app.names[node.function], name_style)
 
   // No column has these samples, and without them the callers wouldn't add up.
   if outline.tree.direction is :inverted and 0 < node.ending < node.samples {

@@ -9,10 +9,10 @@ import ./profile { Samples }
 import ./rows
 import ./view { View }
 
-const key_hints = "↑↓ move  ←→ fold  z zoom  u unzoom  i invert  p hot path  q quit"
+const key_hints = "←→ fold  z zoom  u unzoom  i invert  p hot path  / search  q quit"
 
-// This runs again after every key, so change the state only inside a handler. Scrolling is the
-// exception, since doing it again changes nothing.
+// This runs again after every key, so change the state only inside a handler. Scrolling and
+// following the search prompt are exceptions, since doing those again changes nothing.
 pub fn show(edit app: App) {
   ui.intercept_keys(_ => {
     app.notice.clear()
@@ -27,20 +27,27 @@ pub fn show(edit app: App) {
     }
 
     ui.with_size((_, page) => {
-      handle_moves(edit app.view.outline, page)
+      if app.prompt is none { handle_moves(edit app.view.outline, page) }
       app.view.outline.scroll_to_cursor(page)
       ui.canvas((edit frame) => rows.draw(edit frame, app))
     })
 
     if height >= 12 { details(app) }
-    if height >= 2 { bottom_line(app) }
+    if app.prompt is not none { search_line(edit app) } else if height >= 2 { bottom_line(app) }
   })
 
+  if app.prompt is none { handle_commands(edit app) }
+}
+
+fn handle_commands(edit app: App) {
   if is_typed('z') { app.zoom_in() }
   if is_either(:backspace, 'u') { app.zoom_out() }
   if is_typed('i') { app.view.invert() }
   if is_typed('p') { app.show_hot_path(app.view.outline.tree.tops().start) }
   if is_typed('P') { app.show_hot_path(app.view.outline.selected()) }
+  if is_typed('/') { app.start_search() }
+  if is_typed('n') { app.go_to_match(:next(app.view.outline.selected())) }
+  if is_typed('N') { app.go_to_match(:previous(app.view.outline.selected())) }
   if ui.is_pressed(:escape) { app.clear_marks() }
   if is_typed('q') { ui.quit() }
 }
@@ -88,6 +95,18 @@ fn describe_zoom(app: App, outer: View) -> Text {
     :inverted if path.size == 1 => "landed in {name}"
     :inverted => "landed in {app.names[path[0]]} from {name}"
   }
+}
+
+fn search_line(edit app: App) {
+  ui.row(gap: 1, () => {
+    ui.label(" Search:", style: Style { bold: true })
+    edit prompt = app.prompt else return
+    is_accepted = ui.text_input("search", edit prompt.text, placeholder: "part of a name")
+    app.follow_prompt()
+    ui.label(app.notice)
+    if is_accepted { app.accept_search() }
+    if ui.is_pressed(:escape) { app.cancel_search() }
+  })
 }
 
 fn bottom_line(app: App) {

@@ -148,3 +148,31 @@ test "P starts from the selected row" {
   var user = User()
   expect user.is_on("jjjjP") == "· read"
 }
+
+test "a search jumps as it's typed, and n and N go round its matches" {
+  var user = User()
+  expect user.is_on("c/ALL") == "· alloc" and user.sees("").contains("Match 1 of 3")
+  expect user.sees("\r").contains("This row    total 45 ")
+  for keys in [("n", 6), ("n", 5), ("n", 45), ("N", 5)] {
+    expect user.sees(keys.0).contains("This row    total {keys.1} ")
+  }
+}
+
+test "keys that are typed into a search aren't commands" {
+  var user = User()
+  expect user.sees("/qizp").contains("No match") and not user.session.has_quit()
+  expect user.sees("\r").contains("Top down · 100 samples") and user.is_on("j") == "▾ eval"
+}
+
+test "Esc leaves everything as it was before the search" {
+  var user = User()
+  before = user.sees("j")
+  expect user.is_on("/write") == "· write"
+  expect user.sees("\x1b") == before
+}
+
+test "a search stays inside a zoom" {
+  var user = User()
+  expect user.sees("jz/read\r").contains("No match in this zoom")
+  expect user.is_on("un") == "· read"
+}

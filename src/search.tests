@@ -1,0 +1,25 @@
+const example = "m;read_file;read 2\nm;read_file;check 9\nm;Ärger;READ_ALL 5\nm;read 3"
+
+// The paths that repeated moves visit, until they come round.
+fn visits(query: Str, goes_back: Bool = false) -> List<Text> {
+  parsed = profile.parse(example)
+  shown = Tree.new(parsed.stacks, :top_down)
+  search = Search.new(query, parsed.names)
+  var seen = List<NodeId>(), at: NodeId = 0
+  while search.find(shown, if goes_back { :previous(at) } else { :next(at) }) is some(found) {
+    if seen.has(found.node) { break }
+    at = found.node
+    seen.push(at)
+  }
+
+  seen.map(id => shown.path(id).map(function => parsed.names[function]).join(";"))
+}
+
+test "whole names come first, and then the heaviest rows" {
+  expect visits("read") == ["m;read", "m;read_file;read", "m;read_file", "m;Ärger;READ_ALL"]
+  expect visits("read", goes_back: true) == visits("read").reversed()
+}
+
+test "case doesn't matter, in any alphabet" { expect visits("äR") == ["m;Ärger"] }
+
+test "there may be no match" { expect visits(each("", "write")).is_empty() }
