@@ -56,6 +56,10 @@ pub fn Outline.selected_node(self) -> Node { @tree.nodes[@selected()] }
 
 pub fn Outline.selected_path(self) -> List<FunctionId> { @tree.path(@selected()) }
 
+pub fn Outline.shown_rows(self, height: Size) -> [NodeId] {
+  @rows.value[@first_shown..].first_items(height)
+}
+
 // Selects a node, and opens the branches that hide it.
 pub fn Outline.select(edit self, id: NodeId) {
   claim @selected() == id

@@ -2,15 +2,18 @@
 import extra/tui { Color, Frame, Style }
 import ./app { App }
 import ./figures { percent_width }
+import ./indent { Window }
 import ./profile { Samples }
 import ./tree { NodeId, Tree }
 
 const faint = Style { dim: true }
+const hot = Style { color: :red, bold: true }
 
 // The widths of a gauge's parts. A part that there's no room for has a width of 0.
 type Gauge { count_width: Size, bar_width: Size }
 
-fn Gauge.fitting(columns: Size, whole: Samples) -> Gauge {
+fn Gauge.fitting(columns: Size, whole: Samples) -> Gauge? {
+  if columns < 32 { return none }
   count_width = whole.with_commas().size + 1
   Gauge {
     count_width: if columns >= 86 + 2 * count_width { count_width } else { 0 },
@@ -35,46 +38,72 @@ fn Gauge.draw(
   frame.append(figures.bar(part, whole, @bar_width), Style { color })
 }
 
-pub fn draw_headings(edit frame: Frame, app: App) {
-  gauge = Gauge.fitting(frame.columns, app.view.samples)
-  for index, title in ["Total", "Own"] {
-    heading = title.pad_start(gauge.width() - gauge.bar_width - 1)
-    frame.put(index * gauge.width(), 0, heading, Style { bold: true })
-  }
+// Where things go on a screen of some size.
+type Layout { gauge: Gauge?, tree_column: Size, window: Window }
 
-  frame.put(2 * gauge.width() + 2, 0, "Function", Style { bold: true })
-  append_fitted(
-    edit frame,
-    if app.view.direction() is :inverted { ", then its callers" } else { "" },
-    faint,
-  )
+// The marks for the hot path and for folding each take two columns.
+const marks_width = 4
+
+fn Layout.new(app: App, columns: Size, page: Size) -> Layout {
+  outline = app.view.outline
+  gauge = Gauge.fitting(columns, app.view.samples)
+  tree_column = 2 * (gauge?.width() else 0)
+  selected = outline.selected_node().depth
+  deepest = outline.shown_rows(page).map(id => outline.tree.nodes[id].depth).max() else selected
+  window = Window.around(selected, deepest, max(columns - tree_column - marks_width, 0))
+  Layout { gauge, tree_column, window }
+}
+
+// How many of a frame's rows are left for the tree, once the headings have theirs.
+pub fn page_size(height: Size) -> Size {
+  if height >= 3 { height - 1 } else { height }
 }
 
 pub fn draw(edit frame: Frame, app: App) {
-  outline = app.view.outline
+  page = page_size(frame.rows)
+  layout = Layout.new(app, frame.columns, page)
+  if page < frame.rows { draw_headings(edit frame, app, layout) }
+
   whole = app.view.samples
-  gauge = Gauge.fitting(frame.columns, whole)
-  tree_column = 2 * gauge.width()
-  for row, id in outline.rows.value[outline.first_shown..].first_items(frame.rows) {
-    (total, own) = app.view.row_times(id)
-    if total is some(samples) { gauge.draw(edit frame, (0, row), samples, whole, :cyan) }
-    gauge.draw(edit frame, (gauge.width(), row), own, whole, :yellow)
-    draw_function(edit frame, (tree_column, row), app, id)
+  for index, id in app.view.outline.shown_rows(page) {
+    row = frame.rows - page + index
+    if layout.gauge is some(gauge) {
+      (total, own) = app.view.row_times(id)
+      if total is some(samples) { gauge.draw(edit frame, (0, row), samples, whole, :cyan) }
+      gauge.draw(edit frame, (gauge.width(), row), own, whole, :yellow)
+    }
+
+    draw_function(edit frame, row, app, layout, id)
   }
 }
 
-fn draw_function(edit frame: Frame, place: (Int, Int), app: App, id: NodeId) {
-  (column, row) = place
+fn draw_headings(edit frame: Frame, app: App, layout: Layout) {
+  if layout.gauge is some(gauge) {
+    for index, title in ["Total", "Own"] {
+      heading = title.pad_start(gauge.width() - gauge.bar_width - 1)
+      frame.put(index * gauge.width(), 0, heading, Style { bold: true })
+    }
+  }
+
+  frame.put(layout.tree_column + 2, 0, "Function", Style { bold: true })
+  var note = ""
+  if app.view.direction() is :inverted { note.add(", then its callers") }
+  if layout.window.first > 0 { note.add(", from depth {layout.window.first}") }
+  append_fitted(edit frame, note, faint)
+}
+
+fn draw_function(edit frame: Frame, row: Int, app: App, layout: Layout, id: NodeId) {
   outline = app.view.outline
+  node = outline.tree.nodes[id]
   is_hot = outline.hot.value.has(id)
-  frame.put(column, row, if is_hot { "» " } else { "  " }, Style { color: :red, bold: true })
-  frame.append(guides(outline.tree.value, id), faint)
+  frame.put(layout.tree_column, row, if is_hot { "» " } else { "  " }, hot)
+  frame.append(guides(outline.tree.value, id, layout.window), faint)
 
   is_selected = id == outline.selected()
-  style = Style {
-    color: if is_hot { :red } else { :usual },
-    reverse: is_selected,
-    bold: is_selected or is_hot,
+  style = if is_hot {
+    Style { ..hot, reverse: is_selected }
+  } else {
+    Style { reverse: is_selected, bold: is_selected }
   }
 
   if outline.tree.has_children(id) {
@@ -83,14 +112,12 @@ fn draw_function(edit frame: Frame, place: (Int, Int), app: App, id: NodeId) {
     frame.append("· ", Style { ..style, dim: not is_selected })
   }
 
-  node = outline.tree.nodes[id]
-  name_style = if app.search.has(node.function) {
-    Style { ..style, color: :green, underline: true }
-  } else {
-    style
-  }
-
-  append_fitted(edit frame, app.names[node.function], name_style)
+  matched = Style { ..style, color: :green, underline: true }
+  append_fitted(
+    edit frame,
+    app.names[node.function],
+    if app.search.has(node.function) { matched } else { style },
+  )
 
   // No column has these samples, and without them the callers wouldn't add up.
   if outline.tree.direction is :inverted and 0 < node.ending < node.samples {
@@ -101,10 +128,16 @@ fn draw_function(edit frame: Frame, place: (Int, Int), app: App, id: NodeId) {
   if is_selected { frame.append(" ".repeat(room(frame)), style) }
 }
 
-// The lines that join a row to its ancestors, two columns for each.
-fn guides(shown: Tree, id: NodeId) -> Text {
+// The lines that join a row to its ancestors. A row outside the window gives its depth instead.
+fn guides(shown: Tree, id: NodeId, window: Window) -> Text {
+  depth = shown.nodes[id].depth
+  if depth < window.first { return "‹{depth} " }
+  if depth > window.last {
+    return "{depth}› ".pad_start(2 * (window.last - window.first) + 2)
+  }
+
   var pieces = List<Str>(), at = id
-  while shown.nodes[at].parent is some(parent) {
+  while shown.nodes[at].depth > window.first and shown.nodes[at].parent is some(parent) {
     is_last = at + 1 == shown.children(parent).end
     pieces.push(guide(at == id, is_last))
     at = parent

@@ -22,17 +22,14 @@ pub fn show(edit app: App) {
   // A short screen gives up everything else before it gives up the selected row.
   ui.with_size((width, height) => {
     if height >= 5 { title_bar(app, width) }
-    if height >= 4 {
-      ui.canvas(height: :fixed(1), (edit frame) => rows.draw_headings(edit frame, app))
-    }
-
-    ui.with_size((_, page) => {
+    ui.with_size((_, tree_height) => {
+      page = rows.page_size(tree_height)
       if app.prompt is none { handle_moves(edit app.view.outline, page) }
       app.view.outline.scroll_to_cursor(page)
       ui.canvas((edit frame) => rows.draw(edit frame, app))
     })
 
-    if height >= 12 { details(app) }
+    if height >= 12 { details(app, width) }
     if app.prompt is not none { search_line(edit app) } else if height >= 2 { bottom_line(app) }
   })
 
@@ -117,14 +114,27 @@ fn bottom_line(app: App) {
   }
 }
 
-fn details(app: App) {
+fn details(app: App, width: Size) {
   time = app.view.times[app.view.selected_function()]
   whole = app.view.samples
   ui.separator()
-  ui.label(" {app.selected_name()}", style: Style { bold: true })
+  name = tui.Run { text: " {app.selected_name()}", style: Style { bold: true } }
+  ui.styled_text(
+    [name, tui.Run { text: ancestors(app, width), style: Style { dim: true } }],
+    wraps: false,
+  )
   ui.label(" This row    {describe_row(app)}")
   scope = if app.wider.is_empty() { "Everywhere" } else { "This zoom " }
   ui.label(" {scope}  total {share(time.total, whole)}, own {share(time.own, whole)}")
+}
+
+// The rows above the selected one, which may have scrolled out of sight, as far as there's room.
+// The arrows point from caller to callee.
+fn ancestors(app: App, width: Size) -> Text {
+  arrow = if app.view.direction() is :inverted { "→" } else { "←" }
+  path = app.view.outline.selected_path()
+  nearest = path[..path.size - 1].last_items(width).reversed()
+  nearest.map(function => " {arrow} {app.names[function]}").join("")
 }
 
 fn describe_row(app: App) -> Text {

@@ -47,7 +47,7 @@ test "the screen shows the tree, the heaviest branches first" {
        4.0% ▎        0.0%         └─▸ log
        6.0% ▍        6.0% ▍       · alloc
     {"─".repeat(70)}
-     eval
+     eval ← eval ← main
      This row    total 65 (65.0%), own 20 (20.0%)
      Everywhere  total 75 (75.0%), own 30 (30.0%)
     """
@@ -78,7 +78,7 @@ test "a wide screen has counts too" {
 test "a resize keeps the selected function on the screen" {
   var user = User()
   _ = user.press("Gk")
-  user.session.resize((each(30, 50, 200), each(1, 2, 4, 5, 12, 60)))
+  user.session.resize((each(12, 32, 50, 200), each(1, 2, 4, 5, 12, 60)))
   expect user.is_on("") == "▸ log"
 }
 
@@ -175,4 +175,38 @@ test "a search stays inside a zoom" {
   var user = User()
   expect user.sees("jz/read\r").contains("No match in this zoom")
   expect user.is_on("un") == "· read"
+}
+
+test "the indentation follows me down a deep stack" {
+  names = List.filled_by(5000, depth => "f{depth}")
+  var user = User("{names.join(";")} 1", (70, 21))
+  expect user.is_on("/f4000\r") == "▾ f4000"
+  expect user.sees("jjjjkkkk").lines().first_items(5).join("\n") == """
+     Top down · 1 sample · example
+      Total           Own         Function, from depth 3996
+     100.0% ██████   0.0%         ‹3995 ▾ f3995
+     100.0% ██████   0.0%         ▾ f3996
+     100.0% ██████   0.0%         └─▾ f3997
+    """
+  expect user.is_on("p") == "· f4999" and user.is_on("i") == "▾ f4999"
+}
+
+test "any keys at any size leave the selected function in sight" (
+  choices: List<u8>,
+  columns: u8,
+  rows: u8,
+) {
+  var user = User()
+  _ = user.press("")
+  for choice in choices.first_items(30) {
+    events = user.session.active_events().filter(event => event is not :key(:char('q'), _))
+    user.session.send_event(events[choice % events.size])
+    _ = user.press("")
+  }
+
+  name = Text(user.app.selected_name())
+  user.session.resize((Int(columns), Int(rows)))
+  highlighted = user.is_on("")
+  expect user.app.selected_name() == name
+  if columns >= 16 and rows >= 2 { expect highlighted.contains(name) }
 }
