@@ -13,6 +13,7 @@ pub data App {
   wider: List<View> = [],
   search: Search,
   prompt: Prompt? = none,
+  shows_help: Bool = false,
   // What the last key has to say for itself.
   notice: Text = "",
 }

@@ -4,12 +4,13 @@ import extra/term_ui as ui
 import extra/tui { Key, Style }
 import ./app { App }
 import ./figures
+import ./help
 import ./outline { Outline }
 import ./profile { Samples }
 import ./rows
 import ./view { View }
 
-const key_hints = "←→ fold  z zoom  u unzoom  i invert  p hot path  / search  q quit"
+const key_hints = "←→ fold  z zoom  u unzoom  i invert  p hot path  / search  ? help  q quit"
 
 // This runs again after every key, so change the state only inside a handler. Scrolling and
 // following the search prompt are exceptions, since doing those again changes nothing.
@@ -34,6 +35,7 @@ pub fn show(edit app: App) {
   })
 
   if app.prompt is none { handle_commands(edit app) }
+  if app.shows_help and help.show() { app.shows_help = false }
 }
 
 fn handle_commands(edit app: App) {
@@ -46,6 +48,7 @@ fn handle_commands(edit app: App) {
   if is_typed('n') { app.go_to_match(:next(app.view.outline.selected())) }
   if is_typed('N') { app.go_to_match(:previous(app.view.outline.selected())) }
   if ui.is_pressed(:escape) { app.clear_marks() }
+  if is_typed('?') { app.shows_help = true }
   if is_typed('q') { ui.quit() }
 }
 

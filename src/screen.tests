@@ -134,7 +134,7 @@ test "a zoom that would change nothing says so, until the next key" {
   var user = User()
   expect user.sees("u").contains("This is the whole profile.")
   expect user.sees("zz").contains("This branch already fills the view.")
-  expect user.sees("j").contains("q quit")
+  expect user.sees("j").contains("z zoom")
 }
 
 test "p marks the hot path from the top, and Esc clears it" {
@@ -204,9 +204,17 @@ test "any keys at any size leave the selected function in sight" (
     _ = user.press("")
   }
 
+  if user.app.shows_help { _ = user.press("?") }
   name = Text(user.app.selected_name())
   user.session.resize((Int(columns), Int(rows)))
   highlighted = user.is_on("")
   expect user.app.selected_name() == name
   if columns >= 16 and rows >= 2 { expect highlighted.contains(name) }
+}
+
+test "? lists the keys, and closing it changes nothing" {
+  var user = User()
+  before = user.sees("j")
+  expect user.sees("?").contains("zoom into this branch")
+  expect user.sees("jz{each("\x1b", "?", "q")}") == before and not user.session.has_quit()
 }
