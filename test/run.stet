@@ -1,6 +1,5 @@
-// Types into the built program, PROGRAM, on a terminal of its own, and checks what it draws.
-//
-// Keep this to starting, a key or two and quitting. Test whole screens with a ui.Session.
+// Types into the built program, PROGRAM, on a terminal of its own, and checks what it draws. The
+// large profiles are here to catch a key that overflows the stack or takes quadratic time.
 import exec
 import io
 import net
@@ -11,12 +10,13 @@ import extra/tui
 // Plays the program's output on `screen`, which is a terminal emulator, until that shows `text`.
 fn wait_for(terminal: net.Conn, edit screen: tui.Pane, text: Str) {
   while not screen.frame(0).text().contains(text) {
-    output = tasks.limit_waits(10s, () => terminal.next()) catch _ { none }
+    output = tasks.limit_waits(30s, () => terminal.next()) catch _ { none }
     _ = screen.push(output else panic("it didn't show {text}, but {screen.frame(0).text()}"))
   }
 }
 
-fn main() {
+// Each step is some keys, and text that wasn't on the screen before them.
+fn browse(profile: Str, steps: [(Str, Str)]) {
   program = settings.program("PROGRAM") else panic("PROGRAM isn't set")
   options = exec.Start {
     input: :terminal,
@@ -26,16 +26,67 @@ fn main() {
     input_permit: exec.any_input(),
   }
 
-  io.save("app.folded", "main;parse 3\n")
+  io.save("app.folded", profile)
   :started(child) = exec.start("{program} app.folded", options) else panic("it didn't start")
   terminal = Exec.stream(child, :input) else panic("it has no terminal")
   var screen = tui.Pane.new(80, 24, 0)
-  wait_for(terminal, edit screen, "▾ main")
-  terminal.add(" ".bytes)
-  wait_for(terminal, edit screen, "▸ main")
+  wait_for(terminal, edit screen, "q quit")
+  for (keys, expected) in steps {
+    terminal.add(keys.bytes)
+    wait_for(terminal, edit screen, expected)
+  }
+
   terminal.add("q".bytes)
 
   // Read to the end, since it can't end while the terminal's buffer is full.
-  while tasks.limit_waits(10s, () => terminal.next()) is not none {}
+  while tasks.limit_waits(30s, () => terminal.next()) is not none {}
   if not exec.wait_for_end(child) is :exited(0) { panic("it didn't end cleanly") }
+}
+
+fn browse_deep() {
+  browse("main;{"recurse;".repeat(200_000)}leaf 9\nmain;other 1\n", [
+    ("p", "leaf ← recurse"),
+    ("ij", "recurse → leaf"),
+    ("eG", "▸ other"),
+    ("kki", "recurse ← main"),
+    ("z", "9 samples (90.0% of all)"),
+    ("/recurse\r", "Match 1 of 200,000"),
+    ("Nu", "Top down · 10 samples"),
+  ])
+}
+
+fn browse_wide() {
+  browse(List.filled_by(200_000, n => "main;f{n} 1\n").join(""), [
+    ("p", "the time spreads out"),
+    ("G", "f199999 ← main"),
+    ("i", "landed here"),
+    ("/main\rN", "Match 200,000 of 200,000"),
+  ])
+}
+
+// About 50 MB, whose inverted tree has 2 million nodes.
+fn browse_large() {
+  var text = ""
+  for line in 0..100_000 {
+    text.add("main")
+    for depth in 1..=20 {
+      text.add(";app::module::function_{(line >> (20 - depth)) * depth}")
+    }
+
+    text.add(";leaf_{line} 1\n")
+  }
+
+  browse(text, [
+    ("ep", "Hot path"),
+    ("/leaf_99999\ri", "landed here"),
+    ("z", "1 sample (<0.1% of all)"),
+    ("ui", "Top down · 100,000 samples"),
+  ])
+}
+
+fn main() {
+  browse("main;parse 3\n", [(" ", "▸ main")])
+  browse_deep()
+  browse_wide()
+  browse_large()
 }
