@@ -1,3 +1,4 @@
+import ./model { Line }
 import ./tree { Direction }
 
 // The hot path from the heaviest top row. The lines of the profile are separated by commas.
@@ -46,4 +47,18 @@ test "inverted, it finds the caller to blame and doesn't run on to main" {
   expect hot("m;a;copy;x 5,m;b;copy;x 5", :inverted) == ("x;copy", :spreads)
   expect hot("m;w;a;x 8,m;b;x 2", :inverted) == ("x;a", :one_chain)
   expect hot("m;w;x 8", :inverted) == ("x", :one_chain)
+}
+
+test "inverted, it never ends on a caller that says nothing new" (
+  first: Line,
+  rest: List<Line>,
+  choice: u8,
+) {
+  shown = Tree.new(profile.parse(model.text_of([first]) + model.text_of(rest)).stacks, :inverted)
+  start = choice % shown.nodes.size
+  path = find(shown, start)
+  expect follow(shown, start).steps.first_items(path.steps.size) == path.steps
+  if path.stop is :one_chain and path.steps is [.., before, last] {
+    expect shown.nodes[last].samples < shown.nodes[before].samples
+  }
 }
