@@ -1,4 +1,5 @@
 // A Session runs the screen with no terminal.
+import ./demo
 import ./profile
 
 const example = """
@@ -119,7 +120,7 @@ test "a zoomed branch is measured against itself, in either direction" {
       33.3% ██      33.3% ██      ▾ alloc
                     33.3% ██      └─· load
     """
-  expect user.is_on("u") == "▸ alloc  (6 with no caller)"
+  expect user.is_on("u") == "▾ alloc  (6 with no caller)"
   expect user.sees("").contains("Inverted · 100 samples · example")
 }
 
@@ -217,4 +218,13 @@ test "? lists the keys, and closing it changes nothing" {
   before = user.sees("j")
   expect user.sees("?").contains("zoom into this branch")
   expect user.sees("jz{each("\x1b", "?", "q")}") == before and not user.session.has_quit()
+}
+
+test "the tour in README.md" {
+  var user = User { app: demo.open(), session: ui.Session.new((80, 24)) }
+  expect user.is_on("p") == "▾ compile_regex"
+  expect user.sees("z").contains("4,483 samples (37.3% of all)")
+  expect user.sees("/malloc\r").contains("Match 1 of 5")
+  expect user.is_on("i") == "▾ malloc" and user.sees("").contains("779 (17.4%) landed here")
+  expect user.is_on("u") == "▾ malloc" and user.sees("").contains("983 (8.2%) landed here")
 }

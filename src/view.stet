@@ -112,6 +112,7 @@ pub fn View.return_from(edit self, inner: View) {
   }
 
   @select_path(callers + inner.outline.selected_path())
+  if inner.outline.is_open[inner.outline.selected()] { @outline.set_open(true) }
 }
 
 // The frames that zooming removes from the start of each stack.
