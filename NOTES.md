@@ -14,3 +14,21 @@
    time spreads out, and never passes a function that costs more by itself than the place it lands.
 5. **I stay on the function I was studying** when I invert, zoom or resize, and it's on the screen.
 6. **A file is read whole or refused.** No line is dropped in silence.
+
+## Other rules
+- The count is what follows a line's last space or tab, so names may have spaces. Spaces around a
+  name are dropped, and an empty name is shown as `(unnamed)`.
+- Blank lines and counts of 0 add nothing. There are no comments, since a name may begin with `#`.
+- A bad line, a file with no samples, or counts that add up to 2^63 or more end the program with a
+  message and exit code 1.
+- Rows of equal weight keep the order in which the file first has them.
+- From the top down, branches with at least 5% of the view start open. An inverted tree starts folded.
+- Inverting goes to the function's top row if it has any time of its own. Otherwise, and in the other
+  direction, it goes to the function's row that shares the most samples with the selected one.
+  Inverting again from there returns to the very same row.
+- An inverted row says how many of its samples have no caller, if only some do.
+- Zooming out keeps the current direction and function, and brings back the wider view's folds.
+- A search ignores case and looks inside folded branches. It visits whole-name matches first, and
+  then the rest, each from the heaviest row down.
+- Percentages are rounded one by one, so they may miss their sum by a little. The counts are exact,
+  and are in the rows of a wide screen and at the bottom of any that's tall enough.
