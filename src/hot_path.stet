@@ -52,8 +52,8 @@ fn follow(shown: Tree, start: NodeId) -> HotPath {
   least = shown.nodes[start].samples.ceil_div(10)
   loop {
     invariant steps.size > 0 and steps[0] == start and steps[steps.size - 1] == at
-    invariant every i in 1..steps.size { is_clear_winner(shown, steps[i - 1], steps[i]) }
-    invariant at < shown.nodes.size and shown.nodes[at].samples >= least
+
+    // The path's end outweighs `most_own`, which is the largest own time that it has passed.
     invariant steps.size == 1 or most_own < shown.nodes[at].samples
     invariant every i in 0..steps.size - 1 { shown.nodes[steps[i]].ending <= most_own }
     invariant most_own == 0 or any step in steps { shown.nodes[step].ending == most_own }

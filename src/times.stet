@@ -24,7 +24,6 @@ pub fn measure(stacks: [Stack], function_count: Size) -> List<Time> {
   // For each function, how many stacks had been started when it was last counted.
   var counted_at = List.filled(function_count, 0)
   for at, stack in stacks {
-    invariant times.size == function_count and counted_at.size == function_count
     invariant every id in 0..function_count {
       times[id].total == total_of(stacks[..at], id)
         and times[id].own == own_of(stacks[..at], id)
@@ -34,7 +33,6 @@ pub fn measure(stacks: [Stack], function_count: Size) -> List<Time> {
 
     spec before = times
     for depth, function in stack.frames.value {
-      invariant times.size == function_count and counted_at.size == function_count
       invariant every id in 0..function_count {
         counted_at[id] <= at + 1
           and (counted_at[id] > at) == is_among(stack.frames.value[..depth], id)

@@ -66,7 +66,6 @@ pub fn Tree.new(stacks: [Stack], direction: Direction) -> Tree {
     invariant id <= nodes.size == waiting.size
       and bounds.size == id + 1
       and bounds[id] == nodes.size
-    invariant bounds[0] <= nodes.size and is_heaviest_first(nodes, 0, bounds[0])
     invariant weight(nodes[..bounds[0]]) == stacks.sum(stack => stack.samples)
     invariant every done in 0..id { done < bounds[done] <= bounds[done + 1] <= nodes.size }
     invariant every done in 0..id { adds_up(nodes, bounds, done) }
@@ -114,7 +113,6 @@ fn split(stacks: [Stack], direction: Direction, parent: NodeId?, depth: Size) ->
   var branches = List<Branch>(), positions = Map<FunctionId, Size>()
   for at, stack in stacks {
     invariant branches.sum(branch => branch.node.samples) == stacks[..at].sum(done => done.samples)
-    invariant every branch in branches { is_accounted_for(branch.node, branch.onward) }
 
     function = direction.frame(stack, depth)
     position = positions.get_or_insert(function, branches.size)
