@@ -39,6 +39,30 @@ test "it doesn't follow a recursion down to a trifle" {
   expect hot(long) == ("{"f;".repeat(90)}f", :dwindles)
 }
 
+test "it doesn't walk past a function whose own time is spread over its recursion" {
+  expect hot("m;walk 20,m;walk;walk 20,m;walk;walk;walk 25,m;walk;walk;walk;log 35").0
+    == "m;walk;walk"
+}
+
+test "a recursion through another function counts" {
+  lines = "m;eval 20,m;eval;apply 5,m;eval;apply;eval 20,m;eval;apply;eval;apply 5,"
+    + "m;eval;apply;eval;apply;eval 20,m;eval;apply;eval;apply;eval;alloc 30"
+  expect hot(lines).0 == "m;eval;apply;eval"
+}
+
+test "a recursion beside the path counts" {
+  expect hot("m;walk 11,m;walk;hash 45,m;walk;left;walk 22,m;walk;right;walk 22").0 == "m;walk"
+}
+
+test "a call has to outweigh a recursion's own time, and not just equal it" {
+  expect hot("m;walk 25,m;walk;walk 25,m;walk;walk;hash 50").0 == "m;walk;walk"
+  expect hot("m;walk 25,m;walk;walk 25,m;walk;walk;hash 51") == ("m;walk;walk;hash", :own_time)
+}
+
+test "a function's time outside the branch doesn't count" {
+  expect hot("m;a;copy 5,m;a;copy;grow 35,m;a;x 20,m;b;copy 40") == ("m;a;copy;grow", :own_time)
+}
+
 test "the largest counts don't overflow" {
   expect hot("m;x 4611686018427387904,m;y 4611686018427387903") == ("m;x", :own_time)
 }

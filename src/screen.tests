@@ -12,6 +12,13 @@ const example = """
   alloc 6
   """
 
+const recursive = """
+  main;walk 20
+  main;walk;walk 20
+  main;walk;walk;walk 25
+  main;walk;walk;walk;log 35
+  """
+
 const down = "\x1b[B"
 const right = "\x1b[C"
 const left = "\x1b[D"
@@ -150,6 +157,16 @@ test "P starts from the selected row" {
   expect user.is_on("jjjjP") == "· read"
 }
 
+test "p stops on a costly recursive function" {
+  var user = User(recursive)
+  expect user.is_on("p") == "▾ walk" and user.sees("").contains("This row    total 80 ")
+}
+
+test "P and a zoom leave out the levels of a recursion that are above them" {
+  var user = User(recursive)
+  expect user.is_on(each("jjjP", "jjjzp")) == "· log"
+}
+
 test "a search jumps as it's typed, and n and N go round its matches" {
   var user = User()
   expect user.is_on("c/ALL") == "· alloc" and user.sees("").contains("Match 1 of 3")
@@ -222,7 +239,7 @@ test "? lists the keys, and closing it changes nothing" {
 
 test "the tour in README.md" {
   var user = User { app: demo.open(), session: ui.Session.new((80, 24)) }
-  expect user.is_on("p") == "▾ compile_regex"
+  expect user.is_on("p") == "▾ compile_regex" and user.sees("").contains("the time spreads out")
   expect user.sees("z").contains("4,483 samples (37.3% of all)")
   expect user.sees("/malloc\r").contains("Match 1 of 5")
   expect user.is_on("i") == "▾ malloc" and user.sees("").contains("779 (17.4%) landed here")
