@@ -1,4 +1,5 @@
 // Follows the heaviest calls to a function that's worth fixing.
+import ./own_time
 import ./profile { Samples }
 import ./tree { NodeId, Tree }
 
@@ -97,5 +98,13 @@ spec fn is_clear_winner(shown: Tree, caller: NodeId, call: Int) -> Bool {
 
 spec fn is_worth_it(shown: Tree, start: NodeId, passed: [NodeId], landing: Int) -> Bool {
   10 * shown.nodes[landing].samples >= shown.nodes[start].samples
-    and every step in passed { shown.nodes[step].ending < shown.nodes[landing].samples }
+    and every step in passed { cost_of(shown, step) < shown.nodes[landing].samples }
+}
+
+// What a row's function costs by itself. Inverted, it's the row's samples that have no caller.
+spec fn cost_of(shown: Tree, row: NodeId) -> Int {
+  match shown.direction {
+    :top_down => own_time.landed_in(shown, shown.nodes[row].function, row, row + 1)
+    :inverted => shown.nodes[row].ending
+  }
 }

@@ -67,6 +67,64 @@ test "the largest counts don't overflow" {
   expect hot("m;x 4611686018427387904,m;y 4611686018427387903") == ("m;x", :own_time)
 }
 
+// A line that calls one more function than the line before it, after returning from some.
+data Call { returns: Returns, name: model.Name, count: model.Count }
+type Returns = Int where 0 <= it <= 2
+
+// Lines that are drawn one by one seldom share a deep branch, and these do.
+fn lines_of(calls: [Call]) -> List<Line> {
+  var lines = List<Line>(), stack = List<model.Name>()
+  for call in calls {
+    stack.truncate(max(stack.size - call.returns, 0))
+    stack.push(call.name)
+    lines.push(Line { outermost: stack[0], rest: copy stack[1..], count: call.count })
+  }
+
+  lines
+}
+
+fn total_of(lines: [Line], row: [Text]) -> Int {
+  model.samples_where(lines, names => names.first_items(row.size) == row)
+}
+
+// The samples in the row's branch that landed in the row's function.
+fn own_cost_of(lines: [Line], row: [Text]) -> Int {
+  model.samples_where(lines, names => {
+    names.first_items(row.size) == row and names.last() == row.last()
+  })
+}
+
+// Whether README.md's rules let a path that has come down these rows go on to this call.
+fn may_step(lines: [Line], passed: [List<Text>], call: Str) -> Bool {
+  caller = passed[passed.size - 1]
+  time = total_of(lines, caller + [call])
+  others = model.Name.all.filter(other => other.name != call)
+  is_twice_any_other = others.all(other => time >= 2 * total_of(lines, caller + [other.name]))
+  (2 * time > total_of(lines, caller)
+      or (3 * time >= total_of(lines, caller) and is_twice_any_other))
+    and 10 * time >= total_of(lines, passed[0])
+    and passed.all(row => time > own_cost_of(lines, row))
+}
+
+test "from any row, it passes nothing costlier than where it lands, and goes as far as it may" (
+  calls: List<Call>,
+) {
+  lines = lines_of(calls)
+  parsed = profile.parse(model.text_of(lines))
+  shown = Tree.new(parsed.stacks, :top_down)
+  for start in 0..shown.nodes.size {
+    path = find(shown, start)
+    rows = path.steps.map(step => shown.path(step).map(function => parsed.names[function]))
+    landing = rows[rows.size - 1]
+    for at in 1..rows.size {
+      expect own_cost_of(lines, rows[at - 1]) < total_of(lines, landing)
+      expect may_step(lines, rows[..at], rows[at][rows[at].size - 1])
+    }
+
+    expect not model.Name.all.any(call => may_step(lines, rows, call.name))
+  }
+}
+
 test "inverted, it finds the caller to blame and doesn't run on to main" {
   expect hot("m;a;copy;x 5,m;b;copy;x 5", :inverted) == ("x;copy", :spreads)
   expect hot("m;w;a;x 8,m;b;x 2", :inverted) == ("x;a", :one_chain)
