@@ -48,35 +48,46 @@ fn follow(shown: Tree, start: NodeId) -> HotPath {
 
   claim terminates
 
-  var steps: List<NodeId> = [start], at = start
-  var most_own: Samples = 0
+  chain = shown.heaviest_chain(start)
+  costs = match shown.direction {
+    :top_down => own_time.along(shown, chain)
+    :inverted => chain.map(row => shown.nodes[row].ending)
+  }
+
   least = shown.nodes[start].samples.ceil_div(10)
-  loop {
-    invariant steps.size > 0 and steps[0] == start and steps[steps.size - 1] == at
+  var costliest: Size = 0
+  prove every i, row in chain { costs[i] == cost_of(shown, row) }
+  for step in 0..chain.size - 1 {
+    // The path's end outweighs the costliest row that it has passed.
+    invariant costliest <= step and every passed in 0..step { costs[passed] <= costs[costliest] }
+    invariant step == 0 or costs[costliest] < shown.nodes[chain[step]].samples
+    invariant least <= shown.nodes[chain[step]].samples
+    invariant every i in 1..=step { is_clear_winner(shown, chain[i - 1], chain[i]) }
 
-    // The path's end outweighs `most_own`, which is the largest own time that it has passed.
-    invariant steps.size == 1 or most_own < shown.nodes[at].samples
-    invariant every i in 0..steps.size - 1 { shown.nodes[steps[i]].ending <= most_own }
-    invariant most_own == 0 or any step in steps { shown.nodes[step].ending == most_own }
-
-    node = shown.nodes[at]
-    calls = shown.children(at)
-    if calls.start == calls.end { return HotPath { steps, stop: :own_time } }
-
+    node = shown.nodes[chain[step]]
+    calls = shown.children(chain[step])
     heaviest = shown.nodes[calls.start].samples
     runner_up = if calls.start + 1 < calls.end { shown.nodes[calls.start + 1].samples } else { 0 }
-    most_own = max(most_own, node.ending)
-    if heaviest <= node.ending { return HotPath { steps, stop: :own_time } }
-    if not stands_out(heaviest, runner_up, node.samples) {
-      return HotPath { steps, stop: :spreads }
+    if costs[step] > costs[costliest] { costliest = step }
+
+    stop: Stop = if heaviest <= node.ending {
+      :own_time
+    } else if not stands_out(heaviest, runner_up, node.samples) {
+      :spreads
+    } else if heaviest < least or heaviest <= costs[costliest] {
+      :dwindles
+    } else {
+      continue
     }
 
-    if heaviest < least or heaviest <= most_own { return HotPath { steps, stop: :dwindles } }
-
-    prove is_clear_winner(shown, at, calls.start)
-    at = calls.start
-    steps.push(at)
+    steps = copy chain[..=step]
+    prove node.ending <= cost_of(shown, steps[step])
+    prove costs[costliest] == cost_of(shown, steps[costliest])
+    prove every call in calls.start..calls.end { shown.nodes[call].samples <= heaviest }
+    return HotPath { steps, stop }
   }
+
+  HotPath { steps: chain, stop: :own_time }
 }
 
 // This divides, since multiplying could overflow.

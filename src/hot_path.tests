@@ -31,8 +31,9 @@ test "it doesn't pick a side in a tie" {
   expect hot("m 50,m;x 50") == ("m", :own_time)
 }
 
-test "it doesn't follow a recursion down to a trifle" {
-  expect hot("f 40,f;f 24,f;f;f 14,f;f;f;f 22") == ("f;f", :dwindles)
+test "it doesn't follow a chain of calls down to a trifle" {
+  expect hot("f 40,f;g 24,f;g;h 14,f;g;h;i 22") == ("f;g", :dwindles)
+  expect hot("f 40,f;f 24,f;f;f 14,f;f;f;f 22") == ("f", :dwindles)
 
   // Each level passes 1 sample to a side call, and the other 99% or so on down.
   long = List.filled_by(100, depth => "{"f;".repeat(depth + 1)}side 1").join(",")
@@ -42,6 +43,8 @@ test "it doesn't follow a recursion down to a trifle" {
 test "it doesn't walk past a function whose own time is spread over its recursion" {
   expect hot("m;walk 20,m;walk;walk 20,m;walk;walk;walk 25,m;walk;walk;walk;log 35").0
     == "m;walk;walk"
+  expect hot("f 1,f;f 1,f;f;f 1").0 == "f"
+  expect hot("f;f 8").0 == "f"
 }
 
 test "a recursion through another function counts" {
@@ -129,6 +132,10 @@ test "inverted, it finds the caller to blame and doesn't run on to main" {
   expect hot("m;a;copy;x 5,m;b;copy;x 5", :inverted) == ("x;copy", :spreads)
   expect hot("m;w;a;x 8,m;b;x 2", :inverted) == ("x;a", :one_chain)
   expect hot("m;w;x 8", :inverted) == ("x", :one_chain)
+}
+
+test "inverted, a recursion doesn't stop it" {
+  expect hot("f;f;f 3,g;f;f 1,h;f 1", :inverted) == ("f;f;f", :one_chain)
 }
 
 test "inverted, it never ends on a caller that says nothing new" (

@@ -170,6 +170,38 @@ pub fn Tree.children(self, id: NodeId) -> Span { Span { start: @bounds[id], end:
 
 pub fn Tree.has_children(self, id: NodeId) -> Bool { @bounds[id] < @bounds[id + 1] }
 
+// The children of all these nodes, which are next to each other too.
+pub fn Tree.level_under(self, level: Span) -> Span {
+  Span { start: @bounds[level.start], end: @bounds[level.end] }
+}
+
+// This node, its heaviest child, that one's heaviest child, and so on down to a leaf.
+pub fn Tree.heaviest_chain(self, start: NodeId) -> List<NodeId> {
+  require start < @nodes.size
+
+  claim result[0] == start and @is_heaviest_chain(result)
+  claim not @has_children(result[result.size - 1])
+
+  var chain: List<NodeId> = [start], at = start
+  while @has_children(at) {
+    invariant @is_heaviest_chain(chain) and chain[0] == start and chain[chain.size - 1] == at
+
+    at = @bounds[at]
+    chain.push(at)
+  }
+
+  chain
+}
+
+// Each node after the first is the heaviest child of the one before.
+pub spec fn Tree.is_heaviest_chain(self, chain: [NodeId]) -> Bool {
+  chain.size > 0
+    and (every id in chain { id < @nodes.size })
+    and (every i in 1..chain.size {
+      @has_children(chain[i - 1]) and chain[i] == @children(chain[i - 1]).start
+    })
+}
+
 // The functions from a top node to this one.
 pub fn Tree.path(self, id: NodeId) -> List<FunctionId> {
   var path: List<FunctionId> = [@nodes[id].function], at = id
