@@ -28,6 +28,9 @@ None.
   Inverting again from there returns to the very same row.
 - An inverted row says how many of its samples have no caller, if only some do.
 - Zooming out keeps the current direction and function, and brings back the wider view's folds.
+- When a function's own time stops the hot path, and some of that is at a deeper level of its
+  recursion, the bottom line names it. Of several reasons to stop, it gives the first of these:
+  the last row's own time, the time spreading out, the tenth, and the costliest function passed.
 - A search ignores case and looks inside folded branches. It visits whole-name matches first, and
   then the rest, each from the heaviest row down.
 - Percentages are rounded one by one, so they may miss their sum by a little. The counts are exact,

@@ -61,16 +61,20 @@ pub fn App.show_hot_path(edit self, start: NodeId) {
   @view.outline.hot = Frozen.of(Set.of(path.steps))
   @view.outline.select(path.landing())
   @view.outline.set_open(true)
-  @notice = "Hot path: {explain(path.stop, @view.direction())}"
+  @notice = "Hot path: {explain(path.stop, @view.direction(), @names.value)}"
 }
 
-table explain(stop: Stop, direction: tree.Direction) -> Str {
-  :own_time  | :top_down => "this function's own code is its largest cost."
-  :own_time  | :inverted => "many of these samples have no caller."
-  :spreads   | :top_down => "the time spreads out here. To go on, pick a call and press P."
-  :spreads   | :inverted => "the callers spread out here. To go on, pick one and press P."
-  :dwindles  | _         => "much of the time has branched off above. P goes on from here."
-  :one_chain | _         => "from here, all of these samples have the same callers."
+fn explain(stop: Stop, direction: tree.Direction, names: [Text]) -> Text {
+  match (stop, direction) {
+    (:own_time, :top_down) => "this function's own code is its largest cost."
+    (:own_time, :inverted) => "many of these samples have no caller."
+    (:recursion(function), _) =>
+      "{names[function]} recurses, and no call here outweighs its own code."
+    (:spreads, :top_down) => "the time spreads out here. To go on, pick a call and press P."
+    (:spreads, :inverted) => "the callers spread out here. To go on, pick one and press P."
+    (:dwindles, _) => "much of the time has branched off above. P goes on from here."
+    (:one_chain, _) => "from here, all of these samples have the same callers."
+  }
 }
 
 pub fn App.clear_marks(edit self) {

@@ -1,14 +1,15 @@
 // Follows the heaviest calls to a function that's worth fixing.
 import ./own_time
-import ./profile { Samples }
+import ./profile { FunctionId, Samples }
 import ./tree { NodeId, Tree }
 
 // Why a path ends where it does.
 pub type Stop =
-  | own_time   // The function spends as much itself as in any one call.
-  | spreads    // No call stands out from the others.
-  | dwindles   // A call stands out, but it's small beside what the path has passed.
-  | one_chain  // In an inverted tree, the callers from here on are the same for every sample.
+  | own_time               // The function spends as much itself as in any one call.
+  | recursion(FunctionId)  // No call outweighs this function's own time, over its recursion.
+  | spreads                // No call stands out from the others.
+  | dwindles               // A call stands out, but it's small beside what the path has passed.
+  | one_chain              // Inverted, the callers from here on are the same for every sample.
 
 pub data HotPath { steps: List<NodeId>, stop: Stop } where steps.size > 0
 
@@ -71,11 +72,13 @@ fn follow(shown: Tree, start: NodeId) -> HotPath {
     if costs[step] > costs[costliest] { costliest = step }
 
     stop: Stop = if heaviest <= node.ending {
-      :own_time
+      recursion_of(shown, chain, costs, step) else :own_time
     } else if not stands_out(heaviest, runner_up, node.samples) {
       :spreads
-    } else if heaviest < least or heaviest <= costs[costliest] {
+    } else if heaviest < least {
       :dwindles
+    } else if heaviest <= costs[costliest] {
+      recursion_of(shown, chain, costs, costliest) else :dwindles
     } else {
       continue
     }
@@ -88,6 +91,13 @@ fn follow(shown: Tree, start: NodeId) -> HotPath {
   }
 
   HotPath { steps: chain, stop: :own_time }
+}
+
+// Blames this step's function, if some of its own time is below its first row on the chain.
+fn recursion_of(shown: Tree, chain: [NodeId], costs: [Samples], step: Size) -> Stop? {
+  function = shown.nodes[chain[step]].function
+  first = chain[..step].find_where(row => shown.nodes[row].function == function) else step
+  if costs[first] > shown.nodes[chain[first]].ending { :recursion(function) } else { none }
 }
 
 // This divides, since multiplying could overflow.

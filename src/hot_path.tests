@@ -9,6 +9,12 @@ fn hot(lines: Str, direction: Direction = :top_down) -> (Text, Stop) {
   (path.steps.map(step => parsed.names[shown.nodes[step].function]).join(";"), path.stop)
 }
 
+// The function whose recursion stopped the hot path, if one did.
+fn blamed(lines: Str) -> Text? {
+  :recursion(function) = hot(lines).1 else return none
+  profile.parse(lines.replace(",", "\n")).names[function]
+}
+
 test "it goes through wrappers to the function that does the work" {
   expect hot("m;a;b;c 90,m;d 10") == ("m;a;b;c", :own_time)
   expect hot("m;a 60,m;a;b 40") == ("m;a", :own_time)
@@ -33,7 +39,7 @@ test "it doesn't pick a side in a tie" {
 
 test "it doesn't follow a chain of calls down to a trifle" {
   expect hot("f 40,f;g 24,f;g;h 14,f;g;h;i 22") == ("f;g", :dwindles)
-  expect hot("f 40,f;f 24,f;f;f 14,f;f;f;f 22") == ("f", :dwindles)
+  expect hot("f 40,f;f 24,f;f;f 14,f;f;f;f 22") == ("f", :recursion(0))
 
   // Each level passes 1 sample to a side call, and the other 99% or so on down.
   long = List.filled_by(100, depth => "{"f;".repeat(depth + 1)}side 1").join(",")
@@ -50,11 +56,12 @@ test "it doesn't walk past a function whose own time is spread over its recursio
 test "a recursion through another function counts" {
   lines = "m;eval 20,m;eval;apply 5,m;eval;apply;eval 20,m;eval;apply;eval;apply 5,"
     + "m;eval;apply;eval;apply;eval 20,m;eval;apply;eval;apply;eval;alloc 30"
-  expect hot(lines).0 == "m;eval;apply;eval"
+  expect hot(lines).0 == "m;eval;apply;eval" and blamed(lines) == "eval"
 }
 
 test "a recursion beside the path counts" {
-  expect hot("m;walk 11,m;walk;hash 45,m;walk;left;walk 22,m;walk;right;walk 22").0 == "m;walk"
+  lines = "m;walk 11,m;walk;hash 45,m;walk;left;walk 22,m;walk;right;walk 22"
+  expect hot(lines).0 == "m;walk" and blamed(lines) == "walk"
 }
 
 test "a call has to outweigh a recursion's own time, and not just equal it" {
@@ -68,6 +75,22 @@ test "a function's time outside the branch doesn't count" {
 
 test "the largest counts don't overflow" {
   expect hot("m;x 4611686018427387904,m;y 4611686018427387903") == ("m;x", :own_time)
+}
+
+test "it names the recursion that stops it, even from another function's row" {
+  lines = "f 20,f;f 20,f;f;x 10,f;f;x;a 35,f;f;x;b 15"
+  expect hot(lines).0 == "f;f;x" and blamed(lines) == "f"
+}
+
+test "it names a recursion when one level would have been enough to stop it" {
+  expect blamed("f 60,f;f 40") == "f"
+  expect blamed("f 20,f;f 50,f;f;x 30") == "f"
+}
+
+test "a recursion doesn't take the place of another reason to stop" {
+  expect hot("f 10,f;left;f 45,f;right;f 45") == ("f", :spreads)
+  expect hot("f 20,f;f 20,f;f;x 35,f;f;x;y 25") == ("f;f;x", :own_time)
+  expect hot("m 40,m;f 1,m;f;f 28,m;f;f;x 31") == ("m;f;f", :dwindles)
 }
 
 // A line that calls one more function than the line before it, after returning from some.
@@ -125,6 +148,14 @@ test "from any row, it passes nothing costlier than where it lands, and goes as 
     }
 
     expect not model.Name.all.any(call => may_step(lines, rows, call.name))
+
+    // A function that's named was passed, costs more than its row shows, and holds back every call.
+    if path.stop is :recursion(function) {
+      row = rows.first_where(row => row.last() == parsed.names[function]) else panic("not passed")
+      cost = own_cost_of(lines, row)
+      expect cost > model.samples_where(lines, names => names == row)
+      expect model.Name.all.all(call => total_of(lines, landing + [call.name]) <= cost)
+    }
   }
 }
 

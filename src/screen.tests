@@ -93,6 +93,9 @@ test "a resize keeps the selected function on the screen" {
 test "a name can't send commands to the terminal" {
   var user = User("\x1b[2Jevil 1")
   expect user.is_on("") == "· ?[2Jevil"
+
+  user = User("\x1b[2Jevil;\x1b[2Jevil 1")
+  expect user.sees("p").contains("Hot path: ?[2Jevil recurses")
 }
 
 test "the inverted tree starts where samples landed, and its callers add up" {
@@ -157,9 +160,11 @@ test "P starts from the selected row" {
   expect user.is_on("jjjjP") == "· read"
 }
 
-test "p stops on a costly recursive function" {
+test "p stops on a costly recursive function, and names it" {
   var user = User(recursive)
   expect user.is_on("p") == "▾ walk" and user.sees("").contains("This row    total 80 ")
+  expect user.sees("").lines().last()
+    == " Hot path: walk recurses, and no call here outweighs its own code."
 }
 
 test "P and a zoom leave out the levels of a recursion that are above them" {
