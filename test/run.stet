@@ -55,6 +55,15 @@ fn browse_deep() {
   ])
 }
 
+fn follow_deep_hot_paths() {
+  browse("{"f;".repeat(199_999)}g 1\n", [("p", "g ← f ← f")])
+  browse("{List.filled_by(199_999, n => "f{n};").join("")}g 1\n", [("p", "g ← f199998")])
+
+  // The own time that stops it is 200,000 levels below where it starts.
+  deep = "main;{"f;".repeat(200_000)}"
+  browse("{deep}f 6\n{deep}g 4\n", [("p", "Hot path: f recurses")])
+}
+
 fn browse_wide() {
   browse(List.filled_by(200_000, n => "main;f{n} 1\n").join(""), [
     ("p", "the time spreads out"),
@@ -87,6 +96,7 @@ fn browse_large() {
 fn main() {
   browse("main;parse 3\n", [(" ", "▸ main")])
   browse_deep()
+  follow_deep_hot_paths()
   browse_wide()
   browse_large()
 }
