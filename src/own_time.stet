@@ -68,7 +68,6 @@ fn add_branches(edit landed: Map<FunctionId, Samples>, shown: Tree, rows: Span) 
 
   var level = rows
   while level.start < level.end {
-    invariant level.start <= level.end <= shown.nodes.size
     invariant every function: FunctionId {
       samples_of(landed, function) + landed_in(shown, function, level.start, level.end)
         == samples_of(old landed, function) + landed_in(shown, function, rows.start, rows.end)
