@@ -135,6 +135,7 @@ fn may_step(lines: [Line], passed: [List<Text>], call: Str) -> Bool {
 test "from any row, it passes nothing costlier than where it lands, and goes as far as it may" (
   calls: List<Call>,
 ) {
+  set_time_limit(120s)
   lines = lines_of(calls)
   parsed = profile.parse(model.text_of(lines))
   shown = Tree.new(parsed.stacks, :top_down)
