@@ -1,5 +1,7 @@
 // The stacks merged into a tree, either from the outermost callers down or from the functions where
 // samples landed up. Nothing here recurses, so a stack can be of any depth.
+part proofs/tree
+
 import ./profile { FunctionId, Samples, Stack }
 
 pub type Direction = top_down | inverted
@@ -16,6 +18,8 @@ pub data Node {
   // The samples whose stacks end here. From the top down, that's the function's own time. Inverted,
   // it's the samples in which the function has no caller.
   ending: Samples,
+  // The functions from a top node to this one. It takes no memory, since only proofs read it.
+  path: ProofOnly<List<FunctionId>>,
 }
 
 // The nodes are in breadth-first order. So the top nodes come first, up to `bounds[0]`, and the
@@ -24,10 +28,22 @@ pub type Tree {
   pub readonly direction: Direction,
   pub readonly nodes: List<Node>,
   bounds: List<NodeId>,
+  // The stacks that it was made from.
+  pub readonly stacks: ProofOnly<List<Stack>>,
 }
   claim @bounds.size == @nodes.size + 1
   claim @bounds[0] <= @nodes.size
   claim every id in 0..@nodes.size { id < @bounds[id] <= @bounds[id + 1] <= @nodes.size }
+
+  // A node's path is its parent's and then its own function.
+  claim every id in 0..@nodes.size { is_linked(@nodes, id) }
+  claim are_siblings(@nodes[..@bounds[0]], none, [])
+  claim every id, node in @nodes {
+    are_siblings(@nodes[@bounds[id]..@bounds[id + 1]], id, node.path)
+  }
+
+  // **Each sample is in the right row.**
+  claim every node in @nodes { has_right_samples(node, @stacks, @direction) }
 
   // **The numbers add up.**
   claim every id in 0..@nodes.size { adds_up(@nodes, @bounds, id) }
@@ -35,6 +51,53 @@ pub type Tree {
   // **The heaviest branch comes first.**
   claim is_heaviest_first(@nodes, 0, @bounds[0])
   claim every id in 0..@nodes.size { is_heaviest_first(@nodes, @bounds[id], @bounds[id + 1]) }
+
+// A stack's functions, from the end where the tree starts.
+pub spec fn Direction.in_order(self, stack: Stack) -> [FunctionId] {
+  claim result.size == stack.frames.size
+
+  match self {
+    :top_down => stack.frames.value
+    :inverted => stack.frames.value.reversed()
+  }
+}
+
+// Whether the stack belongs in the row that has this path.
+pub spec fn Direction.is_in(self, stack: Stack, path: [FunctionId]) -> Bool {
+  path.is_prefix_of(@in_order(stack))
+}
+
+pub spec fn samples_in(stacks: [Stack], direction: Direction, path: [FunctionId]) -> Int {
+  stacks.sum(stack => if direction.is_in(stack, path) { stack.samples } else { 0 })
+}
+
+pub spec fn samples_ending_in(stacks: [Stack], direction: Direction, path: [FunctionId]) -> Int {
+  stacks.sum(stack => if direction.in_order(stack) == path { stack.samples } else { 0 })
+}
+
+spec fn has_right_samples(node: Node, stacks: [Stack], direction: Direction) -> Bool {
+  node.samples > 0
+    and node.samples == samples_in(stacks, direction, node.path)
+    and node.ending == samples_ending_in(stacks, direction, node.path)
+}
+
+spec fn is_linked(nodes: [Node], id: Int) -> Bool {
+  match nodes[id].parent {
+    none => is_under(nodes[id], none, [])
+    some(parent) => parent < id and is_under(nodes[id], parent, nodes[parent].path)
+  }
+}
+
+spec fn is_under(node: Node, parent: NodeId?, above: [FunctionId]) -> Bool {
+  node.parent == parent and node.depth == above.size and node.path == above + [node.function]
+}
+
+// They have this parent, and no function has two of them.
+spec fn are_siblings(nodes: [Node], parent: NodeId?, above: [FunctionId]) -> Bool {
+  (every node in nodes { is_under(node, parent, above) }) and every j in 0..nodes.size {
+    every i in 0..j { nodes[i].function != nodes[j].function }
+  }
+}
 
 spec fn adds_up(nodes: [Node], bounds: [NodeId], id: Int) -> Bool {
   nodes[id].samples == nodes[id].ending + weight(nodes[bounds[id]..bounds[id + 1]])
@@ -55,12 +118,28 @@ spec fn is_accounted_for(node: Node, onward: [Stack]) -> Bool {
   node.samples == node.ending + onward.sum(stack => stack.samples)
 }
 
+spec fn goes_past(stack: Stack, direction: Direction, path: [FunctionId]) -> Bool {
+  direction.is_in(stack, path) and stack.frames.size > path.size
+}
+
+spec fn stacks_past(stacks: [Stack], direction: Direction, path: [FunctionId]) -> [Stack] {
+  stacks.filter(stack => goes_past(stack, direction, path))
+}
+
+// The node has all of these stacks that belong in it, and no others.
+spec fn has_its_stacks(node: Node, onward: [Stack], stacks: [Stack], direction: Direction) -> Bool {
+  has_right_samples(node, stacks, direction)
+    and identical(onward, stacks_past(stacks, direction, node.path))
+}
+
 pub fn Tree.new(stacks: [Stack], direction: Direction) -> Tree {
+  claim identical(result.stacks, stacks) and result.direction == direction
+
   // The top nodes have all of the samples between them.
   claim weight(result.nodes[..result.bounds[0]]) == stacks.sum(stack => stack.samples)
 
   var nodes = List<Node>(), waiting = List<List<Stack>>()
-  add_branches(edit nodes, edit waiting, split(stacks, direction, none, 0))
+  add_branches(edit nodes, edit waiting, split(stacks, direction, none, 0, proof_only([])))
   var bounds: List<NodeId> = [nodes.size], id: NodeId = 0
   while id < nodes.size {
     invariant id <= nodes.size == waiting.size
@@ -71,14 +150,39 @@ pub fn Tree.new(stacks: [Stack], direction: Direction) -> Tree {
     invariant every done in 0..id { adds_up(nodes, bounds, done) }
     invariant every done in 0..id { is_heaviest_first(nodes, bounds[done], bounds[done + 1]) }
     invariant every later in id..nodes.size { is_accounted_for(nodes[later], waiting[later]) }
+    invariant every at in 0..nodes.size { is_linked(nodes, at) }
+    invariant are_siblings(nodes[..bounds[0]], none, [])
+    invariant every done in 0..id {
+      are_siblings(nodes[bounds[done]..bounds[done + 1]], done, nodes[done].path)
+    }
+
+    invariant every node in nodes { has_right_samples(node, stacks, direction) }
+    invariant every later in id..nodes.size {
+      identical(waiting[later], stacks_past(stacks, direction, nodes[later].path))
+    }
 
     onward = replace(edit waiting[id], [])
-    add_branches(edit nodes, edit waiting, split(onward, direction, id, nodes[id].depth + 1))
+    branches = split(onward, direction, id, nodes[id].depth + 1, nodes[id].path)
+    prove every branch in branches {
+      has_its_stacks(branch.node, branch.onward, stacks, direction)
+    } by {
+      only_those_past_matter(stacks, direction, nodes[id].path, branch.node.function)
+    }
+
+    spec before = nodes
+    spec added = branches.map(branch => branch.node)
+    add_branches(edit nodes, edit waiting, branches)
+    prove every done in 0..id {
+      identical(nodes[bounds[done]..bounds[done + 1]], before[bounds[done]..bounds[done + 1]])
+    }
+
+    prove identical(nodes[before.size..], added)
+    prove nodes[id].samples == nodes[id].ending + weight(nodes[before.size..])
     bounds.push(nodes.size)
     id += 1
   }
 
-  Tree { direction, nodes, bounds }
+  Tree { direction, nodes, bounds, stacks: proof_only(stacks) }
 }
 
 fn add_branches(
@@ -96,7 +200,22 @@ fn add_branches(
 }
 
 // Groups the stacks by their function at this depth, the heaviest group first.
-fn split(stacks: [Stack], direction: Direction, parent: NodeId?, depth: Size) -> List<Branch> {
+fn split(
+  stacks: [Stack],
+  direction: Direction,
+  parent: NodeId?,
+  depth: Size,
+  above: ProofOnly<List<FunctionId>>,
+) -> List<Branch> {
+  proved require depth == above.size
+    and every stack in stacks { goes_past(stack, direction, above) }
+
+  claim every branch in result { is_under(branch.node, parent, above) }
+  claim every branch in result {
+    has_its_stacks(branch.node, branch.onward, stacks, direction)
+  }
+
+  claim result.all_distinct(branch => branch.node.function)
   claim result.sum(branch => branch.node.samples) == stacks.sum(stack => stack.samples)
   claim every branch in result { is_accounted_for(branch.node, branch.onward) }
   claim every i in 0..result.size {
@@ -105,7 +224,7 @@ fn split(stacks: [Stack], direction: Direction, parent: NodeId?, depth: Size) ->
 
   // Most nodes of a large tree have one stack, which isn't worth a map.
   if stacks is [only] {
-    var branch = Branch.new(direction.frame(only, depth), parent, depth)
+    var branch = Branch.new(direction.frame(only, depth), parent, depth, above)
     branch.add(only)
     return [branch]
   }
@@ -113,10 +232,31 @@ fn split(stacks: [Stack], direction: Direction, parent: NodeId?, depth: Size) ->
   var branches = List<Branch>(), positions = Map<FunctionId, Size>()
   for at, stack in stacks {
     invariant branches.sum(branch => branch.node.samples) == stacks[..at].sum(done => done.samples)
+    invariant every branch in branches {
+      is_under(branch.node, parent, above)
+        and has_its_stacks(branch.node, branch.onward, stacks[..at], direction)
+    }
+
+    invariant every i, branch in branches { positions.get(branch.node.function) == i }
+    invariant every known, i in positions {
+      i < branches.size and branches[i].node.function == known
+    }
+
+    invariant every done in stacks[..at] { positions.has(direction.in_order(done)[depth]) }
 
     function = direction.frame(stack, depth)
+    proof one_deeper(stack, direction, above)
+    proof one_more_stack(stacks, at, direction)
+    prove if not positions.has(function) {
+      samples_in(stacks[..at], direction, above + [function]) == 0
+        and samples_ending_in(stacks[..at], direction, above + [function]) == 0
+        and stacks_past(stacks[..at], direction, above + [function]).size == 0
+    } by {
+      none_in(stacks[..at], direction, above, function)
+    }
+
     position = positions.get_or_insert(function, branches.size)
-    if position == branches.size { branches.push(Branch.new(function, parent, depth)) }
+    if position == branches.size { branches.push(Branch.new(function, parent, depth, above)) }
     branches[position].add(stack)
   }
 
@@ -124,8 +264,17 @@ fn split(stacks: [Stack], direction: Direction, parent: NodeId?, depth: Size) ->
   branches
 }
 
-fn Branch.new(function: FunctionId, parent: NodeId?, depth: Size) -> Branch {
-  Branch { node: Node { function, parent, depth, samples: 0, ending: 0 }, onward: [] }
+fn Branch.new(
+  function: FunctionId,
+  parent: NodeId?,
+  depth: Size,
+  above: ProofOnly<List<FunctionId>>,
+) -> Branch {
+  spec path = above + [function]
+  Branch {
+    node: Node { function, parent, depth, samples: 0, ending: 0, path: proof_only(path) },
+    onward: [],
+  }
 }
 
 fn Branch.add(edit self, stack: Stack) {
@@ -142,6 +291,8 @@ fn Branch.add(edit self, stack: Stack) {
 
 // The function at this depth of a stack, counting from the end where the tree starts.
 pub fn Direction.frame(self, stack: Stack, depth: Size) -> FunctionId {
+  claim depth < stack.frames.size and result == @in_order(stack)[depth]
+
   match self {
     :top_down => stack.frames[depth]
     :inverted => stack.frames[stack.frames.size - 1 - depth]

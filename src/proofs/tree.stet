@@ -1,0 +1,40 @@
+// Lemmas about which stacks belong in which rows.
+part of tree
+
+// Of the rows under one that a stack goes past, it's in the one that has its next function.
+proof fn one_deeper(stack: Stack, direction: Direction, above: [FunctionId]) {
+  claim every function: FunctionId {
+    direction.is_in(stack, above + [function])
+      == (goes_past(stack, direction, above) and direction.in_order(stack)[above.size] == function)
+  }
+}
+
+proof fn one_more_stack(stacks: [Stack], at: Int, direction: Direction) {
+  require 0 <= at < stacks.size
+  claim stacks[..at + 1] == stacks[..at] + [stacks[at]]
+}
+
+proof fn none_in(stacks: [Stack], direction: Direction, above: [FunctionId], function: FunctionId) {
+  require every stack in stacks {
+    goes_past(stack, direction, above) and direction.in_order(stack)[above.size] != function
+  }
+
+  spec path = above + [function]
+  claim samples_in(stacks, direction, path) == 0
+  claim samples_ending_in(stacks, direction, path) == 0
+  claim stacks_past(stacks, direction, path).size == 0
+}
+
+// A row's stacks are all among those that go past its parent.
+proof fn only_those_past_matter(
+  stacks: [Stack],
+  direction: Direction,
+  above: [FunctionId],
+  function: FunctionId,
+) {
+  spec path = above + [function]
+  spec past = stacks_past(stacks, direction, above)
+  claim samples_in(past, direction, path) == samples_in(stacks, direction, path)
+  claim samples_ending_in(past, direction, path) == samples_ending_in(stacks, direction, path)
+  claim identical(stacks_past(past, direction, path), stacks_past(stacks, direction, path))
+}
