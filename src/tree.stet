@@ -45,6 +45,12 @@ pub type Tree {
   // **Each sample is in the right row.**
   claim every node in @nodes { has_right_samples(node, @stacks, @direction) }
 
+  // No row is missing.
+  claim has_rows_for(@nodes[..@bounds[0]], @stacks, @direction, [])
+  claim every id, node in @nodes {
+    has_rows_for(@nodes[@bounds[id]..@bounds[id + 1]], @stacks, @direction, node.path)
+  }
+
   // **The numbers add up.**
   claim every id in 0..@nodes.size { adds_up(@nodes, @bounds, id) }
 
@@ -81,6 +87,20 @@ spec fn has_right_samples(node: Node, stacks: [Stack], direction: Direction) -> 
     and node.ending == samples_ending_in(stacks, direction, node.path)
 }
 
+// Each stack that goes past the path above these siblings goes on to one of them.
+spec fn has_rows_for(
+  siblings: [Node],
+  stacks: [Stack],
+  direction: Direction,
+  above: [FunctionId],
+) -> Bool {
+  every stack in stacks {
+    if goes_past(stack, direction, above) {
+      any node in siblings { node.function == direction.in_order(stack)[above.size] }
+    }
+  }
+}
+
 spec fn is_linked(nodes: [Node], id: Int) -> Bool {
   match nodes[id].parent {
     none => is_under(nodes[id], none, [])
@@ -109,6 +129,22 @@ spec fn is_heaviest_first(nodes: [Node], start: Int, end: Int) -> Bool {
   every i in start..end {
     every j in i..end { nodes[i].samples >= nodes[j].samples }
   }
+}
+
+// No sample is lost, or shown under two top rows.
+pub proof fn each_stack_is_in_one_top_row(tree: Tree, at: Int) {
+  require 0 <= at < tree.stacks.size
+
+  spec stack = tree.stacks[at]
+  claim any id in 0..tree.bounds[0] { tree.direction.is_in(stack, tree.nodes[id].path) }
+  claim every id in 0..tree.bounds[0] {
+    every other in 0..id {
+      not (tree.direction.is_in(stack, tree.nodes[id].path)
+        and tree.direction.is_in(stack, tree.nodes[other].path))
+    }
+  }
+
+  one_deeper(stack, tree.direction, [])
 }
 
 // A node that has no children yet, and the stacks that go on past it.
@@ -156,6 +192,11 @@ pub fn Tree.new(stacks: [Stack], direction: Direction) -> Tree {
       are_siblings(nodes[bounds[done]..bounds[done + 1]], done, nodes[done].path)
     }
 
+    invariant has_rows_for(nodes[..bounds[0]], stacks, direction, [])
+    invariant every done in 0..id {
+      has_rows_for(nodes[bounds[done]..bounds[done + 1]], stacks, direction, nodes[done].path)
+    }
+
     invariant every node in nodes { has_right_samples(node, stacks, direction) }
     invariant every later in id..nodes.size {
       identical(waiting[later], stacks_past(stacks, direction, nodes[later].path))
@@ -171,6 +212,7 @@ pub fn Tree.new(stacks: [Stack], direction: Direction) -> Tree {
 
     spec before = nodes
     spec added = branches.map(branch => branch.node)
+    prove has_rows_for(added, stacks, direction, nodes[id].path)
     add_branches(edit nodes, edit waiting, branches)
     prove every done in 0..id {
       identical(nodes[bounds[done]..bounds[done + 1]], before[bounds[done]..bounds[done + 1]])
@@ -216,6 +258,7 @@ fn split(
   }
 
   claim result.all_distinct(branch => branch.node.function)
+  claim has_rows_for(result.map(branch => branch.node), stacks, direction, above)
   claim result.sum(branch => branch.node.samples) == stacks.sum(stack => stack.samples)
   claim every branch in result { is_accounted_for(branch.node, branch.onward) }
   claim every i in 0..result.size {
@@ -258,6 +301,10 @@ fn split(
     position = positions.get_or_insert(function, branches.size)
     if position == branches.size { branches.push(Branch.new(function, parent, depth, above)) }
     branches[position].add(stack)
+  }
+
+  prove every stack in stacks {
+    any branch in branches { branch.node.function == direction.in_order(stack)[depth] }
   }
 
   branches.sort_by(branch => -branch.node.samples)
@@ -308,6 +355,8 @@ pub fn Direction.opposite(self) -> Direction {
 
 // Whether the stack is one of those that the node with this path stands for.
 pub fn Direction.begins_with(self, stack: Stack, path: [FunctionId]) -> Bool {
+  claim result == @is_in(stack, path)
+
   path.size <= stack.frames.size
     and every depth in 0..path.size { @frame(stack, depth) == path[depth] }
 }
@@ -355,8 +404,13 @@ pub spec fn Tree.is_heaviest_chain(self, chain: [NodeId]) -> Bool {
 
 // The functions from a top node to this one.
 pub fn Tree.path(self, id: NodeId) -> List<FunctionId> {
+  claim id < @nodes.size and result == @nodes[id].path
+
   var path: List<FunctionId> = [@nodes[id].function], at = id
   while @nodes[at].parent is some(parent) {
+    invariant at < @nodes.size
+      and @nodes[at].path[..@nodes[at].depth] + path.reversed() == @nodes[id].path
+
     path.push(@nodes[parent].function)
     at = parent
   }
@@ -365,14 +419,31 @@ pub fn Tree.path(self, id: NodeId) -> List<FunctionId> {
   path
 }
 
+// Whether any of the stacks begins with this path.
+pub spec fn Tree.has_row(self, path: [FunctionId]) -> Bool {
+  path.size > 0 and any stack in @stacks { @direction.is_in(stack, path) }
+}
+
 // Returns the node that has this path.
 pub fn Tree.find(self, path: [FunctionId]) -> NodeId? {
+  claim if result is some(id) { id < @nodes.size and @nodes[id].path == path }
+  claim (result is not none) == @has_row(path)
+
   var found: NodeId? = none, siblings = @tops()
-  for function in path {
+  for depth, function in path {
+    invariant match found {
+      none => depth == 0 and siblings == @tops()
+      some(id) =>
+        id < @nodes.size and @nodes[id].path == path[..depth] and siblings == @children(id)
+    }
+
+    prove has_rows_for(@nodes[siblings.start..siblings.end], @stacks, @direction, path[..depth])
+    prove are_siblings(@nodes[siblings.start..siblings.end], found, path[..depth])
     offset = try @nodes[siblings.start..siblings.end].find_where(node => node.function == function)
     found = siblings.start + offset
     siblings = @children(siblings.start + offset)
   }
 
+  prove if found is not none { @has_row(path) } by { rows_have_stacks(self) }
   found
 }

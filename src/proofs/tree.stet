@@ -38,3 +38,7 @@ proof fn only_those_past_matter(
   claim samples_ending_in(past, direction, path) == samples_ending_in(stacks, direction, path)
   claim identical(stacks_past(past, direction, path), stacks_past(stacks, direction, path))
 }
+
+pub proof fn rows_have_stacks(tree: Tree) {
+  claim every node in tree.nodes { tree.has_row(node.path) }
+}
