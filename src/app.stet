@@ -58,9 +58,7 @@ pub fn App.zoom_out(edit self) {
 // Marks the hot path from this node, and selects its end with the reason for stopping in sight.
 pub fn App.show_hot_path(edit self, start: NodeId) {
   path = hot_path.find(@view.outline.tree.value, start)
-  @view.outline.hot = Frozen.of(Set.of(path.steps))
-  @view.outline.select(path.landing())
-  @view.outline.set_open(true)
+  @view.show_hot_path(path.steps)
   @notice = "Hot path: {explain(path.stop, @view.direction(), @names.value)}"
 }
 
@@ -78,7 +76,7 @@ fn explain(stop: Stop, direction: tree.Direction, names: [Text]) -> Text {
 }
 
 pub fn App.clear_marks(edit self) {
-  @view.outline.hot = Frozen.of(Set())
+  @view.clear_hot_path()
   @search = Search.new("", @names.value)
 }
 
@@ -114,7 +112,7 @@ pub fn App.go_to_match(edit self, move: Move) {
   if @search.query.is_empty() {
     @notice = "Press / to search."
   } else if @search.find(@view.outline.tree.value, move) is some(found) {
-    @view.outline.select(found.node)
+    @view.apply(:select(found.node))
     @notice = "Match {found.number.with_commas()} of {found.count.with_commas()}"
     if @prompt is none and found.count > 1 { @notice.add(". Press n for the next.") }
   } else {

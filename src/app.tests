@@ -30,7 +30,7 @@ test "any mix of zooms and inversions keeps my function, and shows the right num
   ]
   for step in steps {
     if step is :select(choice) {
-      app.view.outline.select(choice % app.view.outline.tree.nodes.size)
+      app.view.apply(:select(choice % app.view.outline.tree.nodes.size))
     }
 
     path = app.path_names(app.view.outline.selected())
@@ -77,9 +77,9 @@ fn expect_numbers(app: App, stacks: [Sampled], is_inverted: Bool) {
 
 test "zooming out comes back to the row that I've moved to" {
   var app = App.new("", profile.parse("m;a;x 5\nm;b;x 2\nm;b;y 1"))
-  app.view.outline.move_by(3)
+  app.view.apply(:move_by(3))
   app.zoom_in()
-  app.view.outline.move_by(1)
+  app.view.apply(:move_by(1))
   app.zoom_out()
   expect app.path_names(app.view.outline.selected()) == ["m", "b", "x"]
 }

@@ -14,6 +14,8 @@ pub type Outline {
   pub readonly cursor: Size = 0,
   pub readonly first_shown: Size = 0,
 } where cursor < rows.size
+  claim @is_open.size == @tree.nodes.size and every id in @rows.value { id < @tree.nodes.size }
+  claim every method { identical(@tree, old @tree) }
 
 // From the top down, a branch starts open if it has at least one in this many of the samples.
 const opening_share = 20
@@ -23,6 +25,8 @@ const scroll_margin = 4
 
 // The tree can't be empty. An inverted one starts folded, as a ranking of functions.
 pub fn Outline.new(take shown: Tree) -> Outline {
+  claim identical(result.tree.value, old shown)
+
   least = shown.nodes[..shown.tops().end].sum(node => node.samples).ceil_div(opening_share)
   is_open = shown.nodes.map(node => shown.direction is :top_down and node.samples >= least)
   rows = visible_rows(shown, is_open)
@@ -30,8 +34,12 @@ pub fn Outline.new(take shown: Tree) -> Outline {
 }
 
 fn visible_rows(shown: Tree, is_open: [Bool]) -> List<NodeId> {
+  claim every id in result { id < is_open.size }
+
   var rows = List<NodeId>()
   walk(shown, shown.tops(), id => {
+    invariant every row in rows { row < is_open.size }
+
     rows.push(id)
     is_open[id]
   })
@@ -60,6 +68,20 @@ pub fn Outline.shown_rows(self, height: Size) -> [NodeId] {
   @rows.value[@first_shown..].first_items(height)
 }
 
+// What a key can do to the cursor and the folds.
+pub type Action = move_by(Int) | select(NodeId) | step_in | step_out | toggle | set_all_open(Bool)
+
+pub fn Outline.apply(edit self, action: Action) {
+  match action {
+    :move_by(rows) => @move_by(rows)
+    :select(id) => @select(id)
+    :step_in => @step_in()
+    :step_out => @step_out()
+    :toggle => @toggle()
+    :set_all_open(opens) => @set_all_open(opens)
+  }
+}
+
 // Selects a node, and opens the branches that hide it.
 pub fn Outline.select(edit self, id: NodeId) {
   claim @selected() == id
@@ -78,19 +100,21 @@ pub fn Outline.select(edit self, id: NodeId) {
 }
 
 // Moves down, or up if `rows` is negative, and stops at either end.
-pub fn Outline.move_by(edit self, rows: Int) { @cursor = (@cursor + rows).clamp(0, @rows.size - 1) }
+fn Outline.move_by(edit self, rows: Int) { @cursor = (@cursor + rows).clamp(0, @rows.size - 1) }
 
 // Opens or folds the selected branch. What's open inside it is kept for when it reopens.
 pub fn Outline.set_open(edit self, opens: Bool) {
+  claim @selected() == (old self).selected()
+
   id = @selected()
   @is_open.edit_value(is_open => is_open[id] = opens)
   @select(id)
 }
 
-pub fn Outline.toggle(edit self) { @set_open(not @is_open[@selected()]) }
+fn Outline.toggle(edit self) { @set_open(not @is_open[@selected()]) }
 
 // Opens or folds the selected branch and every branch inside it.
-pub fn Outline.set_all_open(edit self, opens: Bool) {
+fn Outline.set_all_open(edit self, opens: Bool) {
   id = @selected()
   @is_open.edit_value(is_open => walk(@tree.value, Span { start: id, end: id + 1 }, inner => {
     is_open[inner] = opens
@@ -101,13 +125,13 @@ pub fn Outline.set_all_open(edit self, opens: Bool) {
 }
 
 // Opens the selected branch, or if it's open already, goes to its heaviest child.
-pub fn Outline.step_in(edit self) {
+fn Outline.step_in(edit self) {
   if not @tree.has_children(@selected()) { return }
   if @is_open[@selected()] { @move_by(1) } else { @set_open(true) }
 }
 
 // Folds the selected branch, or if there's nothing to fold, goes to its parent.
-pub fn Outline.step_out(edit self) {
+fn Outline.step_out(edit self) {
   if @tree.has_children(@selected()) and @is_open[@selected()] {
     @set_open(false)
   } else if @selected_node().parent is some(parent) {

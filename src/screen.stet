@@ -5,7 +5,6 @@ import extra/tui { Key, Style }
 import ./app { App }
 import ./figures
 import ./help
-import ./outline { Outline }
 import ./profile { Samples }
 import ./rows
 import ./view { View }
@@ -25,8 +24,8 @@ pub fn show(edit app: App) {
     if height >= 5 { title_bar(app, width) }
     ui.with_size((_, tree_height) => {
       page = rows.page_size(tree_height)
-      if app.prompt is none { handle_moves(edit app.view.outline, page) }
-      app.view.outline.scroll_to_cursor(page)
+      if app.prompt is none { handle_moves(edit app.view, page) }
+      app.view.scroll_to_cursor(page)
       ui.canvas((edit frame) => rows.draw(edit frame, app))
     })
 
@@ -56,18 +55,18 @@ fn is_typed(char: Char) -> Bool { ui.is_pressed(:char(char)) }
 
 fn is_either(key: Key, char: Char) -> Bool { ui.is_pressed(key) or is_typed(char) }
 
-fn handle_moves(edit outline: Outline, page: Size) {
-  if is_either(:up, 'k') { outline.move_by(-1) }
-  if is_either(:down, 'j') { outline.move_by(1) }
-  if is_either(:home, 'g') { outline.move_by(-outline.rows.size) }
-  if is_either(:end, 'G') { outline.move_by(outline.rows.size) }
-  if ui.is_pressed(:page_up) { outline.move_by(-page) }
-  if ui.is_pressed(:page_down) { outline.move_by(page) }
-  if is_either(:left, 'h') { outline.step_out() }
-  if is_either(:right, 'l') { outline.step_in() }
-  if is_either(:enter, ' ') { outline.toggle() }
-  if is_typed('e') { outline.set_all_open(true) }
-  if is_typed('c') { outline.set_all_open(false) }
+fn handle_moves(edit view: View, page: Size) {
+  if is_either(:up, 'k') { view.apply(:move_by(-1)) }
+  if is_either(:down, 'j') { view.apply(:move_by(1)) }
+  if is_either(:home, 'g') { view.apply(:move_by(-view.outline.rows.size)) }
+  if is_either(:end, 'G') { view.apply(:move_by(view.outline.rows.size)) }
+  if ui.is_pressed(:page_up) { view.apply(:move_by(-page)) }
+  if ui.is_pressed(:page_down) { view.apply(:move_by(page)) }
+  if is_either(:left, 'h') { view.apply(:step_out) }
+  if is_either(:right, 'l') { view.apply(:step_in) }
+  if is_either(:enter, ' ') { view.apply(:toggle) }
+  if is_typed('e') { view.apply(:set_all_open(true)) }
+  if is_typed('c') { view.apply(:set_all_open(false)) }
 }
 
 fn title_bar(app: App, width: Size) {

@@ -53,11 +53,17 @@ pub fn measure(stacks: [Stack], function_count: Size) -> List<Time> {
   times
 }
 
-spec fn total_of(stacks: [Stack], function: Int) -> Int {
+pub spec fn are_times_of(times: [Time], stacks: [Stack]) -> Bool {
+  every function, time in times {
+    time.total == total_of(stacks, function) and time.own == own_of(stacks, function)
+  }
+}
+
+pub spec fn total_of(stacks: [Stack], function: Int) -> Int {
   stacks.sum(stack => if is_among(stack.frames.value, function) { stack.samples } else { 0 })
 }
 
-spec fn own_of(stacks: [Stack], function: Int) -> Int {
+pub spec fn own_of(stacks: [Stack], function: Int) -> Int {
   stacks.sum(stack => if stack.frames[stack.frames.size - 1] == function {
     stack.samples
   } else {

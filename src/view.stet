@@ -1,6 +1,6 @@
 // A set of samples, with its functions' times and its tree in each direction. Zooming makes a new
 // View from the samples of one branch, so a zoomed view works just like the whole profile's.
-import ./outline { Outline }
+import ./outline { Action, Outline }
 import ./profile { FunctionId, Samples, Stack }
 import ./times { Time }
 import ./tree { Direction, NodeId, Tree }
@@ -8,16 +8,27 @@ import ./tree { Direction, NodeId, Tree }
 pub type View {
   pub readonly samples: Samples,
   pub readonly times: Frozen<List<Time>>,
-  pub outline: Outline,
-  stacks: Frozen<List<Stack>>,
+  pub readonly outline: Outline,
+  pub readonly stacks: Frozen<List<Stack>>,
   // The other direction. It isn't built until it's asked for, since it can be far larger.
   hidden: Outline? = none,
   // Where the last inversion put the cursor.
   arrived_at: NodeId? = none,
 }
+  // **Every number in a view is about the same samples,** in both directions.
+  claim @samples == @stacks.value.sum(stack => stack.samples)
+  claim times.are_times_of(@times.value, @stacks.value)
+  claim identical(@outline.tree.stacks, @stacks.value)
+  claim if @hidden is some(other) {
+    identical(other.tree.stacks, @stacks.value) and other.tree.direction != @outline.tree.direction
+  }
+
+  claim every method { identical(@stacks, old @stacks) }
 
 // There has to be at least one stack.
 pub fn View.new(take stacks: List<Stack>, function_count: Size, direction: Direction) -> View {
+  claim identical(result.stacks.value, old stacks) and result.direction() == direction
+
   View {
     samples: profile.count_samples(stacks),
     times: Frozen.of(times.measure(stacks, function_count)),
@@ -33,6 +44,17 @@ pub fn View.direction(self) -> Direction { @outline.tree.direction }
 // Returns a row's total and own time. In an inverted tree, the rows under a function divide its own
 // time among its callers, so they have no total.
 pub fn View.row_times(self, id: NodeId) -> (Samples?, Samples) {
+  spec path = @outline.tree.nodes[id].path
+  spec through = tree.samples_in(@stacks.value, @direction(), path)
+  claim if @direction() is :top_down {
+    result.0 == through and result.1 == tree.samples_ending_in(@stacks.value, :top_down, path)
+  } else if path.size == 1 {
+    result.0 == times.total_of(@stacks.value, path[0])
+      and result.1 == times.own_of(@stacks.value, path[0])
+  } else {
+    result.0 is none and result.1 == through
+  }
+
   node = @outline.tree.nodes[id]
   match @direction() {
     :top_down => (node.samples, node.ending)
@@ -40,6 +62,21 @@ pub fn View.row_times(self, id: NodeId) -> (Samples?, Samples) {
     :inverted => (none, node.samples)
   }
 }
+
+pub fn View.apply(edit self, action: Action) { @outline.apply(action) }
+
+pub fn View.scroll_to_cursor(edit self, height: Size) { @outline.scroll_to_cursor(height) }
+
+// Marks these rows as the hot path, and opens the last of them.
+pub fn View.show_hot_path(edit self, steps: [NodeId]) {
+  claim @outline.selected() == steps[steps.size - 1]
+
+  @outline.hot = Frozen.of(Set.of(steps))
+  @outline.select(steps[steps.size - 1])
+  @outline.set_open(true)
+}
+
+pub fn View.clear_hot_path(edit self) { @outline.hot = Frozen.of(Set()) }
 
 // Turns the tree over, and stays on the same function. Doing it twice comes back to the same row.
 pub fn View.invert(edit self) {
@@ -54,6 +91,8 @@ pub fn View.invert(edit self) {
 }
 
 fn View.take_hidden(edit self) -> Outline {
+  claim identical(result.tree.stacks, @stacks.value) and result.tree.direction != @direction()
+
   @hidden.take() else Outline.new(Tree.new(@stacks.value, @direction().opposite()))
 }
 
