@@ -23,6 +23,13 @@ pub type View {
     identical(other.tree.stacks, @stacks.value) and other.tree.direction != @outline.tree.direction
   }
 
+  // Until the cursor moves, the other direction is still on the same function.
+  claim if @arrived_at is some(id) {
+    id < @outline.tree.nodes.size
+      and @hidden is some(other)
+      and other.selected_node().function == @outline.tree.nodes[id].function
+  }
+
   claim every method { identical(@stacks, old @stacks) }
 
 // There has to be at least one stack.
@@ -80,8 +87,20 @@ pub fn View.clear_hot_path(edit self) { @outline.hot = Frozen.of(Set()) }
 
 // Turns the tree over, and stays on the same function. Doing it twice comes back to the same row.
 pub fn View.invert(edit self) {
+  // **Inverting keeps me on my function.**
+  claim @selected_function() == (old self).selected_function()
+  claim @direction() != (old self).direction()
+
+  // The row that it leaves is kept, and it goes back there if the cursor hasn't moved.
+  claim @arrived_at == @outline.selected()
+  claim @hidden is some(left) and left.selected() == (old self).outline.selected()
+  claim if old @arrived_at == (old self).outline.selected() and old @hidden is some(left) {
+    @outline.selected() == left.selected()
+  }
+
+  has_moved = @arrived_at != @outline.selected()
   var other = @take_hidden()
-  if @arrived_at != @outline.selected() {
+  if has_moved {
     other.select(@counterpart(other.tree.value))
     if other.tree.direction is :inverted { other.set_open(true) }
   }
@@ -92,26 +111,47 @@ pub fn View.invert(edit self) {
 
 fn View.take_hidden(edit self) -> Outline {
   claim identical(result.tree.stacks, @stacks.value) and result.tree.direction != @direction()
+  claim if old @hidden is some(kept) { identical(result, kept) }
+  claim identical(self, View { ..old self, hidden: none, arrived_at: none })
 
+  @arrived_at = none
   @hidden.take() else Outline.new(Tree.new(@stacks.value, @direction().opposite()))
 }
 
 // Chooses one of the selected function's nodes in the tree of the other direction.
 fn View.counterpart(self, other: Tree) -> NodeId {
+  proved require identical(other.stacks, @stacks.value) and other.direction != @direction()
+
+  claim result < other.nodes.size and other.nodes[result].function == @selected_function()
+
   // A top row of an inverted tree has all of the function's own time, and leads to its callers.
   if other.direction is :inverted and other.find([@selected_function()]) is some(top) { return top }
 
   // Otherwise, it's the node that has the most samples in common with the selected one.
   path = @outline.selected_path()
   var in_common = Map<List<FunctionId>, Samples>()
-  for stack in @stacks.value {
+  for at, stack in @stacks.value {
+    invariant every found, _ in in_common {
+      other.has_row(found) and found[found.size - 1] == @selected_function()
+    }
+
+    invariant if any done in @stacks.value[..at] { @direction().is_in(done, path) } {
+      in_common.size > 0
+    }
+
     if not @direction().begins_with(stack, path) { continue }
     size = stack.frames.size - path.size + 1
     other_path = List.filled_by(size, depth => other.direction.frame(stack, depth))
+    prove other.direction.is_in(stack, other_path)
+    prove other_path[size - 1] == @selected_function()
     in_common.get_or_insert(other_path, 0) += stack.samples
   }
 
   paths = in_common.entry_list()
+
+  // Neither of these lookups can fail.
+  prove paths.size > 0 by { tree.rows_have_stacks(@outline.tree.value) }
+  prove every entry in paths { other.has_row(entry.key) }
   best = paths.max_by(entry => entry.value) else panic("every node has a stack")
   other.find(best.key) else panic("both trees have the same stacks")
 }
@@ -147,7 +187,6 @@ pub fn View.return_from(edit self, inner: View) {
   if inner.direction() != @direction() {
     other = @take_hidden()
     @hidden = replace(edit @outline, other)
-    @arrived_at = none
   }
 
   @select_path(callers + inner.outline.selected_path())

@@ -61,3 +61,41 @@ test "inverting stays on the function, from any row" (
     expect view.selected_function() == function and view.direction() != direction
   }
 }
+
+// The samples that are in this row of one tree, and whose stacks lead to that row of the other.
+fn samples_in_common(lines: [Line], from: Direction, row: [Text], other_row: [Text]) -> Int {
+  model.samples_where(lines, names => {
+    in_order = if from is :inverted { names.reversed() } else { copy names }
+    in_order == row + other_row.reversed()[1..]
+  })
+}
+
+fn View.row_names(self, parsed: Profile, id: NodeId) -> List<Text> {
+  @outline.tree.path(id).map(function => parsed.names[function])
+}
+
+test "inverting goes to the function's top row, or else to its row with the most in common" (
+  first: Line,
+  rest: List<Line>,
+  from: Direction,
+  choice: u8,
+) {
+  lines: List<Line> = [first] + rest
+  parsed = profile.parse(model.text_of(lines))
+  var view = View.new(parsed.stacks, parsed.names.size, from)
+  view.apply(:select(choice % view.outline.tree.nodes.size))
+  row = view.row_names(parsed, view.outline.selected())
+  name = row[row.size - 1]
+
+  view.invert()
+  arrival = view.row_names(parsed, view.outline.selected())
+  if from is :top_down and model.samples_where(lines, names => names.last() == name) > 0 {
+    expect arrival == [name]
+  } else {
+    in_common = samples_in_common(lines, from, row, arrival)
+    for id in 0..view.outline.tree.nodes.size {
+      rival = view.row_names(parsed, id)
+      expect rival.last() != name or samples_in_common(lines, from, row, rival) <= in_common
+    }
+  }
+}
