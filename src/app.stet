@@ -36,6 +36,13 @@ pub fn App.selected_name(self) -> Str { @names[@view.selected_function()] }
 pub fn App.all_samples(self) -> Samples { @wider.first()?.samples else @view.samples }
 
 pub fn App.zoom_in(edit self) {
+  claim @view.is_on_function_of(old @view)
+  claim (old @view).has_in_branch(@view.stacks.value)
+  claim identical(
+    @wider,
+    if (old @view).is_filled_by_branch() { old @wider } else { old @wider + [old @view] },
+  )
+
   if @view.is_filled_by_branch() {
     @notice = "This branch already fills the view."
     return
@@ -46,6 +53,14 @@ pub fn App.zoom_in(edit self) {
 }
 
 pub fn App.zoom_out(edit self) {
+  claim @view.is_on_function_of(old @view)
+  claim if (old @wider).last() is some(outer) {
+    identical(@view.stacks, outer.stacks)
+      and identical(@wider, (old @wider)[..(old @wider).size - 1])
+  } else {
+    identical(@view, old @view) and @wider.is_empty()
+  }
+
   var outer = @wider.pop() else {
     @notice = "This is the whole profile."
     return

@@ -48,6 +48,11 @@ pub fn View.selected_function(self) -> FunctionId { @outline.selected_node().fun
 
 pub fn View.direction(self) -> Direction { @outline.tree.direction }
 
+// Whether it's on the same function as the other view, in the same direction.
+pub spec fn View.is_on_function_of(self, other: View) -> Bool {
+  @selected_function() == other.selected_function() and @direction() == other.direction()
+}
+
 // Returns a row's total and own time. In an inverted tree, the rows under a function divide its own
 // time among its callers, so they have no total.
 pub fn View.row_times(self, id: NodeId) -> (Samples?, Samples) {
@@ -160,6 +165,13 @@ fn View.counterpart(self, other: Tree) -> NodeId {
 // that function becomes the root. An inverted branch keeps the rows above it, since those say where
 // its samples landed.
 pub fn View.zoomed(self) -> View {
+  // **A zoom keeps the right samples,** and keeps me on my function.
+  claim @has_in_branch(result.stacks.value)
+  claim result.is_on_function_of(self)
+
+  // The row that I was on has as many samples as it had, and they're now all that there are.
+  claim result.outline.selected_node().samples == result.samples == @outline.selected_node().samples
+
   path = @outline.selected_path()
   left_out = @callers_outside_branch().size
   stacks = @stacks.value.filter(stack => @direction().begins_with(stack, path)).map(stack => {
@@ -170,19 +182,44 @@ pub fn View.zoomed(self) -> View {
     }
   })
 
+  spec kept = @stacks.value.filter(stack => @direction().is_in(stack, path))
+  prove @has_in_branch(stacks)
+  prove stacks.sum(stack => stack.samples) == kept.sum(stack => stack.samples)
+  prove every stack in stacks { @direction().is_in(stack, path[left_out..]) }
   var inner = View.new(stacks, @times.size, @direction())
+
+  // This lookup can't fail.
+  prove inner.outline.tree.has_row(path[left_out..])
   inner.select_path(path[left_out..])
   inner.outline.set_open(true)
   inner
 }
 
+// Whether these are the stacks of the selected row, in order and with their counts. From the top
+// down, each has lost the callers above that row.
+pub spec fn View.has_in_branch(self, stacks: [Stack]) -> Bool {
+  path = @outline.selected_node().path
+  kept = @stacks.value.filter(stack => @direction().is_in(stack, path))
+  callers = if @direction() is :top_down { path[..path.size - 1] } else { [] }
+  stacks.size == kept.size and every i in 0..kept.size {
+    stacks[i].samples == kept[i].samples
+      and callers + stacks[i].frames.value == kept[i].frames.value
+  }
+}
+
 // Whether zooming would show the same stacks again.
 pub fn View.is_filled_by_branch(self) -> Bool {
+  claim if result { @has_in_branch(@stacks.value) }
+
+  spec path = @outline.selected_node().path
+  proof tree.only_all_stacks_have_all_samples(@stacks.value, @direction(), path)
   @outline.selected_node().samples == @samples and @callers_outside_branch().is_empty()
 }
 
 // Comes back from the view that `zoomed` returned, and takes over its direction and its function.
 pub fn View.return_from(edit self, inner: View) {
+  claim @is_on_function_of(inner)
+
   callers = if inner.direction() is :top_down { @callers_outside_branch() } else { [] }
   if inner.direction() != @direction() {
     other = @take_hidden()
@@ -202,5 +239,7 @@ fn View.callers_outside_branch(self) -> List<FunctionId> {
 }
 
 fn View.select_path(edit self, path: [FunctionId]) {
+  claim @outline.selected_node().path == path and @direction() == (old self).direction()
+
   @outline.select(@outline.tree.find(path) else panic("the path is from one of this view's stacks"))
 }

@@ -42,3 +42,15 @@ proof fn only_those_past_matter(
 pub proof fn rows_have_stacks(tree: Tree) {
   claim every node in tree.nodes { tree.has_row(node.path) }
 }
+
+// Every stack has some samples, so a row that lacks one of them is lighter than the whole.
+pub proof fn only_all_stacks_have_all_samples(
+  stacks: [Stack],
+  direction: Direction,
+  path: [FunctionId],
+) {
+  claim samples_in(stacks, direction, path) <= stacks.sum(stack => stack.samples)
+  claim if samples_in(stacks, direction, path) == stacks.sum(stack => stack.samples) {
+    every stack in stacks { direction.is_in(stack, path) }
+  }
+}
