@@ -23,12 +23,18 @@ pub data Prompt { text: Text = "", view_before: View, search_before: Search }
 
 // The profile has to have some samples.
 pub fn App.new(title: Str, loaded: Profile) -> App {
+  claim result.shows_all_of(loaded)
+
   App {
     title,
     names: Frozen.of(loaded.names),
     view: View.new(loaded.stacks, loaded.names.size, :top_down),
     search: Search.new("", loaded.names),
   }
+}
+
+pub spec fn App.shows_all_of(self, loaded: Profile) -> Bool {
+  identical(@view.stacks.value, loaded.stacks) and @names.value == loaded.names and @wider.size == 0
 }
 
 pub fn App.selected_name(self) -> Str { @names[@view.selected_function()] }

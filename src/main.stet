@@ -9,6 +9,7 @@ import terminal
 import extra/term_ui as ui
 import ./app { App }
 import ./demo
+import ./folded
 import ./profile
 import ./screen
 
@@ -42,6 +43,19 @@ fn run_on_screen(edit app: App) -> ui.Ending {
 type Failure { message: LogLine }
 
 fn open(file: cli.File) -> App {
+  // It shows all that the file holds, and only refuses one that's invalid or has no samples.
+  claim if succeeds {
+    any io.read(from, _) returned contents {
+      from == file.path() and profile.parse(contents) returns whole and result.shows_all_of(whole)
+    }
+  }
+
+  claim every io.read(_, _) returned contents {
+    succeeds
+      == (folded.can_be_read(folded.lines_in(contents))
+        and folded.samples_on(folded.lines_in(contents)) > 0)
+  }
+
   text = io.read(file.path()) catch e { fail Failure { message: "{e}" } }
   loaded = profile.parse(text) catch bad {
     fail Failure { message: "{file}, line {bad.number}: {bad.problem.message}" }
