@@ -11,13 +11,19 @@ spec fn gap_in(line: [u8]) -> Int? { content_of(line).find_last_where(byte => by
 
 pub spec fn is_blank(line: [u8]) -> Bool { content_of(line).size == 0 }
 
+pub spec fn has_lone_return(line: [u8]) -> Bool {
+  content_of(line).trim_start_chars(spaces).has('\r')
+}
+
 pub spec fn lacks_count(line: [u8]) -> Bool { not is_blank(line) and gap_in(line) is none }
 
 pub spec fn has_bad_count(line: [u8]) -> Bool {
   gap_in(line) is some(gap) and any byte in content_of(line)[gap + 1..] { not '0' <= byte <= '9' }
 }
 
-pub spec fn is_valid(line: [u8]) -> Bool { not lacks_count(line) and not has_bad_count(line) }
+pub spec fn is_valid(line: [u8]) -> Bool {
+  not (has_lone_return(line) or lacks_count(line) or has_bad_count(line))
+}
 
 // The count on a valid line, however large it is.
 pub spec fn count_on(line: [u8]) -> Int {

@@ -47,6 +47,7 @@ spec fn are_spelled(frames: [FunctionId], spellings: [List<u8>], names: [List<u8
 }
 
 pub table Problem  | message: LogLine {
+  lone_return      | "it has a CR in the middle, but lines have to end in LF or CR LF"
   no_count         | "expected function names and then a count, as in main;parse;read 12"
   bad_count        | "the count at the end isn't a whole number of 0 or more"
   too_many_samples | "the counts add up to more than 9,223,372,036,854,775,807"
@@ -92,6 +93,7 @@ pub fn parse(text: [u8]) -> Profile {
 
 // What's wrong with a line that can't be read.
 spec fn problem_with(line: [u8]) -> Problem {
+  if folded.has_lone_return(line) { return :lone_return }
   if folded.lacks_count(line) { return :no_count }
   if folded.has_bad_count(line) { :bad_count } else { :too_many_samples }
 }
@@ -108,6 +110,9 @@ pub fn Profile.add_line(edit self, line: [u8]) {
 
   content = line.trim_end()
   if content.is_empty() { return }
+
+  // These would be several lines, and all of their counts but the last would pass for names.
+  if content.trim_start().has('\r') { fail Problem.lone_return }
 
   gap = content.find_last_where(byte => byte is ' ' | '\t') else fail Problem.no_count
   digits = content[gap + 1..]

@@ -34,6 +34,15 @@ test "a bad line is refused by its number" {
   expect parse("a {each("-1", "+1", "1.5", "x", "1e3")}") fails BadLine { problem: :bad_count, .. }
 }
 
+test "lines that end in a lone CR are refused, and not read as one line" {
+  expect parse("a 1\nmain;parse 30\rmain;render 2\r") fails BadLine {
+    number: 2,
+    problem: :lone_return,
+  }
+
+  expect lines_of("a 1\n\rb 2\r\r\n") == [("a", 1), ("b", 2)]
+}
+
 test "counts are refused only when they don't fit" {
   expect parse("a 9223372036854775806\nb 1").samples == Int.max_value()
   expect parse("a 9223372036854775807\nb 1") fails BadLine { number: 2, problem: :too_many_samples }
