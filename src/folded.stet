@@ -1,6 +1,10 @@
 // What the text of a profile means. Only claims use this, and it shares no code with the reader.
 
-pub spec fn lines_in(text: [u8]) -> List<List<u8>> { text.parts('\n') }
+// A UTF-8 byte-order mark isn't part of the first line.
+pub spec fn lines_in(text: [u8]) -> List<List<u8>> {
+  has_mark = text.size >= 3 and text[..3] == [0xef, 0xbb, 0xbf]
+  if has_mark { text[3..].parts('\n') } else { text.parts('\n') }
+}
 
 const spaces = ascii_set(" \t\n\r\x0c")
 

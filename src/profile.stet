@@ -57,6 +57,10 @@ pub data BadLine { number: Int, problem: Problem }
 
 pub fn Profile.new() -> Profile { Profile {} }
 
+// Some editors put this at the start of a file. It can't be seen, so as part of the first name it
+// would split that function in two.
+const byte_order_mark = "\u{feff}"
+
 pub fn parse(text: [u8]) -> Profile {
   spec lines = folded.lines_in(text)
 
@@ -77,7 +81,7 @@ pub fn parse(text: [u8]) -> Profile {
   }
 
   var profile = Profile.new(), number = 0
-  for line in text.split('\n') {
+  for line in (text.strip_prefix(byte_order_mark) else text).split('\n') {
     invariant 0 <= number <= lines.size and _rest.remaining() == lines[number..]
     invariant folded.can_be_read(lines[..number])
       and profile.samples == folded.samples_on(lines[..number])

@@ -19,6 +19,11 @@ test "blank lines, CR LF, tabs and spaces around names don't matter" {
   expect lines_of("\r\n a ; b \t 5 \r\n\n") == [("a>b", 5)]
 }
 
+test "a byte-order mark isn't part of the first name" {
+  expect parse("\u{feff}main 1\nmain 2").names == ["main"]
+  expect lines_of("\u{feff}\r\nmain 2") == [("main", 2)]
+}
+
 test "samples with no name are kept" {
   expect lines_of("a;;b 1\n 2") == [("a>(unnamed)>b", 1), ("(unnamed)", 2)]
 }
