@@ -18,7 +18,27 @@ pub fn HotPath.landing(self) -> NodeId { @steps[@steps.size - 1] }
 pub fn find(shown: Tree, start: NodeId) -> HotPath {
   claim if shown.direction is :top_down { result == follow(shown, start) }
 
+  // **It passes nothing costlier than where it lands,** going by the stacks themselves.
+  claim if shown.direction is :top_down {
+    every row in result.steps[..result.steps.size - 1] {
+      own_time.in_branch(shown.stacks, shown.nodes[row].path)
+        < tree.samples_in(shown.stacks, :top_down, shown.nodes[result.landing()].path)
+    }
+  }
+
   path = follow(shown, start)
+  prove if shown.direction is :top_down {
+    every row in path.steps {
+      cost_of(shown, row) == own_time.in_branch(shown.stacks, shown.nodes[row].path)
+    }
+  } by {
+    prove every row in path.steps {
+      cost_of(shown, row) == own_time.in_branch(shown.stacks, shown.nodes[row].path)
+    } by {
+      own_time.agrees_with_stacks(shown, row)
+    }
+  }
+
   if shown.direction is :top_down or shown.has_children(path.landing()) { return path }
 
   // Callers that never spread out lead to main, which tells nobody anything. So this goes back to
@@ -31,7 +51,7 @@ pub fn find(shown: Tree, start: NodeId) -> HotPath {
 fn follow(shown: Tree, start: NodeId) -> HotPath {
   require start < shown.nodes.size
 
-  claim result.steps[0] == start
+  claim result.steps[0] == start and shown.is_heaviest_chain(result.steps)
 
   // It takes only a call that stands out from the others, and none is heavier.
   claim every i in 1..result.steps.size {

@@ -1,6 +1,6 @@
 // What a function costs by itself in a branch of a top-down tree. A row's `ending` isn't that,
 // since a recursion spreads the function's own time over many rows.
-import ./profile { FunctionId, Samples }
+import ./profile { FunctionId, Samples, Stack }
 import ./tree { Node, NodeId, Span, Tree }
 
 // The samples that landed in the function, in the rows from `start` up to `end` or anywhere under
@@ -15,6 +15,37 @@ pub spec fn landed_in(shown: Tree, function: Int, start: Int, end: Int) -> Int {
   here = if node.function == function { node.ending } else { 0 }
   under = landed_in(shown, function, calls.start, calls.end)
   here + under + landed_in(shown, function, start + 1, end)
+}
+
+// The samples whose stacks begin with this path, and that landed in the path's last function.
+pub spec fn in_branch(stacks: [Stack], path: [FunctionId]) -> Int {
+  stacks.sum(
+    stack => if path.is_prefix_of(stack.frames.value) and stack.frames.value.last() == path.last() {
+      stack.samples
+    } else {
+      0
+    }
+  )
+}
+
+// What the rows say that a function costs in a branch is what the stacks say.
+pub proof fn agrees_with_stacks(shown: Tree, row: NodeId) {
+  require shown.direction is :top_down and row < shown.nodes.size
+
+  spec node = shown.nodes[row]
+  claim landed_in(shown, node.function, row, row + 1) == in_branch(shown.stacks, node.path)
+
+  by_stacks(shown, node.function, row, row + 1)
+  sum_same(
+    shown.stacks,
+    stack => share_of(shown, stack, node.function, row, row + 1),
+    stack => if node.path.is_prefix_of(stack.frames.value)
+        and stack.frames.value.last() == node.path.last() {
+      stack.samples
+    } else {
+      0
+    },
+  )
 }
 
 // Returns what each row's function costs by itself in that row's branch. It works from the leaf up,
@@ -135,4 +166,58 @@ proof fn side_by_side(shown: Tree, start: Int, middle: Int, end: Int) {
   }
 
   if start < middle { side_by_side(shown, start + 1, middle, end) }
+}
+
+// What one stack adds to `landed_in`.
+spec fn share_of(shown: Tree, stack: Stack, function: Int, start: Int, end: Int) -> Int {
+  has_landed = stack.frames[stack.frames.size - 1] == function
+  if has_landed and shown.is_in_any(stack, start, end) { stack.samples } else { 0 }
+}
+
+proof fn by_stacks(shown: Tree, function: Int, start: Int, end: Int) {
+  require shown.direction is :top_down and 0 <= start <= end <= shown.nodes.size
+  require shown.are_apart(start, end)
+  decreases shown.nodes.size - start
+
+  claim landed_in(shown, function, start, end)
+    == shown.stacks.sum(stack => share_of(shown, stack, function, start, end))
+
+  if start < end {
+    node = shown.nodes[start]
+    calls = shown.children(start)
+    tree.ends_or_goes_on(shown, start)
+    by_stacks(shown, function, calls.start, calls.end)
+    by_stacks(shown, function, start + 1, end)
+    sum_of_three(
+      shown.stacks,
+      stack => share_of(shown, stack, function, start, end),
+      stack => if node.function == function and stack.frames.value == node.path {
+        stack.samples
+      } else {
+        0
+      },
+      stack => share_of(shown, stack, function, calls.start, calls.end),
+      stack => share_of(shown, stack, function, start + 1, end),
+    )
+    prove node.ending == tree.samples_ending_in(shown.stacks, :top_down, node.path)
+    prove shown.stacks.sum(
+      stack => if node.function == function and stack.frames.value == node.path {
+        stack.samples
+      } else {
+        0
+      }
+    ) == if node.function == function { node.ending } else { 0 }
+  }
+}
+
+proof fn sum_of_three(
+  stacks: [Stack],
+  whole: fn(Stack) -> Int,
+  first: fn(Stack) -> Int,
+  second: fn(Stack) -> Int,
+  third: fn(Stack) -> Int,
+) {
+  require every stack in stacks { whole(stack) == first(stack) + second(stack) + third(stack) }
+
+  claim stacks.sum(whole) == stacks.sum(first) + stacks.sum(second) + stacks.sum(third)
 }

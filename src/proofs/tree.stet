@@ -54,3 +54,47 @@ pub proof fn only_all_stacks_have_all_samples(
     every stack in stacks { direction.is_in(stack, path) }
   }
 }
+
+// Whether the stack is in one of the rows from `start` up to `end`.
+pub spec fn Tree.is_in_any(self, stack: Stack, start: Int, end: Int) -> Bool {
+  any id in start..end {
+    0 <= id < @nodes.size and @direction.is_in(stack, @nodes[id].path)
+  }
+}
+
+// Whether no stack is in two of these rows.
+pub spec fn Tree.are_apart(self, start: Int, end: Int) -> Bool {
+  every stack in @stacks {
+    every id in start..end {
+      not (@is_in_any(stack, id, id + 1) and @is_in_any(stack, id + 1, end))
+    }
+  }
+}
+
+// Each of a row's stacks either ends there, or is in just one of the rows under it.
+pub proof fn ends_or_goes_on(tree: Tree, id: NodeId) {
+  require id < tree.nodes.size
+
+  spec path = tree.nodes[id].path
+  spec calls = tree.children(id)
+  claim tree.are_apart(calls.start, calls.end)
+  claim every stack in tree.stacks {
+    tree.is_in_any(stack, calls.start, calls.end)
+      == (tree.direction.is_in(stack, path) and tree.direction.in_order(stack) != path)
+  } by {
+    one_deeper(stack, tree.direction, path)
+  }
+
+  prove every call in calls.start..calls.end {
+    tree.nodes[call].path == path + [tree.nodes[call].function]
+  }
+
+  prove every stack in tree.stacks {
+    every call in calls.start..calls.end {
+      if tree.direction.is_in(stack, tree.nodes[call].path) {
+        path.size < stack.frames.size
+          and tree.direction.in_order(stack)[path.size] == tree.nodes[call].function
+      }
+    }
+  }
+}
