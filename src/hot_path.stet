@@ -1,7 +1,9 @@
 // Follows the heaviest calls to a function that's worth fixing.
+part proofs/hot_path
+
 import ./own_time
-import ./profile { FunctionId, Samples }
-import ./tree { NodeId, Tree }
+import ./profile { FunctionId, Samples, Stack }
+import ./tree { Direction, NodeId, Tree }
 
 // Why a path ends where it does.
 pub type Stop =
@@ -26,7 +28,13 @@ pub fn find(shown: Tree, start: NodeId) -> HotPath {
     }
   }
 
+  // It never says that a function recurses when it doesn't.
+  claim if result.stop is :recursion(function) {
+    any stack in shown.stacks { is_twice_on(stack, function) }
+  }
+
   path = follow(shown, start)
+  proof is_called_again(shown, path.steps, path.stop)
   prove if shown.direction is :top_down {
     every row in path.steps {
       cost_of(shown, row) == own_time.in_branch(shown.stacks, shown.nodes[row].path)
@@ -66,6 +74,9 @@ fn follow(shown: Tree, start: NodeId) -> HotPath {
     not (is_clear_winner(shown, result.landing(), call)
       and is_worth_it(shown, start, result.steps, call))
   }
+
+  // **The reason that it gives is true.**
+  claim is_reason(shown, result.steps, result.stop)
 
   claim terminates
 
@@ -107,14 +118,47 @@ fn follow(shown: Tree, start: NodeId) -> HotPath {
     prove node.ending <= cost_of(shown, steps[step])
     prove costs[costliest] == cost_of(shown, steps[costliest])
     prove every call in calls.start..calls.end { shown.nodes[call].samples <= heaviest }
+    prove (heaviest <= node.ending) == outweighs_calls(shown, node.ending, chain[step])
+    prove stands_out(heaviest, runner_up, node.samples)
+      == is_clear_winner(shown, chain[step], calls.start)
+    prove if not stands_out(heaviest, runner_up, node.samples) {
+      every call in calls.start..calls.end { not is_clear_winner(shown, chain[step], call) }
+    }
+
+    prove every row in steps { cost_of(shown, row) <= costs[costliest] }
     return HotPath { steps, stop }
   }
 
+  // A function that recursed on the way here would have stopped the path before this row.
+  prove every step in 0..chain.size - 1 {
+    shown.direction is :inverted
+      or shown.nodes[chain[step]].function != shown.nodes[chain[chain.size - 1]].function
+  } by {
+    if shown.direction is :top_down
+        and shown.nodes[chain[step]].function == shown.nodes[chain[chain.size - 1]].function {
+      first_row_costs_most(shown, chain, step, chain.size - 1)
+    }
+  }
+
+  prove cost_of(shown, chain[chain.size - 1]) == shown.nodes[chain[chain.size - 1]].ending
+  prove not recurses(shown, chain, shown.nodes[chain[chain.size - 1]].function)
   HotPath { steps: chain, stop: :own_time }
 }
 
 // Blames this step's function, if some of its own time is below its first row on the chain.
 fn recursion_of(shown: Tree, chain: [NodeId], costs: [Samples], step: Size) -> Stop? {
+  proved require step < chain.size == costs.size and shown.is_heaviest_chain(chain)
+  proved require every i, row in chain { costs[i] == cost_of(shown, row) }
+
+  spec blamed = shown.nodes[chain[step]].function
+  claim every end in step + 1..=chain.size {
+    if recurses(shown, chain[..end], blamed) {
+      result == :recursion(blamed)
+    } else {
+      result is none
+    }
+  }
+
   function = shown.nodes[chain[step]].function
   first = chain[..step].find_where(row => shown.nodes[row].function == function) else step
   if costs[first] > shown.nodes[chain[first]].ending { :recursion(function) } else { none }
@@ -140,6 +184,51 @@ spec fn is_clear_winner(shown: Tree, caller: NodeId, call: Int) -> Bool {
 spec fn is_worth_it(shown: Tree, start: NodeId, passed: [NodeId], landing: Int) -> Bool {
   10 * shown.nodes[landing].samples >= shown.nodes[start].samples
     and every step in passed { cost_of(shown, step) < shown.nodes[landing].samples }
+}
+
+// Of several reasons to stop, it gives the first of these: the last row's own time, the time
+// spreading out, the tenth, and the costliest function passed.
+spec fn is_reason(shown: Tree, steps: [NodeId], stop: Stop) -> Bool {
+  landing = steps[steps.size - 1]
+  calls = shown.children(landing)
+  if outweighs_calls(shown, shown.nodes[landing].ending, landing) {
+    blames(shown, steps, landing, stop, :own_time)
+  } else if every call in calls.start..calls.end { not is_clear_winner(shown, landing, call) } {
+    stop is :spreads
+  } else if 10 * shown.nodes[calls.start].samples < shown.nodes[steps[0]].samples {
+    stop is :dwindles
+  } else {
+    any costliest in steps {
+      (every row in steps { cost_of(shown, row) <= cost_of(shown, costliest) })
+        and outweighs_calls(shown, cost_of(shown, costliest), landing)
+        and blames(shown, steps, costliest, stop, :dwindles)
+    }
+  }
+}
+
+// Whether none of the row's calls has more samples than this.
+spec fn outweighs_calls(shown: Tree, cost: Int, row: NodeId) -> Bool {
+  calls = shown.children(row)
+  every call in calls.start..calls.end { shown.nodes[call].samples <= cost }
+}
+
+// The stop names this row's function if that recurses, and otherwise is the plain one.
+spec fn blames(shown: Tree, steps: [NodeId], row: NodeId, stop: Stop, plain: Stop) -> Bool {
+  function = shown.nodes[row].function
+  if recurses(shown, steps, function) { stop == :recursion(function) } else { stop == plain }
+}
+
+// Whether some of the function's own time is below its first row on the path.
+spec fn recurses(shown: Tree, steps: [NodeId], function: FunctionId) -> Bool {
+  steps.find_where(row => shown.nodes[row].function == function) is some(first)
+    and cost_of(shown, steps[first]) > shown.nodes[steps[first]].ending
+}
+
+spec fn is_twice_on(stack: Stack, function: FunctionId) -> Bool {
+  any later in 0..stack.frames.size {
+    stack.frames[later] == function
+      and any earlier in 0..later { stack.frames[earlier] == function }
+  }
 }
 
 // What a row's function costs by itself. Inverted, it's the row's samples that have no caller.
