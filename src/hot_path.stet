@@ -28,6 +28,17 @@ pub fn find(shown: Tree, start: NodeId) -> HotPath {
     }
   }
 
+  // Inverted, it ends sooner only at the first row whose samples all have the same callers.
+  claim result.steps.is_prefix_of(follow(shown, start).steps)
+  claim if shown.direction is :inverted {
+    (every row in result.steps[..result.steps.size - 1] { not has_one_chain(shown, row) })
+      and if has_one_chain(shown, result.landing()) {
+        result.stop is :one_chain
+      } else {
+        result == follow(shown, start)
+      }
+  }
+
   // It never says that a function recurses when it doesn't.
   claim if result.stop is :recursion(function) {
     any stack in shown.stacks { is_twice_on(stack, function) }
@@ -47,12 +58,29 @@ pub fn find(shown: Tree, start: NodeId) -> HotPath {
     }
   }
 
+  spec last = path.steps.size - 1
+  prove if shown.direction is :inverted {
+    has_one_chain(shown, path.landing()) == not shown.has_children(path.landing())
+  } by {
+    one_chain_at_end(shown, start, path.steps)
+  }
+
+  prove every i, row in path.steps {
+    has_one_chain(shown, row)
+        == (has_one_chain(shown, path.landing())
+          and shown.nodes[row].samples == shown.nodes[path.landing()].samples)
+      and shown.nodes[row].samples >= shown.nodes[path.landing()].samples
+  } by {
+    one_chain_above(shown, path.steps, i, last)
+  }
+
   if shown.direction is :top_down or shown.has_children(path.landing()) { return path }
 
   // Callers that never spread out lead to main, which tells nobody anything. So this goes back to
   // the last one that was chosen over others.
   samples = shown.nodes[path.landing()].samples
   passed = path.steps.count(step => shown.nodes[step].samples > samples)
+  proof heavier_come_first(shown, path.steps, samples)
   HotPath { steps: copy path.steps[..=passed], stop: :one_chain }
 }
 
@@ -222,6 +250,18 @@ spec fn blames(shown: Tree, steps: [NodeId], row: NodeId, stop: Stop, plain: Sto
 spec fn recurses(shown: Tree, steps: [NodeId], function: FunctionId) -> Bool {
   steps.find_where(row => shown.nodes[row].function == function) is some(first)
     and cost_of(shown, steps[first]) > shown.nodes[steps[first]].ending
+}
+
+// Whether all of the row's samples have the same stack.
+spec fn has_one_chain(shown: Tree, row: NodeId) -> Bool {
+  path = shown.nodes[row].path
+  every one in shown.stacks {
+    every other in shown.stacks {
+      if shown.direction.is_in(one, path) and shown.direction.is_in(other, path) {
+        shown.direction.in_order(one) == shown.direction.in_order(other)
+      }
+    }
+  }
 }
 
 spec fn is_twice_on(stack: Stack, function: FunctionId) -> Bool {

@@ -62,3 +62,56 @@ proof fn is_called_again(shown: Tree, steps: [NodeId], stop: Stop) {
     }
   }
 }
+
+// A row has one chain of callers just when it has one further down that has all of its samples.
+proof fn one_chain_above(shown: Tree, steps: [NodeId], above: Int, below: Int) {
+  require shown.is_heaviest_chain(steps) and 0 <= above <= below < steps.size
+
+  spec outer = shown.nodes[steps[above]]
+  spec inner = shown.nodes[steps[below]]
+  claim inner.samples <= outer.samples
+  claim has_one_chain(shown, steps[above])
+    == (has_one_chain(shown, steps[below]) and inner.samples == outer.samples)
+
+  tree.chain_descends(shown, steps)
+  tree.rows_have_stacks(shown)
+  tree.narrows(shown.stacks, shown.direction, outer.path, inner.path)
+  prove shown.has_row(inner.path)
+}
+
+// An inverted path only runs out at a row whose samples have one chain of callers.
+proof fn one_chain_at_end(shown: Tree, start: NodeId, steps: [NodeId]) {
+  require shown.direction is :inverted
+    and shown.is_heaviest_chain(steps)
+    and start < shown.nodes.size
+  require is_worth_it(shown, start, steps[..steps.size - 1], steps[steps.size - 1])
+  require every call in 0..shown.nodes.size {
+    not (is_clear_winner(shown, steps[steps.size - 1], call)
+      and is_worth_it(shown, start, steps, call))
+  }
+
+  spec landing = steps[steps.size - 1]
+  claim has_one_chain(shown, landing) == not shown.has_children(landing)
+
+  tree.ends_or_goes_on(shown, landing)
+  if shown.has_children(landing) and has_one_chain(shown, landing) {
+    spec call = shown.children(landing).start
+    one_chain_above(shown, [landing, call], 0, 1)
+    prove shown.nodes[landing].ending == 0
+    prove is_clear_winner(shown, landing, call) and is_worth_it(shown, start, steps, call)
+  }
+}
+
+// The rows only get lighter, so counting the heavier ones finds where they end.
+proof fn heavier_come_first(shown: Tree, steps: [NodeId], samples: Int) {
+  require shown.is_heaviest_chain(steps)
+  decreases steps.size
+
+  spec heavier = steps.count(step => shown.nodes[step].samples > samples)
+  claim every i, row in steps { (shown.nodes[row].samples > samples) == (i < heavier) }
+
+  if steps.size > 1 {
+    heavier_come_first(shown, steps[..steps.size - 1], samples)
+    one_chain_above(shown, steps, steps.size - 2, steps.size - 1)
+  }
+}

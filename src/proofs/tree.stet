@@ -116,3 +116,23 @@ pub proof fn chain_descends(tree: Tree, chain: [NodeId]) {
     prove last.path == tree.nodes[chain[chain.size - 2]].path + [last.function]
   }
 }
+
+// A row further down a branch has some of the stacks of one above it, or all if it weighs the same.
+pub proof fn narrows(
+  stacks: [Stack],
+  direction: Direction,
+  outer: [FunctionId],
+  inner: [FunctionId],
+) {
+  require outer.is_prefix_of(inner)
+
+  claim every stack in stacks {
+    if direction.is_in(stack, inner) { direction.is_in(stack, outer) }
+  }
+
+  claim samples_in(stacks, direction, inner) <= samples_in(stacks, direction, outer)
+  claim (samples_in(stacks, direction, inner) == samples_in(stacks, direction, outer))
+    == every stack in stacks {
+      direction.is_in(stack, inner) == direction.is_in(stack, outer)
+    }
+}
