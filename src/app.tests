@@ -1,21 +1,9 @@
-import ./model { Line }
-
-// A stack of the model, which zooms by filtering and cutting lists of names.
-data Sampled { names: List<Text>, count: Int }
+import ./model { Line, Sampled, has_path, samples_of }
 
 type Step = select(u8) | invert | zoom_in | zoom_out
 
 fn App.path_names(self, id: Size) -> List<Text> {
   @view.outline.tree.path(id).map(function => @names[function])
-}
-
-fn has_path(stack: Sampled, path: [Text], is_inverted: Bool) -> Bool {
-  in_order = if is_inverted { stack.names.reversed() } else { stack.names }
-  in_order.first_items(path.size) == path
-}
-
-fn samples_of(stacks: [Sampled], is_counted: fn(Sampled) -> Bool) -> Int {
-  stacks.filter(is_counted).sum(stack => stack.count)
 }
 
 test "any mix of zooms and inversions keeps my function, and shows the right numbers" (
@@ -25,9 +13,7 @@ test "any mix of zooms and inversions keeps my function, and shows the right num
 ) {
   lines: List<Line> = [first] + rest
   var app = App.new("", profile.parse(model.text_of(lines))), is_inverted = false
-  var zooms: List<List<Sampled>> = [
-    lines.map(line => Sampled { names: line.names(), count: line.count }),
-  ]
+  var zooms: List<List<Sampled>> = [model.stacks_of(lines)]
   for step in steps {
     if step is :select(choice) {
       app.view.apply(:select(choice % app.view.outline.tree.nodes.size))
@@ -42,9 +28,7 @@ test "any mix of zooms and inversions keeps my function, and shows the right num
       }
       :zoom_in => {
         app.zoom_in()
-        cut = if is_inverted { 0 } else { path.size - 1 }
-        kept = zooms[zooms.size - 1].filter(stack => has_path(stack, path, is_inverted))
-        inner = kept.map(stack => Sampled { ..stack, names: copy stack.names[cut..] })
+        inner = model.zoomed(zooms[zooms.size - 1], path, is_inverted)
         if inner != zooms[zooms.size - 1] { zooms.push(inner) }
       }
       :zoom_out => {

@@ -1,4 +1,4 @@
-import ./model { Line }
+import ./model { Call, Line }
 import ./tree { Direction }
 
 // The hot path from the heaviest top row. The lines of the profile are separated by commas.
@@ -93,22 +93,6 @@ test "a recursion doesn't take the place of another reason to stop" {
   expect hot("m 40,m;f 1,m;f;f 28,m;f;f;x 31") == ("m;f;f", :dwindles)
 }
 
-// A line that calls one more function than the line before it, after returning from some.
-data Call { returns: Returns, name: model.Name, count: model.Count }
-type Returns = Int where 0 <= it <= 2
-
-// Lines that are drawn one by one seldom share a deep branch, and these do.
-fn lines_of(calls: [Call]) -> List<Line> {
-  var lines = List<Line>(), stack = List<model.Name>()
-  for call in calls {
-    stack.truncate(max(stack.size - call.returns, 0))
-    stack.push(call.name)
-    lines.push(Line { outermost: stack[0], rest: copy stack[1..], count: call.count })
-  }
-
-  lines
-}
-
 fn total_of(lines: [Line], row: [Text]) -> Int {
   model.samples_where(lines, names => names.first_items(row.size) == row)
 }
@@ -136,7 +120,7 @@ test "from any row, it passes nothing costlier than where it lands, and goes as 
   calls: List<Call>,
 ) {
   set_time_limit(120s)
-  lines = lines_of(calls)
+  lines = model.lines_of(calls)
   parsed = profile.parse(model.text_of(lines))
   shown = Tree.new(parsed.stacks, :top_down)
   for start in 0..shown.nodes.size {

@@ -24,3 +24,41 @@ pub fn samples_where(lines: [Line], is_counted: fn([Text]) -> Bool) -> Int {
 
   samples
 }
+
+// A line that calls one more function than the line before it, after returning from some.
+pub data Call { returns: Returns, name: Name, count: Count }
+pub type Returns = Int where 0 <= it <= 2
+
+// Lines that are drawn one by one seldom share a deep branch, and these do.
+pub fn lines_of(calls: [Call]) -> List<Line> {
+  var lines = List<Line>(), stack = List<Name>()
+  for call in calls {
+    stack.truncate(max(stack.size - call.returns, 0))
+    stack.push(call.name)
+    lines.push(Line { outermost: stack[0], rest: copy stack[1..], count: call.count })
+  }
+
+  lines
+}
+
+// A stack of the model, which zooms by filtering and cutting lists of names.
+pub data Sampled { names: List<Text>, count: Int }
+
+pub fn stacks_of(lines: [Line]) -> List<Sampled> {
+  lines.map(line => Sampled { names: line.names(), count: line.count })
+}
+
+pub fn has_path(stack: Sampled, path: [Text], is_inverted: Bool) -> Bool {
+  in_order = if is_inverted { stack.names.reversed() } else { stack.names }
+  in_order.first_items(path.size) == path
+}
+
+pub fn samples_of(stacks: [Sampled], is_counted: fn(Sampled) -> Bool) -> Int {
+  stacks.filter(is_counted).sum(stack => stack.count)
+}
+
+pub fn zoomed(stacks: [Sampled], path: [Text], is_inverted: Bool) -> List<Sampled> {
+  cut = if is_inverted { 0 } else { path.size - 1 }
+  kept = stacks.filter(stack => has_path(stack, path, is_inverted))
+  kept.map(stack => Sampled { ..stack, names: copy stack.names[cut..] })
+}
