@@ -1,0 +1,81 @@
+// Reads the tree off a screen, as a person would. It finds the columns by their headings, and knows
+// nothing of the program's state.
+import extra/tui { Frame }
+
+// A part that isn't drawn is empty, or 0.
+pub data Gauge { count: Text = "", percent: Text = "", eighths: Int = 0 }
+
+pub data Row {
+  // These come from the indentation, so they're only whole if no row is out of sight.
+  path: List<Text>,
+  mark: Char,
+  note: Text,
+  total: Gauge,
+  own: Gauge,
+  is_hot: Bool,
+  is_selected: Bool,
+}
+
+pub data Screen { title: Text, rows: List<Row>, details: List<Text>, bar_width: Int }
+
+pub fn Row.name(self) -> Str { @path[@path.size - 1] }
+
+pub fn Screen.selected(self) -> Row {
+  [row] = @rows.filter(row => row.is_selected) else panic("there isn't one selected row")
+  row
+}
+
+// The screen has to be large enough for its gauges and details, and names can't have spaces.
+pub fn read(frame: Frame) -> Screen {
+  text = frame.text()
+  (lines, runs) = (text.lines(), frame.runs())
+  tree_column = column_of(lines[1], "Function") - 2
+  gauge_width = tree_column / 2
+  rule = lines.find_where(line => line.starts_with("──")) else panic("it has no details")
+
+  var rows = List<Row>(), path = List<Text>()
+  for at in 2..rule {
+    if lines[at].is_blank() { continue }
+    cells = lines[at].char_list()
+    mark = cells.find_where(cell => cell is '▾' | '▸' | '·') else panic("a row has no mark")
+    label = text_of(cells[mark + 2..])
+    (name, note) = label.cut(' ')
+    path.truncate((mark - tree_column - 2) / 2)
+    path.push(name)
+    rows.push(Row {
+      path,
+      mark: cells[mark],
+      note: (note else "").trim(),
+      total: read_gauge(cells[..gauge_width]),
+      own: read_gauge(cells[gauge_width..tree_column]),
+      is_hot: cells[tree_column] == '»',
+      is_selected: runs[at].any(run => run.style.reverse),
+    })
+  }
+
+  Screen {
+    title: lines[0].trim(),
+    rows,
+    details: lines[rule + 1..rule + 4].map(line => Text(line.trim())),
+    bar_width: gauge_width - column_of(lines[1], "Total") - "Total ".size,
+  }
+}
+
+fn column_of(headings: Str, title: Str) -> Int {
+  headings.find_bytes(title) else panic("there's no {title} in {headings}")
+}
+
+fn text_of(cells: [Char]) -> Text { cells.map(cell => "{cell}").join("") }
+
+const blocks = ['▏', '▎', '▍', '▌', '▋', '▊', '▉', '█']
+
+fn read_gauge(cells: [Char]) -> Gauge {
+  eighths = cells.sum(cell => blocks.find(cell).map(at => at + 1) else 0)
+  figures = text_of(cells.filter(cell => not blocks.has(cell)))
+  match figures.words().list() {
+    [] => Gauge { eighths }
+    [percent] => Gauge { percent, eighths }
+    [count, percent] => Gauge { count, percent, eighths }
+    else => panic("a gauge has too many figures: {figures}")
+  }
+}

@@ -1,0 +1,201 @@
+// Presses keys on generated profiles, and compares all that's drawn with the lines of the file.
+import extra/term_ui as ui
+import ./model { Call, Sampled, has_path, samples_of }
+import ./reader { Row, Screen }
+import ./screen
+
+// These are few enough for every row to fit on a `large` screen, at its true indentation.
+type Calls = List<Call> where 1 <= it.size <= 9
+const large = (120, 54)
+
+table Key  | keys: Str {
+  down     | "j"
+  far_down | "jjj"
+  up       | "k"
+  end      | "G"
+  step_in  | "l"
+  step_out | "h"
+  expand   | "e"
+  collapse | "c"
+  search   | "/b\r"
+  hot_path | "p"
+  invert   | "i"
+  zoom_in  | "z"
+  zoom_out | "u"
+}
+
+type Keys = List<Key> where it.size <= 16
+
+type Terminal { app: App, session: ui.Session }
+
+fn Terminal.new(calls: [Call]) -> Terminal {
+  app = App.new("p", profile.parse(model.text_of(model.lines_of(calls))))
+  Terminal { app, session: ui.Session.new(large) }
+}
+
+fn Terminal.press(edit self, keys: Str) -> Screen {
+  @session.send_keys(keys, uses_alt: false)
+  reader.read(@session.render((edit provider) => with ui.View = edit provider {
+    screen.show(edit @app)
+  }))
+}
+
+// What should be on the screen. `wider` has what each zoom came from, and how it looked then.
+data Model { stacks: List<Sampled>, is_inverted: Bool = false, wider: List<Zoom> = [] }
+data Zoom { stacks: List<Sampled>, was_inverted: Bool, rows: List<Row> }
+
+test "after any keys, every row and figure on the screen agrees with the file" (
+  calls: Calls,
+  keys: Keys,
+) {
+  set_time_limit(120s)
+  var terminal = Terminal(calls)
+  var expected = Model { stacks: model.stacks_of(model.lines_of(calls)) }
+  var seen = terminal.press("")
+  expected.check(seen)
+  for key in keys {
+    before = replace(edit seen, terminal.press(key.keys))
+    expected.follow(key, before, seen)
+    expected.check(seen)
+    if key is :invert | :zoom_in | :zoom_out {
+      expect seen.selected().name() == before.selected().name()
+    }
+  }
+}
+
+fn Model.follow(edit self, key: Key, before: Screen, after: Screen) {
+  selected = after.selected().path
+  match key {
+    :invert => @is_inverted = not @is_inverted
+    :zoom_in => {
+      inner = model.zoomed(@stacks, before.selected().path, @is_inverted)
+      if inner == @stacks { return }
+      @wider.push(Zoom { stacks: @stacks, was_inverted: @is_inverted, rows: before.rows })
+      @stacks = inner
+    }
+    :zoom_out => {
+      outer = @wider.pop() else return
+      @stacks = outer.stacks
+
+      // The folds are as they were, apart from those on the way to the selected row.
+      if outer.was_inverted != @is_inverted { return }
+      for row in outer.rows {
+        if selected.starts_with(row.path) { continue }
+        expect after.rows.any(now => now.path == row.path and now.mark == row.mark)
+      }
+    }
+    :hot_path => expect after.rows.all(row => row.is_hot == selected.starts_with(row.path))
+    else => {}
+  }
+}
+
+fn Model.check(self, seen: Screen) {
+  expect seen.rows.map(row => row.path) == @rows_under([], seen)
+  for row in seen.rows { @check_row(row, seen.bar_width) }
+  @check_title(seen.title)
+  @check_details(seen.selected(), seen.details)
+}
+
+fn Model.whole(self) -> Int { samples_of(@stacks, _ => true) }
+
+fn Model.through(self, path: [Text]) -> Int {
+  samples_of(@stacks, stack => has_path(stack, path, @is_inverted))
+}
+
+fn Model.ending(self, path: [Text]) -> Int {
+  samples_of(
+    @stacks,
+    stack => has_path(stack, path, @is_inverted) and stack.names.size == path.size,
+  )
+}
+
+fn Model.total(self, name: Str) -> Int { samples_of(@stacks, stack => stack.names.has(name)) }
+
+// The rows that should be under this one, given which are drawn as open. The heaviest comes first,
+// and of equal ones, the first in the file.
+fn Model.rows_under(self, above: [Text], seen: Screen) -> List<List<Text>> {
+  var paths = List<List<Text>>(), rows = List<List<Text>>()
+  for stack in @stacks {
+    names = if @is_inverted { stack.names.reversed() } else { stack.names }
+    if names.size > above.size and names.starts_with(above) {
+      paths.push_unique(copy names[..=above.size])
+    }
+  }
+
+  for path in paths.sorted_by(path => -@through(path)) {
+    rows.push(path)
+    if seen.rows.any(row => row.path == path and row.mark == '▾') {
+      rows.append(@rows_under(path, seen))
+    }
+  }
+
+  rows
+}
+
+fn Model.check_row(self, row: Row, bar_width: Int) {
+  (through, ending) = (@through(row.path), @ending(row.path))
+  (total, own) = if not @is_inverted {
+    (@gauge(through, bar_width), @gauge(ending, bar_width))
+  } else if row.path.size == 1 {
+    (@gauge(@total(row.name()), bar_width), @gauge(through, bar_width))
+  } else {
+    (reader.Gauge {}, @gauge(through, bar_width))
+  }
+
+  expect row.total == total and row.own == own
+  expect (row.mark == '·') == (ending == through)
+  has_note = @is_inverted and 0 < ending < through
+  expect row.note == if has_note { "({ending.with_commas()} with no caller)" } else { "" }
+}
+
+fn Model.check_title(self, title: Str) {
+  direction = if @is_inverted { "Inverted" } else { "Top down" }
+  samples = "{@whole().with_commas()} sample{if @whole() == 1 { "" } else { "s" }}"
+  of_all = match @wider.first() {
+    some(widest) => " ({percent(@whole(), samples_of(widest.stacks, _ => true))} of all)"
+    none => ""
+  }
+
+  expect title.starts_with("{direction} · {samples}{of_all} · ")
+}
+
+fn Model.check_details(self, row: Row, details: [Text]) {
+  through = @share(@through(row.path))
+  this_row = if not @is_inverted {
+    "total {through}, own {@share(@ending(row.path))}"
+  } else if row.path.size == 1 {
+    "{through} landed here"
+  } else {
+    "{through} came this way and landed in {row.path[0]}"
+  }
+
+  scope = if @wider.is_empty() { "Everywhere" } else { "This zoom " }
+  own = samples_of(@stacks, stack => stack.names.last() == row.name())
+  expect details == [
+    row.path.reversed().join(if @is_inverted { " → " } else { " ← " }),
+    "This row    {this_row}",
+    "{scope}  total {@share(@total(row.name()))}, own {@share(own)}",
+  ]
+}
+
+fn Model.share(self, part: Int) -> Text { "{part.with_commas()} ({percent(part, @whole())})" }
+
+fn Model.gauge(self, part: Int, bar_width: Int) -> reader.Gauge {
+  reader.Gauge {
+    count: part.with_commas(),
+    percent: percent(part, @whole()),
+    eighths: if part == 0 { 0 } else { max(nearest(8 * bar_width * part, @whole()), 1) },
+  }
+}
+
+fn percent(part: Int, whole: Int) -> Text {
+  match nearest(1000 * part, whole) {
+    0 if part > 0 => "<0.1%"
+    1000 if part < whole => ">99.9%"
+    tenths => "{(F64(tenths) / 10.0).to_fixed(1)}%"
+  }
+}
+
+fn nearest(numerator: Int, denominator: Int) -> Int {
+  (2 * numerator + denominator) / (2 * denominator)
+}
