@@ -20,10 +20,13 @@ pub data Screen { title: Text, rows: List<Row>, details: List<Text>, bar_width: 
 
 pub fn Row.name(self) -> Str { @path[@path.size - 1] }
 
-pub fn Screen.selected(self) -> Row {
-  [row] = @rows.filter(row => row.is_selected) else panic("there isn't one selected row")
-  row
+// Which of the rows is selected.
+pub fn Screen.position(self) -> Int {
+  expect @rows.count(row => row.is_selected) == 1
+  @rows.find_where(row => row.is_selected) else panic("no row is selected")
 }
+
+pub fn Screen.selected(self) -> Row { @rows[@position()] }
 
 // The screen has to be large enough for its gauges and details, and names can't have spaces.
 pub fn read(frame: Frame) -> Screen {

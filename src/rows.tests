@@ -63,6 +63,35 @@ test "after any keys, every row and figure on the screen agrees with the file" (
   }
 }
 
+type Columns = Int where 32 <= it <= 250
+type Height = Int where 12 <= it <= 30
+
+test "a resize shows a run of the same rows, with the same figures, around the selected one" (
+  calls: Calls,
+  keys: Keys,
+  columns: Columns,
+  height: Height,
+) {
+  set_time_limit(120s)
+  var terminal = Terminal(calls)
+  for key in keys { _ = terminal.press(key.keys) }
+  full = terminal.press("")
+  terminal.session.resize((columns, height))
+  small = terminal.press("")
+
+  // The title, the headings, the details and the bottom line take 7 rows between them.
+  expect small.rows.size == min(full.rows.size, height - 7)
+  first = full.position() - small.position()
+  for at, row in small.rows {
+    was = full.rows[first + at]
+    expect row.name() == was.name() and row.mark == was.mark
+    for (now, then) in [(row.total, was.total), (row.own, was.own)] {
+      expect now.percent == then.percent and (now.count == then.count or now.count.is_empty())
+      expect now.eighths <= 8 * small.bar_width
+    }
+  }
+}
+
 fn Model.follow(edit self, key: Key, before: Screen, after: Screen) {
   selected = after.selected().path
   match key {

@@ -77,7 +77,16 @@ pub fn View.row_times(self, id: NodeId) -> (Samples?, Samples) {
 
 pub fn View.apply(edit self, action: Action) { @outline.apply(action) }
 
-pub fn View.scroll_to_cursor(edit self, height: Size) { @outline.scroll_to_cursor(height) }
+pub fn View.scroll_to_cursor(edit self, height: Size) {
+  // The row that I was on is among those that are drawn.
+  claim @outline.selected() == (old self).outline.selected()
+  claim if height > 0 { @outline.shown_rows(height).has(@outline.selected()) }
+
+  @outline.scroll_to_cursor(height)
+  prove if height > 0 {
+    @outline.shown_rows(height)[@outline.cursor - @outline.first_shown] == @outline.selected()
+  }
+}
 
 // Marks these rows as the hot path, and opens the last of them.
 pub fn View.show_hot_path(edit self, steps: [NodeId]) {
