@@ -139,6 +139,9 @@ test "zooming into an inverted row keeps the samples that landed that way" {
   expect user.sees("Gijz").contains("45 samples (45.0% of all) · …")
   user.session.resize((100, 20))
   expect user.sees("").contains("example › landed in alloc from eval")
+  expect user.sees("ugz")
+    .lines()[0]
+    .ends_with("56 samples (56.0% of all) · example › landed in alloc")
 }
 
 test "a zoom that would change nothing says so, until the next key" {
@@ -165,6 +168,24 @@ test "p stops on a costly recursive function, and names it" {
   expect user.is_on("p") == "▾ walk" and user.sees("").contains("This row    total 80 ")
   expect user.sees("").lines().last()
     == " Hot path: walk recurses, and no call here outweighs its own code."
+}
+
+fn says(lines: Str, keys: Str) -> Text {
+  var user = User(lines.replace(",", "\n"), (90, 20))
+  user.sees(keys).lines().last() else ""
+}
+
+test "each reason for a hot path's end has its own words" {
+  for (lines, keys, reason) in [
+    ("m;a 6,m;a;b 4", "p", "this function's own code is its largest cost."),
+    ("m;a 5,m;b 5", "p", "the time spreads out here. To go on, pick a call and press P."),
+    ("f 40,f;g 24,f;g;h 36", "p", "much of the time has branched off above. P goes on from here."),
+    ("x 6,m;x 4", "ip", "many of these samples have no caller."),
+    ("a;x 5,b;x 5", "ip", "the callers spread out here. To go on, pick one and press P."),
+    ("m;a;x 8,m;b;x 2", "ip", "from here, all of these samples have the same callers."),
+  ] {
+    expect says(lines, keys) == " Hot path: {reason}"
+  }
 }
 
 test "P and a zoom leave out the levels of a recursion that are above them" {
