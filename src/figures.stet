@@ -23,6 +23,9 @@ pub fn bar(part: Samples, whole: Samples, width: Size) -> Text {
 fn scale(part: Samples, whole: Samples, full: Int) -> Int {
   require part <= whole and whole > 0
 
+  // It's the nearest whole number to the exact share, however large the counts are.
+  claim 2 * (result * whole - full * part).abs() <= whole
+
   full.mul_div(part, whole, :half_up) else panic("a share is no larger than the whole")
 }
 
