@@ -23,6 +23,11 @@ test "heavy branches start open, unless the tree is inverted" {
   expect outline_of(example, :inverted).describe() == "[c] d g f"
 }
 
+test "a branch starts open with 5% of the samples, and not with less" {
+  expect outline_of("a;b 50\nc 950").rows.size == 3
+  expect outline_of("a;b 50\nc 951").rows.size == 2
+}
+
 test "a branch reopens as it was" {
   var outline = outline_of(example)
   outline.toggle()

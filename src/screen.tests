@@ -215,6 +215,19 @@ test "Esc leaves everything as it was before the search" {
   expect user.sees("\x1b") == before
 }
 
+test "Esc brings back the search before it" {
+  var user = User()
+  expect user.is_on("/alloc\r/write") == "· write"
+  _ = user.press("\x1b")
+  expect user.sees("n").contains("Match 2 of 3")
+}
+
+test "the matches for half a word don't leave their branches open" {
+  var user = User()
+  expect user.sees("/w").contains("· write")
+  expect user.sees("x").contains("▸ log") and user.is_on("\r") == "▾ main"
+}
+
 test "a search stays inside a zoom" {
   var user = User()
   expect user.sees("jz/read\r").contains("No match in this zoom")
