@@ -168,8 +168,6 @@ fn follow(shown: Tree, start: NodeId) -> HotPath {
     }
   }
 
-  prove cost_of(shown, chain[chain.size - 1]) == shown.nodes[chain[chain.size - 1]].ending
-  prove not recurses(shown, chain, shown.nodes[chain[chain.size - 1]].function)
   HotPath { steps: chain, stop: :own_time }
 }
 

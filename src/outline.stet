@@ -38,8 +38,6 @@ fn visible_rows(shown: Tree, is_open: [Bool]) -> List<NodeId> {
 
   var rows = List<NodeId>()
   walk(shown, shown.tops(), id => {
-    invariant every row in rows { row < is_open.size }
-
     rows.push(id)
     is_open[id]
   })

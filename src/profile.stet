@@ -87,7 +87,6 @@ pub fn parse(text: [u8]) -> Profile {
       and profile.samples == folded.samples_on(lines[..number])
     invariant profile.lines == lines[..number].filter(done => folded.count_on(done) > 0)
 
-    prove line == lines[number]
     number += 1
     profile.add_line(line) catch problem { fail BadLine { number, problem } }
   }

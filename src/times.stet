@@ -24,6 +24,7 @@ pub fn measure(stacks: [Stack], function_count: Size) -> List<Time> {
   // For each function, how many stacks had been started when it was last counted.
   var counted_at = List.filled(function_count, 0)
   for at, stack in stacks {
+    // The times so far are right for the stacks that are done.
     invariant every id in 0..function_count {
       times[id].total == total_of(stacks[..at], id)
         and times[id].own == own_of(stacks[..at], id)

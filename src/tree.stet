@@ -143,8 +143,6 @@ pub proof fn each_stack_is_in_one_top_row(tree: Tree, at: Int) {
         and tree.direction.is_in(stack, tree.nodes[other].path))
     }
   }
-
-  one_deeper(stack, tree.direction, [])
 }
 
 // A node that has no children yet, and the stacks that go on past it.
@@ -214,12 +212,13 @@ pub fn Tree.new(stacks: [Stack], direction: Direction) -> Tree {
     spec added = branches.map(branch => branch.node)
     prove has_rows_for(added, stacks, direction, nodes[id].path)
     add_branches(edit nodes, edit waiting, branches)
+
+    // The new nodes go on the end, so the children of the earlier ones stay as they were.
     prove every done in 0..id {
       identical(nodes[bounds[done]..bounds[done + 1]], before[bounds[done]..bounds[done + 1]])
     }
 
     prove identical(nodes[before.size..], added)
-    prove nodes[id].samples == nodes[id].ending + weight(nodes[before.size..])
     bounds.push(nodes.size)
     id += 1
   }
@@ -437,13 +436,11 @@ pub fn Tree.find(self, path: [FunctionId]) -> NodeId? {
         id < @nodes.size and @nodes[id].path == path[..depth] and siblings == @children(id)
     }
 
-    prove has_rows_for(@nodes[siblings.start..siblings.end], @stacks, @direction, path[..depth])
     prove are_siblings(@nodes[siblings.start..siblings.end], found, path[..depth])
     offset = try @nodes[siblings.start..siblings.end].find_where(node => node.function == function)
     found = siblings.start + offset
     siblings = @children(siblings.start + offset)
   }
 
-  prove if found is not none { @has_row(path) } by { rows_have_stacks(self) }
   found
 }

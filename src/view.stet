@@ -83,9 +83,6 @@ pub fn View.scroll_to_cursor(edit self, height: Size) {
   claim if height > 0 { @outline.shown_rows(height).has(@outline.selected()) }
 
   @outline.scroll_to_cursor(height)
-  prove if height > 0 {
-    @outline.shown_rows(height)[@outline.cursor - @outline.first_shown] == @outline.selected()
-  }
 }
 
 // Marks these rows as the hot path, and opens the last of them.

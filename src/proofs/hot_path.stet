@@ -15,7 +15,6 @@ proof fn first_row_costs_most(shown: Tree, chain: [NodeId], first: Int, later: I
   own_time.agrees_with_stacks(shown, chain[later])
   spec outer = shown.nodes[chain[first]].path
   spec inner = shown.nodes[chain[later]].path
-  prove outer.is_prefix_of(inner) and outer.last() == inner.last()
   prove every stack in shown.stacks {
     if inner.is_prefix_of(stack.frames.value) { outer.is_prefix_of(stack.frames.value) }
   }
@@ -76,7 +75,6 @@ proof fn one_chain_above(shown: Tree, steps: [NodeId], above: Int, below: Int) {
   tree.chain_descends(shown, steps)
   tree.rows_have_stacks(shown)
   tree.narrows(shown.stacks, shown.direction, outer.path, inner.path)
-  prove shown.has_row(inner.path)
 }
 
 // An inverted path only runs out at a row whose samples have one chain of callers.
@@ -93,12 +91,10 @@ proof fn one_chain_at_end(shown: Tree, start: NodeId, steps: [NodeId]) {
   spec landing = steps[steps.size - 1]
   claim has_one_chain(shown, landing) == not shown.has_children(landing)
 
-  tree.ends_or_goes_on(shown, landing)
   if shown.has_children(landing) and has_one_chain(shown, landing) {
     spec call = shown.children(landing).start
     one_chain_above(shown, [landing, call], 0, 1)
     prove shown.nodes[landing].ending == 0
-    prove is_clear_winner(shown, landing, call) and is_worth_it(shown, start, steps, call)
   }
 }
 

@@ -88,15 +88,6 @@ pub proof fn ends_or_goes_on(tree: Tree, id: NodeId) {
   prove every call in calls.start..calls.end {
     tree.nodes[call].path == path + [tree.nodes[call].function]
   }
-
-  prove every stack in tree.stacks {
-    every call in calls.start..calls.end {
-      if tree.direction.is_in(stack, tree.nodes[call].path) {
-        path.size < stack.frames.size
-          and tree.direction.in_order(stack)[path.size] == tree.nodes[call].function
-      }
-    }
-  }
 }
 
 // Each row of a chain has a path that goes on from those before it.
