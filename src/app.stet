@@ -78,6 +78,8 @@ pub fn App.zoom_out(edit self) {
 
 // Marks the hot path from this node, and selects its end with the reason for stopping in sight.
 pub fn App.show_hot_path(edit self, start: NodeId) {
+  claim @view.outline.selected() == hot_path.find((old @view).outline.tree.value, start).landing()
+
   path = hot_path.find(@view.outline.tree.value, start)
   @view.show_hot_path(path.steps)
   @notice = "Hot path: {explain(path.stop, @view.direction(), @names.value)}"
