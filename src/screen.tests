@@ -158,6 +158,14 @@ test "p marks the hot path from the top, and Esc clears it" {
   expect not user.sees("\x1b").contains("»")
 }
 
+test "p stops at the top if the time spreads out among the top rows, and P goes on" {
+  var user = User(List.filled_by(50, n => "thread{n};run;step 2\n").join(""), (80, 20))
+  expect user.is_on("Gp") == "▾ thread0"
+  expect user.sees("").lines().last()
+    == " Hot path: the time spreads out among the top rows. Pick one and press P."
+  expect user.is_on("P") == "· step"
+}
+
 test "P starts from the selected row" {
   var user = User()
   expect user.is_on("jjjjP") == "· read"
