@@ -1,8 +1,8 @@
 // The program's state, and what the user can do to it. This module knows nothing about the screen.
-import ./hot_path { Stop }
+import ./hot_path { HotPath, Stop }
 import ./profile { Profile, Samples }
 import ./search { Move, Search }
-import ./tree { NodeId }
+import ./tree
 import ./view { View }
 
 pub data App {
@@ -76,11 +76,23 @@ pub fn App.zoom_out(edit self) {
   @view = outer
 }
 
-// Marks the hot path from this node, and selects its end with the reason for stopping in sight.
-pub fn App.show_hot_path(edit self, start: NodeId) {
-  claim @view.outline.selected() == hot_path.find((old @view).outline.tree.value, start).landing()
+pub fn App.show_hot_path(edit self) {
+  claim @view.outline.selected() == hot_path.from_top((old @view).outline.tree.value).landing()
 
-  path = hot_path.find(@view.outline.tree.value, start)
+  @follow(hot_path.from_top(@view.outline.tree.value))
+}
+
+pub fn App.show_hot_path_from_here(edit self) {
+  spec before = (old @view).outline
+  claim @view.outline.selected() == hot_path.find(before.tree.value, before.selected()).landing()
+
+  @follow(hot_path.find(@view.outline.tree.value, @view.outline.selected()))
+}
+
+// Marks the path, and selects its end with the reason for stopping in sight.
+fn App.follow(edit self, path: HotPath) {
+  claim @view.outline.selected() == path.landing()
+
   @view.show_hot_path(path.steps)
   @notice = "Hot path: {explain(path.stop, @view.direction(), @names.value)}"
 }
@@ -93,6 +105,7 @@ fn explain(stop: Stop, direction: tree.Direction, names: [Text]) -> Text {
       "{names[function]} recurses, and no call here outweighs its own code."
     (:spreads, :top_down) => "the time spreads out here. To go on, pick a call and press P."
     (:spreads, :inverted) => "the callers spread out here. To go on, pick one and press P."
+    (:tops_spread, _) => "the time spreads out among the top rows. Pick one and press P."
     (:dwindles, _) => "much of the time has branched off above. P goes on from here."
     (:one_chain, _) => "from here, all of these samples have the same callers."
   }

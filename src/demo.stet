@@ -14,6 +14,6 @@ pub fn open() -> App {
 test "the demo opens on main, and its hot path lands on the culprit" {
   var app = open()
   expect app.selected_name() == "main"
-  app.show_hot_path(0)
+  app.show_hot_path()
   expect app.selected_name() == "compile_regex"
 }

@@ -3,19 +3,40 @@ part proofs/hot_path
 
 import ./own_time
 import ./profile { FunctionId, Samples, Stack }
-import ./tree { Direction, NodeId, Tree }
+import ./tree { Direction, NodeId, Span, Tree }
 
 // Why a path ends where it does.
 pub type Stop =
   | own_time               // The function spends as much itself as in any one call.
   | recursion(FunctionId)  // No call outweighs this function's own time, over its recursion.
   | spreads                // No call stands out from the others.
+  | tops_spread            // No top row does.
   | dwindles               // A call stands out, but it's small beside what the path has passed.
   | one_chain              // Inverted, the callers from here on are the same for every sample.
 
 pub data HotPath { steps: List<NodeId>, stop: Stop } where steps.size > 0
 
 pub fn HotPath.landing(self) -> NodeId { @steps[@steps.size - 1] }
+
+// The hot path of a whole tree. An inverted tree's top rows are a ranking and not calls, so there
+// the first is always followed.
+pub fn from_top(shown: Tree) -> HotPath {
+  spec whole = shown.stacks.sum(stack => stack.samples)
+
+  // A top row has to stand out as a call does.
+  claim if shown.direction is :inverted or stands_out_among(shown, shown.tops(), whole, 0) {
+    result == find(shown, 0)
+  } else {
+    result.steps == [0] and result.stop is :tops_spread
+  }
+
+  // **It never leads me down to a trifle.** That's a tenth of a third of the view.
+  claim if shown.direction is :top_down and result.steps.size > 1 {
+    30 * shown.nodes[result.landing()].samples >= whole
+  }
+
+  find(shown, 0)
+}
 
 pub fn find(shown: Tree, start: NodeId) -> HotPath {
   claim if shown.direction is :top_down { result == follow(shown, start) }
@@ -195,14 +216,17 @@ fn stands_out(heaviest: Samples, runner_up: Samples, caller: Samples) -> Bool {
   heaviest > caller / 2 or (heaviest >= caller.ceil_div(3) and heaviest / 2 >= runner_up)
 }
 
-// The call has more than half of its caller's time, or at least a third and twice any other call's.
 spec fn is_clear_winner(shown: Tree, caller: NodeId, call: Int) -> Bool {
-  calls = shown.children(caller)
+  stands_out_among(shown, shown.children(caller), shown.nodes[caller].samples, call)
+}
+
+// The call has more than half of the whole, or at least a third and twice any other call's time.
+spec fn stands_out_among(shown: Tree, calls: Span, whole: Int, call: Int) -> Bool {
   time = shown.nodes[call].samples
   calls.start <= call < calls.end
     and (every other in calls.start..calls.end { shown.nodes[other].samples <= time })
-    and (2 * time > shown.nodes[caller].samples
-      or (3 * time >= shown.nodes[caller].samples and every other in calls.start..calls.end {
+    and (2 * time > whole
+      or (3 * time >= whole and every other in calls.start..calls.end {
         other == call or 2 * shown.nodes[other].samples <= time
       }))
 }

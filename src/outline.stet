@@ -27,7 +27,7 @@ const scroll_margin = 4
 pub fn Outline.new(take shown: Tree) -> Outline {
   claim identical(result.tree.value, old shown)
 
-  least = shown.nodes[..shown.tops().end].sum(node => node.samples).ceil_div(opening_share)
+  least = shown.samples().ceil_div(opening_share)
   is_open = shown.nodes.map(node => shown.direction is :top_down and node.samples >= least)
   rows = visible_rows(shown, is_open)
   Outline { tree: Frozen.of(shown), is_open: Frozen.of(is_open), rows: Frozen.of(rows) }

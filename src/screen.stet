@@ -41,8 +41,8 @@ fn handle_commands(edit app: App) {
   if is_typed('z') { app.zoom_in() }
   if is_either(:backspace, 'u') { app.zoom_out() }
   if is_typed('i') { app.view.invert() }
-  if is_typed('p') { app.show_hot_path(app.view.outline.tree.tops().start) }
-  if is_typed('P') { app.show_hot_path(app.view.outline.selected()) }
+  if is_typed('p') { app.show_hot_path() }
+  if is_typed('P') { app.show_hot_path_from_here() }
   if is_typed('/') { app.start_search() }
   if is_typed('n') { app.go_to_match(:next(app.view.outline.selected())) }
   if is_typed('N') { app.go_to_match(:previous(app.view.outline.selected())) }

@@ -52,6 +52,7 @@ pub type Tree {
   }
 
   // **The numbers add up.**
+  claim weight(@nodes[..@bounds[0]]) == @stacks.sum(stack => stack.samples)
   claim every id in 0..@nodes.size { adds_up(@nodes, @bounds, id) }
 
   // **The heaviest branch comes first.**
@@ -168,9 +169,6 @@ spec fn has_its_stacks(node: Node, onward: [Stack], stacks: [Stack], direction: 
 
 pub fn Tree.new(stacks: [Stack], direction: Direction) -> Tree {
   claim identical(result.stacks, stacks) and result.direction == direction
-
-  // The top nodes have all of the samples between them.
-  claim weight(result.nodes[..result.bounds[0]]) == stacks.sum(stack => stack.samples)
 
   var nodes = List<Node>(), waiting = List<List<Stack>>()
   add_branches(edit nodes, edit waiting, split(stacks, direction, none, 0, proof_only([])))
@@ -364,6 +362,12 @@ pub fn Direction.begins_with(self, stack: Stack, path: [FunctionId]) -> Bool {
 pub data Span { start: NodeId, end: NodeId }
 
 pub fn Tree.tops(self) -> Span { Span { start: 0, end: @bounds[0] } }
+
+pub fn Tree.samples(self) -> Samples {
+  claim result == @stacks.sum(stack => stack.samples)
+
+  @nodes[..@bounds[0]].sum(node => node.samples)
+}
 
 pub fn Tree.children(self, id: NodeId) -> Span { Span { start: @bounds[id], end: @bounds[id + 1] } }
 
