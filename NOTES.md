@@ -9,9 +9,9 @@ None.
 2. **No sample is counted twice** in a function's total, however the function recurses.
 3. **The heaviest branch comes first,** at every level.
 4. **The hot path lands on something worth fixing.** It takes only the heaviest call, and stops where
-   the time spreads out. From the top down, it never passes a function that costs more by itself, in
-   that branch, than the place it lands, however that function recurses. It never stops while its
-   rules allow another step.
+   the time spreads out, which from the top down may be among the top rows. In that direction, it
+   never passes a function that costs more by itself, in that branch, than the place it lands, however
+   that function recurses. It never stops while its rules allow another step.
 5. **I stay on the function I was studying** when I invert, zoom or resize, and it's on the screen.
 6. **A file is read whole or refused.** No line is dropped in silence.
 

@@ -35,6 +35,12 @@ pub fn from_top(shown: Tree) -> HotPath {
     30 * shown.nodes[result.landing()].samples >= whole
   }
 
+  runner_up = if shown.tops().end > 1 { shown.nodes[1].samples } else { 0 }
+  if shown.direction is :top_down
+      and not stands_out(shown.nodes[0].samples, runner_up, shown.samples()) {
+    return HotPath { steps: [0], stop: :tops_spread }
+  }
+
   find(shown, 0)
 }
 

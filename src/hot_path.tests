@@ -1,11 +1,11 @@
 import ./model { Call, Line }
 import ./tree { Direction }
 
-// The hot path from the heaviest top row. The lines of the profile are separated by commas.
+// The hot path of a whole profile, whose lines are separated by commas.
 fn hot(lines: Str, direction: Direction = :top_down) -> (Text, Stop) {
   parsed = profile.parse(lines.replace(",", "\n"))
   shown = Tree.new(parsed.stacks, direction)
-  path = find(shown, 0)
+  path = from_top(shown)
   (path.steps.map(step => parsed.names[shown.nodes[step].function]).join(";"), path.stop)
 }
 
@@ -35,6 +35,14 @@ test "a call stands out with most of the time, or a third and twice the next" {
 test "it doesn't pick a side in a tie" {
   expect hot("m;x 50,m;y 50") == ("m", :spreads)
   expect hot("m 50,m;x 50") == ("m", :own_time)
+}
+
+test "a top row has to stand out as a call does, unless the tree is inverted" {
+  expect hot("a;x 51,b 49") == ("a;x", :own_time)
+  expect hot("a;x 50,b 50") == ("a", :tops_spread)
+  expect hot("a;x 4,b 2,c 2,d 2,e 2") == ("a;x", :own_time)
+  expect hot("a;x 4,b 2,c 2,d 2,e 2,f 1") == ("a", :tops_spread)
+  expect hot("a;x 4,b;x 1,y 5", :inverted) == ("x;a", :one_chain)
 }
 
 test "it doesn't follow a chain of calls down to a trifle" {
