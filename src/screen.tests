@@ -114,6 +114,12 @@ test "the inverted tree starts where samples landed, and its callers add up" {
   expect user.sees("j").contains("45 (45.0%) came this way and landed in alloc")
 }
 
+test "a long name doesn't push a row's samples that have no caller off the screen" {
+  name = "com.example.server.RequestDispatcher.dispatch"
+  var user = User("main;{name} 2000\n{name} 1234", (80, 20))
+  expect user.is_on("Gi") == "▾ com.example.server.RequestDispatche…  (+1,234)"
+}
+
 test "a zoomed branch is measured against itself, in either direction" {
   var user = User()
   expect user.sees("jjjjz").lines().first_items(5).join("\n") == """
