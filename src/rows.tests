@@ -28,8 +28,10 @@ type Keys = List<Key> where it.size <= 16
 
 type Terminal { app: App, session: ui.Session }
 
-fn Terminal.new(calls: [Call]) -> Terminal {
-  app = App.new("p", profile.parse(model.text_of(model.lines_of(calls))))
+// Each name is a letter and then the suffix.
+fn Terminal.new(calls: [Call], suffix: Str = "") -> Terminal {
+  text = model.text_of(model.lines_of(calls)).replace(";", "{suffix};").replace(" ", "{suffix} ")
+  app = App.new("p", profile.parse(text))
   Terminal { app, session: ui.Session.new(large) }
 }
 
@@ -90,6 +92,31 @@ test "a resize shows a run of the same rows, with the same figures, around the s
       expect now.eighths <= 8 * small.bar_width
     }
   }
+}
+
+type Length = Int where 0 <= it <= 120
+type UsualColumns = Int where 80 <= it <= 160
+
+test "however long the names are, every row has the same figures" (
+  calls: Calls,
+  keys: Keys,
+  length: Length,
+  columns: UsualColumns,
+) {
+  set_time_limit(120s)
+  var short = Terminal(calls), long = Terminal(calls, "_".repeat(length))
+  short.session.resize((columns, large.1))
+  long.session.resize((columns, large.1))
+  for key in keys + [:invert, :expand, :invert, :expand] {
+    expect figures_of(long.press(key.keys)) == figures_of(short.press(key.keys))
+  }
+}
+
+// Each row's first letter, its gauges, and the digits that follow its name.
+fn figures_of(seen: Screen) -> List<(u8, reader.Gauge, reader.Gauge, List<u8>)> {
+  seen.rows.map(
+    row => (row.name()[0], row.total, row.own, row.note.bytes.filter(b => b.is_digit()))
+  )
 }
 
 fn Model.follow(edit self, key: Key, before: Screen, after: Screen) {
