@@ -16,7 +16,8 @@ const keys: List<(Text, Text)> = [
 ]
 
 const columns = "Total is the time in a function and all that it calls. Own is the time in its own "
-  + "code. Inverted, the rows under a function divide its own time among its callers."
+  + "code. Inverted, the rows under a function divide its own time among its callers, and (+12) "
+  + "means that 12 more samples have none."
 
 // Returns true when the user closes it.
 pub fn show() -> Bool {

@@ -4,7 +4,7 @@ import ./app { App }
 import ./figures { percent_width }
 import ./indent { Window }
 import ./profile { Samples }
-import ./tree { NodeId, Tree }
+import ./tree { Node, NodeId, Tree }
 
 const faint = Style { dim: true }
 const hot = Style { color: :red, bold: true }
@@ -113,19 +113,27 @@ fn draw_function(edit frame: Frame, row: Int, app: App, layout: Layout, id: Node
   }
 
   matched = Style { ..style, color: :green, underline: true }
-  append_fitted(
-    edit frame,
-    app.names[node.function],
-    if app.search.has(node.function) { matched } else { style },
-  )
-
-  // No column has these samples, and without them the callers wouldn't add up.
-  if outline.tree.direction is :inverted and 0 < node.ending < node.samples {
-    note = "  ({node.ending.with_commas()} with no caller)"
-    append_fitted(edit frame, note, Style { ..style, bold: false, dim: true })
-  }
-
+  (name, note) = name_and_note(app, node, room(frame))
+  append_fitted(edit frame, name, if app.search.has(node.function) { matched } else { style })
+  append_fitted(edit frame, note, Style { ..style, bold: false, dim: true })
   if is_selected { frame.append(" ".repeat(room(frame)), style) }
+}
+
+// A name gives way to its note, but not to fewer columns than this.
+const least_name_width = 8
+
+// An inverted row's note gives its samples that have no caller. No column has those, and without
+// them the callers wouldn't add up.
+fn name_and_note(app: App, node: Node, columns: Size) -> (Text, Text) {
+  name = app.names[node.function]
+  if app.view.direction() is :top_down or not 0 < node.ending < node.samples { return (name, "") }
+
+  count = node.ending.with_commas()
+  in_words = "  ({count} with no caller)"
+  if tui.display_width(name) + in_words.size <= columns { return (name, in_words) }
+
+  brief = "  (+{count})"
+  (tui.truncate(name, max(columns - brief.size, least_name_width)), brief)
 }
 
 // The lines that join a row to its ancestors. A row outside the window gives its depth instead.
