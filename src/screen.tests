@@ -202,6 +202,22 @@ test "each reason for a hot path's end has its own words" {
   }
 }
 
+test "a zoom doesn't say that samples have no caller when it has only cut their callers off" {
+  var user = User("main;walk 6\nmain;walk;walk 4", (80, 20))
+  expect user.is_on("jzi") == "▾ walk  (6 from outside the zoom)"
+  expect user.sees("p").lines().last()
+    == " Hot path: no caller outweighs the calls from outside the zoom."
+  expect user.is_on("u") == "▾ walk"
+
+  user = User("walk 6\nwalk;walk 4\nother 1", (80, 20))
+  expect user.is_on("zi") == "▾ walk  (6 with no caller)"
+}
+
+test "one sample in a thousand with no caller isn't called many" {
+  callers = List.filled_by(999, n => "f{n};x 1").join(",")
+  expect says("x 1,{callers}", "ip") == " Hot path: no caller outweighs the samples that have none."
+}
+
 test "P and a zoom leave out the levels of a recursion that are above them" {
   var user = User(recursive)
   expect user.is_on(each("jjjP", "jjjzp")) == "· log"
