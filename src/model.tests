@@ -42,7 +42,7 @@ pub fn lines_of(calls: [Call]) -> List<Line> {
 }
 
 // A stack of the model, which zooms by filtering and cutting lists of names.
-pub data Sampled { names: List<Text>, count: Int }
+pub data Sampled { names: List<Text>, count: Int, has_lost_callers: Bool = false }
 
 pub fn stacks_of(lines: [Line]) -> List<Sampled> {
   lines.map(line => Sampled { names: line.names(), count: line.count })
@@ -60,5 +60,9 @@ pub fn samples_of(stacks: [Sampled], is_counted: fn(Sampled) -> Bool) -> Int {
 pub fn zoomed(stacks: [Sampled], path: [Text], is_inverted: Bool) -> List<Sampled> {
   cut = if is_inverted { 0 } else { path.size - 1 }
   kept = stacks.filter(stack => has_path(stack, path, is_inverted))
-  kept.map(stack => Sampled { ..stack, names: copy stack.names[cut..] })
+  kept.map(stack => Sampled {
+    ..stack,
+    names: copy stack.names[cut..],
+    has_lost_callers: stack.has_lost_callers or cut > 0,
+  })
 }

@@ -16,7 +16,7 @@ pub data Row {
   is_selected: Bool,
 }
 
-pub data Screen { title: Text, rows: List<Row>, details: List<Text>, bar_width: Int }
+pub data Screen { title: Text, rows: List<Row>, details: List<Text>, bottom: Text, bar_width: Int }
 
 pub fn Row.name(self) -> Str { @path[@path.size - 1] }
 
@@ -60,6 +60,7 @@ pub fn read(frame: Frame) -> Screen {
     title: lines[0].trim(),
     rows,
     details: lines[rule + 1..rule + 4].map(line => Text(line.trim())),
+    bottom: lines[rule + 4].trim(),
     bar_width: gauge_width - column_of(lines[1], "Total") - "Total ".size,
   }
 }

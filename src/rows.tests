@@ -55,7 +55,7 @@ test "after any keys, every row and figure on the screen agrees with the file" (
   var expected = Model { stacks: model.stacks_of(model.lines_of(calls)) }
   var seen = terminal.press("")
   expected.check(seen)
-  for key in keys {
+  for key in keys + [:invert, :hot_path] {
     before = replace(edit seen, terminal.press(key.keys))
     expected.follow(key, before, seen)
     expected.check(seen)
@@ -140,7 +140,10 @@ fn Model.follow(edit self, key: Key, before: Screen, after: Screen) {
         expect after.rows.any(now => now.path == row.path and now.mark == row.mark)
       }
     }
-    :hot_path => expect after.rows.all(row => row.is_hot == selected.starts_with(row.path))
+    :hot_path => {
+      expect after.rows.all(row => row.is_hot == selected.starts_with(row.path))
+      if @is_inverted { @check_inverted_stop(selected, after.bottom) }
+    }
     else => {}
   }
 }
@@ -200,8 +203,38 @@ fn Model.check_row(self, row: Row, bar_width: Int) {
 
   expect row.total == total and row.own == own
   expect (row.mark == '·') == (ending == through)
-  has_note = @is_inverted and 0 < ending < through
-  expect row.note == if has_note { "({ending.with_commas()} with no caller)" } else { "" }
+  expect row.note
+    == if not (@is_inverted and 0 < ending < through) {
+      ""
+    } else if @uncalled(row.path) == ending {
+      "({ending.with_commas()} with no caller)"
+    } else {
+      "({ending.with_commas()} from outside the zoom)"
+    }
+}
+
+// The samples of an inverted row that have no caller in the file, whatever has been zoomed into.
+fn Model.uncalled(self, path: [Text]) -> Int {
+  samples_of(@stacks, stack => stack.names.reversed() == path and not stack.has_lost_callers)
+}
+
+// Whatever the bottom line says of the row's callers has to be so.
+fn Model.check_inverted_stop(self, path: [Text], said: Str) {
+  callers = model.Name.all.map(name => @through(path + [name.name]))
+  (uncalled, ending) = (@uncalled(path), @ending(path))
+  stacks = @stacks.filter(stack => has_path(stack, path, true))
+  expect match said.trim_prefix("Hot path: ") {
+    "no caller outweighs the samples that have none." => callers.all(caller => caller <= uncalled)
+    "no caller outweighs the calls from outside the zoom." =>
+      callers.all(caller => caller <= ending - uncalled)
+    "the callers spread out here. To go on, pick one and press P." =>
+      callers.all(caller => 2 * caller <= @through(path))
+    "much of the time has branched off above. P goes on from here." =>
+      4 * @through(path) <= 3 * @through(path[..1])
+    "from here, all of these samples have the same callers." =>
+      stacks.all(stack => stack.names == stacks[0].names)
+    else => false
+  }
 }
 
 fn Model.check_title(self, title: Str) {
