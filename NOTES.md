@@ -28,8 +28,9 @@ None.
 - Inverting goes to the function's top row if it has any time of its own. Otherwise, and in the other
   direction, it goes to the function's row that shares the most samples with the selected one.
   Inverting again from there returns to the very same row.
-- An inverted row says how many of its samples have no caller, if only some do. Where the words
-  don't fit, that's `(+12)`, and a long name is cut to make room for it.
+- An inverted row says how many of its samples have no caller, if only some do. If a zoom has cut
+  their callers off, it says that they're from outside the zoom. Where the words don't fit, it says
+  `(+12)`, and a long name is cut to make room for that.
 - Zooming out keeps the current direction and function, and brings back the wider view's folds.
 - When a function's own time stops the hot path, and some of that is at a deeper level of its
   recursion, the bottom line names it. Of several reasons to stop, it gives the first of these:

@@ -2,7 +2,6 @@
 import ./hot_path { HotPath, Stop }
 import ./profile { Profile, Samples }
 import ./search { Move, Search }
-import ./tree
 import ./view { View }
 
 pub data App {
@@ -40,6 +39,11 @@ pub spec fn App.shows_all_of(self, loaded: Profile) -> Bool {
 pub fn App.selected_name(self) -> Str { @names[@view.selected_function()] }
 
 pub fn App.all_samples(self) -> Samples { @wider.first()?.samples else @view.samples }
+
+// Whether a zoom has cut callers off the start of every stack.
+pub fn App.hides_callers(self) -> Bool {
+  @wider.any(outer => outer.direction() is :top_down and outer.outline.selected_node().depth > 0)
+}
 
 pub fn App.zoom_in(edit self) {
   claim @view.is_on_function_of(old @view)
@@ -94,15 +98,17 @@ fn App.follow(edit self, path: HotPath) {
   claim @view.outline.selected() == path.landing()
 
   @view.show_hot_path(path.steps)
-  @notice = "Hot path: {explain(path.stop, @view.direction(), @names.value)}"
+  @notice = "Hot path: {@explain(path.stop)}"
 }
 
-fn explain(stop: Stop, direction: tree.Direction, names: [Text]) -> Text {
-  match (stop, direction) {
+fn App.explain(self, stop: Stop) -> Text {
+  match (stop, @view.direction()) {
     (:own_time, :top_down) => "this function's own code is its largest cost."
-    (:own_time, :inverted) => "many of these samples have no caller."
+    (:own_time, :inverted) if @hides_callers() =>
+      "no caller outweighs the calls from outside the zoom."
+    (:own_time, :inverted) => "no caller outweighs the samples that have none."
     (:recursion(function), _) =>
-      "{names[function]} recurses, and no call here outweighs its own code."
+      "{@names[function]} recurses, and no call here outweighs its own code."
     (:spreads, :top_down) => "the time spreads out here. To go on, pick a call and press P."
     (:spreads, :inverted) => "the callers spread out here. To go on, pick one and press P."
     (:tops_spread, _) => "the time spreads out among the top rows. Pick one and press P."

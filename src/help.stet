@@ -17,7 +17,7 @@ const keys: List<(Text, Text)> = [
 
 const columns = "Total is the time in a function and all that it calls. Own is the time in its own "
   + "code. Inverted, the rows under a function divide its own time among its callers, and (+12) "
-  + "means that 12 more samples have none."
+  + "means that 12 more samples have none in this view."
 
 // Returns true when the user closes it.
 pub fn show() -> Bool {

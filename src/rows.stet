@@ -122,14 +122,15 @@ fn draw_function(edit frame: Frame, row: Int, app: App, layout: Layout, id: Node
 // A name gives way to its note, but not to fewer columns than this.
 const least_name_width = 8
 
-// An inverted row's note gives its samples that have no caller. No column has those, and without
-// them the callers wouldn't add up.
+// An inverted row's note gives its samples that have no caller in this view. No column has those,
+// and without them the callers wouldn't add up.
 fn name_and_note(app: App, node: Node, columns: Size) -> (Text, Text) {
   name = app.names[node.function]
   if app.view.direction() is :top_down or not 0 < node.ending < node.samples { return (name, "") }
 
   count = node.ending.with_commas()
-  in_words = "  ({count} with no caller)"
+  whence = if app.hides_callers() { "from outside the zoom" } else { "with no caller" }
+  in_words = "  ({count} {whence})"
   if tui.display_width(name) + in_words.size <= columns { return (name, in_words) }
 
   brief = "  (+{count})"

@@ -194,7 +194,7 @@ test "each reason for a hot path's end has its own words" {
     ("m;a 6,m;a;b 4", "p", "this function's own code is its largest cost."),
     ("m;a 5,m;b 5", "p", "the time spreads out here. To go on, pick a call and press P."),
     ("f 40,f;g 24,f;g;h 36", "p", "much of the time has branched off above. P goes on from here."),
-    ("x 6,m;x 4", "ip", "many of these samples have no caller."),
+    ("x 6,m;x 4", "ip", "no caller outweighs the samples that have none."),
     ("a;x 5,b;x 5", "ip", "the callers spread out here. To go on, pick one and press P."),
     ("m;a;x 8,m;b;x 2", "ip", "from here, all of these samples have the same callers."),
   ] {
