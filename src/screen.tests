@@ -172,6 +172,11 @@ test "p stops at the top if the time spreads out among the top rows, and P goes 
   expect user.is_on("P") == "· step"
 }
 
+test "Esc clears a hot path that's in the other direction or in a wider view" {
+  var user = User()
+  expect not user.sees(each("pi\x1bi", "pz\x1bu", "piz\x1bui")).contains("»")
+}
+
 test "P starts from the selected row" {
   var user = User()
   expect user.is_on("jjjjP") == "· read"
