@@ -118,6 +118,9 @@ fn App.explain(self, stop: Stop) -> Text {
 }
 
 pub fn App.clear_marks(edit self) {
+  // No hot path is left in any view that I can come back to.
+  claim @view.is_unmarked() and every outer in @wider { outer.is_unmarked() }
+
   @view.clear_hot_path()
   @search = Search.new("", @names.value)
 }

@@ -94,7 +94,16 @@ pub fn View.show_hot_path(edit self, steps: [NodeId]) {
   @outline.set_open(true)
 }
 
-pub fn View.clear_hot_path(edit self) { @outline.hot = Frozen.of(Set()) }
+pub fn View.clear_hot_path(edit self) {
+  claim @is_unmarked()
+
+  @outline.hot = Frozen.of(Set())
+}
+
+// Whether it has no hot path in either direction.
+pub spec fn View.is_unmarked(self) -> Bool {
+  @outline.hot.value.size == 0 and if @hidden is some(other) { other.hot.value.size == 0 }
+}
 
 // Turns the tree over, and stays on the same function. Doing it twice comes back to the same row.
 pub fn View.invert(edit self) {
