@@ -122,6 +122,7 @@ pub fn App.clear_marks(edit self) {
   claim @view.is_unmarked() and every outer in @wider { outer.is_unmarked() }
 
   @view.clear_hot_path()
+  for edit outer in @wider { outer.clear_hot_path() }
   @search = Search.new("", @names.value)
 }
 

@@ -98,6 +98,7 @@ pub fn View.clear_hot_path(edit self) {
   claim @is_unmarked()
 
   @outline.hot = Frozen.of(Set())
+  if edit @hidden is some(other) { other.hot = Frozen.of(Set()) }
 }
 
 // Whether it has no hot path in either direction.
