@@ -24,6 +24,10 @@ test "a byte-order mark isn't part of the first name" {
   expect lines_of("\u{feff}\r\nmain 2") == [("main", 2)]
 }
 
+test "nor is the mark of a file that was joined on to another" {
+  expect parse("\u{feff}main 1\r\n\u{feff}main 2\r\n").names == ["main"]
+}
+
 test "samples with no name are kept" {
   expect lines_of("a;;b 1\n 2") == [("a>(unnamed)>b", 1), ("(unnamed)", 2)]
 }
