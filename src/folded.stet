@@ -1,14 +1,18 @@
 // What the text of a profile means. Only claims use this, and it shares no code with the reader.
 
-// A UTF-8 byte-order mark isn't part of the first line.
-pub spec fn lines_in(text: [u8]) -> List<List<u8>> {
-  has_mark = text.size >= 3 and text[..3] == [0xef, 0xbb, 0xbf]
-  if has_mark { text[3..].parts('\n') } else { text.parts('\n') }
-}
+pub spec fn lines_in(text: [u8]) -> List<List<u8>> { text.parts('\n') }
 
 const spaces = ascii_set(" \t\n\r\x0c")
 
-spec fn content_of(line: [u8]) -> [u8] { line.trim_end_chars(spaces) }
+// A line may begin with UTF-8 byte-order marks, which mean nothing.
+pub spec fn after_marks(line: [u8]) -> [u8] {
+  decreases line.size
+
+  has_mark = line.size >= 3 and line[..3] == [0xef, 0xbb, 0xbf]
+  if has_mark { after_marks(line[3..]) } else { line }
+}
+
+spec fn content_of(line: [u8]) -> [u8] { after_marks(line).trim_end_chars(spaces) }
 
 // Where the space or tab is that comes before the count.
 spec fn gap_in(line: [u8]) -> Int? { content_of(line).find_last_where(byte => byte is ' ' | '\t') }

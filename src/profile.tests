@@ -1,3 +1,5 @@
+import ./model { Line }
+
 fn lines_of(text: [u8]) -> List<(Text, Int)> {
   profile = parse(text)
   profile.stacks.map(stack => {
@@ -26,6 +28,20 @@ test "a byte-order mark isn't part of the first name" {
 
 test "nor is the mark of a file that was joined on to another" {
   expect parse("\u{feff}main 1\r\n\u{feff}main 2\r\n").names == ["main"]
+}
+
+// A profile as some tool might have saved it.
+data Saved { lines: List<Line>, has_mark: Bool, ends_lines_in_cr_lf: Bool }
+
+fn Saved.text(self) -> Text {
+  text = model.text_of(@lines).replace("\n", if @ends_lines_in_cr_lf { "\r\n" } else { "\n" })
+  if @has_mark { "\u{feff}{text}" } else { text }
+}
+
+test "files that are joined read as one plain file of all their lines" (files: List<Saved>) {
+  joined = files.map(file => file.text()).join("")
+  plain = model.text_of(files.flat_map(file => file.lines))
+  expect lines_of(joined) == lines_of(plain)
 }
 
 test "samples with no name are kept" {
