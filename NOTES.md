@@ -18,7 +18,7 @@ None.
 ## Other rules
 - The count is what follows a line's last space or tab, so names may have spaces. Spaces around a
   name are dropped, and an empty name is shown as `(unnamed)`.
-- A UTF-8 byte-order mark at the start of the file is ignored.
+- UTF-8 byte-order marks at the start of any line are ignored, so files can be joined with `cat`.
 - A line ends in LF or CR LF. One that has a CR in the middle is a bad line.
 - Blank lines and counts of 0 add nothing. There are no comments, since a name may begin with `#`.
 - A bad line, a file with no samples, or counts that add up to 2^63 or more end the program with a

@@ -57,10 +57,6 @@ pub data BadLine { number: Int, problem: Problem }
 
 pub fn Profile.new() -> Profile { Profile {} }
 
-// Some editors put this at the start of a file. It can't be seen, so as part of the first name it
-// would split that function in two.
-const byte_order_mark = "\u{feff}"
-
 pub fn parse(text: [u8]) -> Profile {
   spec lines = folded.lines_in(text)
 
@@ -81,7 +77,7 @@ pub fn parse(text: [u8]) -> Profile {
   }
 
   var profile = Profile.new(), number = 0
-  for line in (text.strip_prefix(byte_order_mark) else text).split('\n') {
+  for line in text.split('\n') {
     invariant 0 <= number <= lines.size and _rest.remaining() == lines[number..]
     invariant folded.can_be_read(lines[..number])
       and profile.samples == folded.samples_on(lines[..number])
@@ -111,7 +107,7 @@ pub fn Profile.add_line(edit self, line: [u8]) {
     @lines == if count > 0 { old @lines + [line] } else { old @lines }
   }
 
-  content = line.trim_end()
+  content = skip_marks(line).trim_end()
   if content.is_empty() { return }
 
   // These would be several lines, and all of their counts but the last would pass for names.
@@ -137,6 +133,21 @@ pub fn Profile.add_line(edit self, line: [u8]) {
   @stacks.push(Stack { frames: Frozen.of(frames), samples })
   @samples = total
   @lines = proof_only(@lines + [line])
+}
+
+// Some tools begin a file with a byte-order mark, and joining files leaves those on later lines.
+// One can't be seen, so as part of a name it would split that function in two.
+fn skip_marks(line: [u8]) -> [u8] {
+  claim result == folded.after_marks(line)
+
+  var rest = line
+  while rest.strip_prefix("\u{feff}") is some(after) {
+    invariant folded.after_marks(rest) == folded.after_marks(line)
+
+    rest = after
+  }
+
+  rest
 }
 
 fn Profile.id_of(edit self, name: [u8]) -> FunctionId {

@@ -28,6 +28,7 @@ test "a byte-order mark isn't part of the first name" {
 
 test "nor is the mark of a file that was joined on to another" {
   expect parse("\u{feff}main 1\r\n\u{feff}main 2\r\n").names == ["main"]
+  expect lines_of("\u{feff}\u{feff}main 1") == [("main", 1)]
 }
 
 // A profile as some tool might have saved it.
