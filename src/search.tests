@@ -1,3 +1,6 @@
+import ./model { Call }
+import ./tree { Direction }
+
 const example = "m;read_file;read 2\nm;read_file;check 9\nm;Ärger;READ_ALL 5\nm;read 3"
 
 // The paths that repeated moves visit, until they come round.
@@ -23,3 +26,27 @@ test "whole names come first, and then the heaviest rows" {
 test "case doesn't matter, in any alphabet" { expect visits("äR") == ["m;Ärger"] }
 
 test "there may be no match" { expect visits(each("", "write")).is_empty() }
+
+test "n visits every matching row once and in order, and N goes back the same way" (
+  calls: List<Call>,
+  direction: Direction,
+) {
+  // A search for b finds two whole names and part of a third.
+  text = model.text_of(model.lines_of(calls)).replace("c", "B").replace("d", "abd")
+  parsed = profile.parse(text)
+  shown = Tree.new(parsed.stacks, direction)
+  search = Search.new("b", parsed.names)
+  names = shown.nodes.map(node => parsed.names[node.function])
+  expected = List
+    .filled_by(names.size, id => id)
+    .filter(id => names[id] != "a")
+    .sorted_by(id => (names[id] == "abd", -shown.nodes[id].samples))
+
+  expect search.find(shown, :first)?.node == expected.first()
+  for at, id in expected {
+    next = (at + 1) % expected.size
+    expect search.find(shown, :next(id))
+      == Found { node: expected[next], number: next + 1, count: expected.size }
+    expect search.find(shown, :previous(expected[next]))?.node == id
+  }
+}
