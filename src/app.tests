@@ -14,6 +14,9 @@ test "any mix of zooms and inversions keeps my function, and shows the right num
   lines: List<Line> = [first] + rest
   var app = App.new("", profile.parse(model.text_of(lines))), is_inverted = false
   var zooms: List<List<Sampled>> = [model.stacks_of(lines)]
+
+  // The callers that each zoom has cut off.
+  var cut = List<List<Text>>()
   for step in steps {
     if step is :select(choice) {
       app.view.apply(:select(choice % app.view.outline.tree.nodes.size))
@@ -29,11 +32,17 @@ test "any mix of zooms and inversions keeps my function, and shows the right num
       :zoom_in => {
         app.zoom_in()
         inner = model.zoomed(zooms[zooms.size - 1], path, is_inverted)
-        if inner != zooms[zooms.size - 1] { zooms.push(inner) }
+        if inner != zooms[zooms.size - 1] {
+          zooms.push(inner)
+          cut.push(if is_inverted { [] } else { copy path[..path.size - 1] })
+        }
       }
       :zoom_out => {
         app.zoom_out()
         if zooms.size > 1 { _ = zooms.pop() }
+        callers = cut.pop() else []
+        expect app.path_names(app.view.outline.selected())
+          == if is_inverted { path } else { callers + path }
       }
     }
 
