@@ -218,6 +218,11 @@ test "a zoom doesn't say that samples have no caller when it has only cut their 
   expect user.is_on("zi") == "▾ walk  (6 with no caller)"
 }
 
+test "a zoom into an inverted row cuts no callers off" {
+  var user = User("a;x 6\nm;a;x 4\nb;x 1", (80, 20))
+  expect user.is_on("/x\rijz") == "▾ a  (6 with no caller)"
+}
+
 test "one sample in a thousand with no caller isn't called many" {
   callers = List.filled_by(999, n => "f{n};x 1").join(",")
   expect says("x 1,{callers}", "ip") == " Hot path: no caller outweighs the samples that have none."
