@@ -141,11 +141,7 @@ fn skip_marks(line: [u8]) -> [u8] {
   claim result == folded.after_marks(line)
 
   var rest = line
-  while rest.strip_prefix("\u{feff}") is some(after) {
-    invariant folded.after_marks(rest) == folded.after_marks(line)
-
-    rest = after
-  }
+  while rest.strip_prefix("\u{feff}") is some(after) { rest = after }
 
   rest
 }

@@ -2,7 +2,6 @@
 part of hot_path
 
 // A function costs no more in a branch than it does in a branch around that one.
-// cost.
 proof fn first_row_costs_most(shown: Tree, chain: [NodeId], first: Int, later: Int) {
   require shown.is_heaviest_chain(chain) and 0 <= first <= later < chain.size
   require shown.direction is :top_down
@@ -34,6 +33,8 @@ proof fn is_called_again(shown: Tree, steps: [NodeId], stop: Stop) {
     spec path = shown.nodes[steps[first]].path
     own_time.agrees_with_stacks(shown, steps[first])
     prove path.size > 0 and path[path.size - 1] == function
+
+    // A stack that goes past the row and still lands in its function has that function twice.
     prove every stack in shown.stacks {
       if path.is_prefix_of(stack.frames.value)
           and stack.frames.value.last() == path.last()
@@ -73,7 +74,6 @@ proof fn one_chain_above(shown: Tree, steps: [NodeId], above: Int, below: Int) {
     == (has_one_chain(shown, steps[below]) and inner.samples == outer.samples)
 
   tree.chain_descends(shown, steps)
-  tree.rows_have_stacks(shown)
   tree.narrows(shown.stacks, shown.direction, outer.path, inner.path)
 }
 

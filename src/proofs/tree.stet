@@ -81,8 +81,6 @@ pub proof fn ends_or_goes_on(tree: Tree, id: NodeId) {
   claim every stack in tree.stacks {
     tree.is_in_any(stack, calls.start, calls.end)
       == (tree.direction.is_in(stack, path) and tree.direction.in_order(stack) != path)
-  } by {
-    one_deeper(stack, tree.direction, path)
   }
 
   prove every call in calls.start..calls.end {
