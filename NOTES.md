@@ -43,7 +43,7 @@
   Inverting again from there returns to the very same row.
 - An inverted row says how many of its samples have no caller, if only some do. If a zoom has cut
   their callers off, it says that they're from outside the zoom. Where the words don't fit, it says
-  `(+12)`, and a long name is cut to make room for that.
+  `(+12)`, and a long name is cut to make room for that, though not to less than 8 columns.
 - Zooming out keeps the current direction and function, and brings back the wider view's folds. The
   rows above the selected one are opened, and so is that row if it was open in the zoom.
 - Esc clears the marks in every view, including the other direction and those that were zoomed from.
