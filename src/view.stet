@@ -201,6 +201,7 @@ pub fn View.zoomed(self) -> View {
   spec kept = @stacks.value.filter(stack => @direction().is_in(stack, path))
   prove @has_in_branch(stacks)
   prove stacks.sum(stack => stack.samples) == kept.sum(stack => stack.samples)
+  prove kept.sum(stack => stack.samples) == @outline.selected_node().samples
   prove every stack in stacks { @direction().is_in(stack, path[left_out..]) }
   var inner = View.new(stacks, @times.size, @direction())
 
