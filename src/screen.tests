@@ -1,6 +1,7 @@
 // A Session runs the screen with no terminal.
 import ./demo
 import ./profile
+import ./reader
 
 const example = """
   main;load;read 10
@@ -187,6 +188,31 @@ test "p stops on a costly recursive function, and names it" {
   expect user.is_on("p") == "▾ walk" and user.sees("").contains("This row    total 80 ")
   expect user.sees("").lines().last()
     == " Hot path: walk recurses, and no call here outweighs its own code."
+}
+
+// A user of an 80 by 24 screen, with a profile whose lines are separated by commas.
+fn user_of(lines: Str) -> User { User(lines.replace(",", "\n"), (80, 24)) }
+
+// The selected row's path and the bottom line after these keys.
+fn User.lands(edit self, keys: Str) -> (Text, Text) {
+  seen = reader.read(@press(keys))
+  (seen.selected().path.join(";"), seen.bottom)
+}
+
+const adds_up = "Hot path: this function's own time adds up over its recursion."
+
+test "p lands on the function whose recursion stops it, and marks nothing beyond" {
+  var user = user_of("main;eval;apply;eval 99,main;eval;apply 1")
+  expect user.lands("p") == ("main;eval", adds_up)
+  expect reader.read(user.press("")).rows.map(row => row.is_hot) == [true, true, false, false]
+  expect user.lands("i").0 == "eval"
+}
+
+test "p and P land on the last row of a recursion that they reach" {
+  var user =
+    user_of("main;f 10,main;f;g;f 10,main;f;g;f;g;f 30,main;f;g;f;g;f;x 15,main;f;g;f;g;y 20")
+  expect user.lands("p") == ("main;f;g;f", adds_up)
+  expect user.lands("P") == ("main;f;g;f;g;f", adds_up)
 }
 
 fn says(lines: Str, keys: Str) -> Text {
