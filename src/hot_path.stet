@@ -45,7 +45,21 @@ pub fn from_top(shown: Tree) -> HotPath {
 }
 
 pub fn find(shown: Tree, start: NodeId) -> HotPath {
-  claim if shown.direction is :top_down { result == follow(shown, start) }
+  // **When a recursion stops it, I land on that function.**
+  claim if result.stop is :recursion(function) {
+    shown.nodes[result.landing()].function == function
+  }
+
+  // From the top down, it leaves out only the rows beyond that function's last.
+  claim if shown.direction is :top_down {
+    whole = follow(shown, start)
+    if whole.stop is :recursion(function) {
+      result.stop == whole.stop
+        and every row in whole.steps[result.steps.size..] { shown.nodes[row].function != function }
+    } else {
+      result == whole
+    }
+  }
 
   // **It passes nothing costlier than where it lands,** going by the stacks themselves.
   claim if shown.direction is :top_down {

@@ -124,7 +124,17 @@ fn may_step(lines: [Line], passed: [List<Text>], call: Str) -> Bool {
     and passed.all(row => time > own_cost_of(lines, row))
 }
 
-test "from any row, it passes nothing costlier than where it lands, and goes as far as it may" (
+// These rows, and then each step that the rules allow.
+fn as_far_as_allowed(lines: [Line], passed: [List<Text>]) -> List<List<Text>> {
+  var rows = copy passed
+  while model.Name.all.first_where(call => may_step(lines, rows, call.name)) is some(call) {
+    rows.push(rows[rows.size - 1] + [call.name])
+  }
+
+  rows
+}
+
+test "from any row, it passes nothing costlier, and ends early only to land on a recursion" (
   calls: List<Call>,
 ) {
   set_time_limit(120s)
@@ -140,15 +150,21 @@ test "from any row, it passes nothing costlier than where it lands, and goes as 
       expect may_step(lines, rows[..at], rows[at][rows[at].size - 1])
     }
 
-    expect not model.Name.all.any(call => may_step(lines, rows, call.name))
-
-    // A function that's named was passed, costs more than its row shows, and holds back every call.
-    if path.stop is :recursion(function) {
-      row = rows.first_where(row => row.last() == parsed.names[function]) else panic("not passed")
-      cost = own_cost_of(lines, row)
-      expect cost > model.samples_where(lines, names => names == row)
-      expect model.Name.all.all(call => total_of(lines, landing + [call.name]) <= cost)
+    allowed = as_far_as_allowed(lines, rows)
+    :recursion(function) = path.stop else {
+      expect rows == allowed
+      continue
     }
+
+    name = parsed.names[function]
+    expect allowed.find_last_where(row => row.last() == name) == rows.size - 1
+
+    // The function costs more than its first row shows, and holds back every further call.
+    row = rows.first_where(row => row.last() == name) else panic("not passed")
+    cost = own_cost_of(lines, row)
+    furthest = allowed[allowed.size - 1]
+    expect cost > model.samples_where(lines, names => names == row)
+    expect model.Name.all.all(call => total_of(lines, furthest + [call.name]) <= cost)
   }
 }
 
