@@ -1,17 +1,13 @@
 # Notes
 
 ## Open questions
-1. **Should the hot path go back to a recursive function that stops it?** With `main;eval;apply;eval 99`
-   and `main;eval;apply 1`, it names `eval` but lands on `apply`, whose own time is 1. The rules ask
-   for that, since `apply`'s total of 100 includes `eval`'s 99. It could end on `eval`'s last row on
-   the path instead, but would then stop where a step is allowed.
-2. **Should the inverted hot path stop when the time spreads out among the top rows?** It follows the
+1. **Should the inverted hot path stop when the time spreads out among the top rows?** It follows the
    first row however small that is, as 8.4% in the demo, since those rows are a ranking. The other
    direction stops there. Also, with `start;main;a;x 99` and `main;a;x 1`, the one short stack counts
    as a branch, so it runs out to `start`. It could pass over so small a branch.
-3. **Should a profile come through a pipe?** `zcat p.gz | calltree /dev/stdin` ends with "can't use
+2. **Should a profile come through a pipe?** `zcat p.gz | calltree /dev/stdin` ends with "can't use
    the terminal". `calltree <(zcat p.gz)` works.
-4. **Should names that look alike be marked?** Names that differ only in unseen characters, in bytes
+3. **Should names that look alike be marked?** Names that differ only in unseen characters, in bytes
    that aren't UTF-8 or past the screen's edge are different functions that read the same. There's no
    way to scroll along a name.
 
@@ -23,7 +19,8 @@
 4. **The hot path lands on something worth fixing.** It takes only the heaviest call, and stops where
    the time spreads out, which from the top down may be among the top rows. In that direction, it
    never passes a function that costs more by itself, in that branch, than the place it lands, however
-   that function recurses. It never stops while its rules allow another step.
+   that function recurses. When a recursion stops it, I land on that function. Only for that does it
+   end before a step that its rules allow.
 5. **I stay on the function I was studying** when I invert, zoom or resize, and it's on the screen,
    unless the help covers it or a search takes the screen's only line.
 6. **A file is read whole or refused.** No line is dropped in silence.
@@ -47,9 +44,10 @@
 - Zooming out keeps the current direction and function, and brings back the wider view's folds. The
   rows above the selected one are opened, and so is that row if it was open in the zoom.
 - Esc clears the marks in every view, including the other direction and those that were zoomed from.
-- When a function's own time stops the hot path, and some of that is at a deeper level of its
-  recursion, the bottom line names it. Of several reasons to stop, it gives the first of these:
-  the last row's own time, the time spreading out, the tenth, and the costliest function passed.
+- A recursion is the hot path's reason to stop when a function's own time stops it, and some of that
+  is below the function's first row on the path. Of several reasons, it gives the first of these: the
+  own time of the furthest row reached, the time spreading out, the tenth, and the costliest function
+  passed.
 - A search ignores case and looks inside folded branches. It visits whole-name matches first, and
   then the rest, each from the heaviest row down.
 - Percentages are rounded one by one, so they may miss their sum by a little. The counts are exact,

@@ -107,8 +107,7 @@ fn App.explain(self, stop: Stop) -> Text {
     (:own_time, :inverted) if @hides_callers() =>
       "no caller outweighs the calls from outside the zoom."
     (:own_time, :inverted) => "no caller outweighs the samples that have none."
-    (:recursion(function), _) =>
-      "{@names[function]} recurses, and no call here outweighs its own code."
+    (:recursion(_), _) => "this function's own time adds up over its recursion."
     (:spreads, :top_down) => "the time spreads out here. To go on, pick a call and press P."
     (:spreads, :inverted) => "the callers spread out here. To go on, pick one and press P."
     (:tops_spread, _) => "the time spreads out among the top rows. Pick one and press P."

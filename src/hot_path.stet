@@ -8,7 +8,7 @@ import ./tree { Direction, NodeId, Span, Tree }
 // Why a path ends where it does.
 pub type Stop =
   | own_time               // The function spends as much itself as in any one call.
-  | recursion(FunctionId)  // No call outweighs this function's own time, over its recursion.
+  | recursion(FunctionId)  // This function's own time adds up over its recursion.
   | spreads                // No call stands out from the others.
   | tops_spread            // No top row does.
   | dwindles               // A call stands out, but it's small beside what the path has passed.
@@ -115,7 +115,8 @@ pub fn find(shown: Tree, start: NodeId) -> HotPath {
     one_chain_above(shown, path.steps, i, last)
   }
 
-  if shown.direction is :top_down or shown.has_children(path.landing()) { return path }
+  if shown.direction is :top_down { return end_on_recursion(shown, path) }
+  if shown.has_children(path.landing()) { return path }
 
   // Callers that never spread out lead to main, which tells nobody anything. So this goes back to
   // the last one that was chosen over others.
@@ -123,6 +124,14 @@ pub fn find(shown: Tree, start: NodeId) -> HotPath {
   passed = path.steps.count(step => shown.nodes[step].samples > samples)
   proof heavier_come_first(shown, path.steps, samples)
   HotPath { steps: copy path.steps[..=passed], stop: :one_chain }
+}
+
+// The path may have gone on through functions whose time is really the recursion's.
+fn end_on_recursion(shown: Tree, path: HotPath) -> HotPath {
+  :recursion(function) = path.stop else return path
+  last = path.steps.find_last_where(row => shown.nodes[row].function == function)
+    else panic("the function that's blamed is on the path")
+  HotPath { steps: copy path.steps[..=last], stop: path.stop }
 }
 
 fn follow(shown: Tree, start: NodeId) -> HotPath {

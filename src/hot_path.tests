@@ -85,9 +85,9 @@ test "the largest counts don't overflow" {
   expect hot("m;x 4611686018427387904,m;y 4611686018427387903") == ("m;x", :own_time)
 }
 
-test "it names the recursion that stops it, even from another function's row" {
+test "it goes back to the recursion that stops it, from another function's row" {
   lines = "f 20,f;f 20,f;f;x 10,f;f;x;a 35,f;f;x;b 15"
-  expect hot(lines).0 == "f;f;x" and blamed(lines) == "f"
+  expect hot(lines).0 == "f;f" and blamed(lines) == "f"
 }
 
 test "it names a recursion when one level would have been enough to stop it" {

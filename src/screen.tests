@@ -20,6 +20,8 @@ const recursive = """
   main;walk;walk;walk;log 35
   """
 
+const adds_up = "Hot path: this function's own time adds up over its recursion."
+
 const down = "\x1b[B"
 const right = "\x1b[C"
 const left = "\x1b[D"
@@ -96,7 +98,7 @@ test "a name can't send commands to the terminal" {
   expect user.is_on("") == "· ?[2Jevil"
 
   user = User("\x1b[2Jevil;\x1b[2Jevil 1")
-  expect user.sees("p").contains("Hot path: ?[2Jevil recurses")
+  expect user.sees("j").contains("?[2Jevil ← ?[2Jevil")
 }
 
 test "the inverted tree starts where samples landed, and its callers add up" {
@@ -183,11 +185,10 @@ test "P starts from the selected row" {
   expect user.is_on("jjjjP") == "· read"
 }
 
-test "p stops on a costly recursive function, and names it" {
+test "p stops on a costly recursive function, and says why" {
   var user = User(recursive)
   expect user.is_on("p") == "▾ walk" and user.sees("").contains("This row    total 80 ")
-  expect user.sees("").lines().last()
-    == " Hot path: walk recurses, and no call here outweighs its own code."
+  expect user.sees("").lines().last() == " {adds_up}"
 }
 
 // A user of an 80 by 24 screen, with a profile whose lines are separated by commas.
@@ -198,8 +199,6 @@ fn User.lands(edit self, keys: Str) -> (Text, Text) {
   seen = reader.read(@press(keys))
   (seen.selected().path.join(";"), seen.bottom)
 }
-
-const adds_up = "Hot path: this function's own time adds up over its recursion."
 
 test "p lands on the function whose recursion stops it, and marks nothing beyond" {
   var user = user_of("main;eval;apply;eval 99,main;eval;apply 1")

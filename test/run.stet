@@ -61,7 +61,7 @@ fn follow_deep_hot_paths() {
 
   // The own time that stops it is 200,000 levels below where it starts.
   deep = "main;{"f;".repeat(200_000)}"
-  browse("{deep}f 6\n{deep}g 4\n", [("p", "Hot path: f recurses")])
+  browse("{deep}f 6\n{deep}g 4\n", [("p", "adds up over its recursion")])
 }
 
 fn browse_wide() {
