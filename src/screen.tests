@@ -21,6 +21,8 @@ const recursive = """
   """
 
 const adds_up = "Hot path: this function's own time adds up over its recursion."
+const all_alike = "Hot path: from here, all of these samples have the same callers."
+const nearly_alike = "Hot path: from here, nearly all of these samples have the same callers."
 
 const down = "\x1b[B"
 const right = "\x1b[C"
@@ -212,6 +214,30 @@ test "p and P land on the last row of a recursion that they reach" {
     user_of("main;f 10,main;f;g;f 10,main;f;g;f;g;f 30,main;f;g;f;g;f;x 15,main;f;g;f;g;y 20")
   expect user.lands("p") == ("main;f;g;f", adds_up)
   expect user.lands("P") == ("main;f;g;f;g;f", adds_up)
+}
+
+test "inverted, p stays on a row if 95% of its samples have the same callers" {
+  whole = each(95, 99, 1)
+  var user = user_of("start;main;a;x {whole},main;a;x {100 - whole}")
+  expect user.lands("ip") == ("x", nearly_alike)
+
+  user = user_of("start;main;a;x 94,main;a;x 6")
+  expect user.lands("ip") == ("x;a;main;start", all_alike)
+}
+
+test "inverted, a stack that was cut short doesn't send p past the caller to blame" {
+  var user = user_of("start;main;a;x 69,main;a;x 1,start;main;b;x 30")
+  expect user.lands("ip") == ("x;a", nearly_alike)
+  expect user.lands("P") == ("x;a", nearly_alike)
+}
+
+const demo_text: [u8] = embed "demo.folded"
+
+test "one stray sample doesn't move the demo's inverted hot path" {
+  for (stray, reason) in [("", all_alike), ("compile_regex;merge_states 1", nearly_alike)] {
+    var user = User(demo_text.utf8_lossy() + stray, (80, 24))
+    expect user.is_on("ip") == "▾ merge_states" and user.sees("").contains(reason)
+  }
 }
 
 fn says(lines: Str, keys: Str) -> Text {
