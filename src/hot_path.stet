@@ -69,6 +69,11 @@ pub fn find(shown: Tree, start: NodeId) -> HotPath {
     }
   }
 
+  // **Inverted, it never goes past a row where 95% of the samples have the same callers.**
+  claim if shown.direction is :inverted {
+    every row in result.steps[..result.steps.size - 1] { not has_usual_chain(shown, row) }
+  }
+
   // Inverted, it ends sooner only at the first row whose samples all have the same callers.
   claim result.steps.is_prefix_of(follow(shown, start).steps)
   claim if shown.direction is :inverted {
@@ -301,6 +306,21 @@ spec fn blames(shown: Tree, steps: [NodeId], row: NodeId, stop: Stop, plain: Sto
 spec fn recurses(shown: Tree, steps: [NodeId], function: FunctionId) -> Bool {
   steps.find_where(row => shown.nodes[row].function == function) is some(first)
     and cost_of(shown, steps[first]) > shown.nodes[steps[first]].ending
+}
+
+// Whether at least 95% of the row's samples have the same stack.
+spec fn has_usual_chain(shown: Tree, row: NodeId) -> Bool {
+  path = shown.nodes[row].path
+  any stack in shown.stacks {
+    shown.direction.is_in(stack, path)
+      and 100 * samples_like(shown, stack)
+        >= 95 * tree.samples_in(shown.stacks, shown.direction, path)
+  }
+}
+
+// The samples of all the stacks that have just the same functions as this one.
+spec fn samples_like(shown: Tree, stack: Stack) -> Int {
+  tree.samples_ending_in(shown.stacks, shown.direction, shown.direction.in_order(stack))
 }
 
 // Whether all of the row's samples have the same stack.

@@ -191,3 +191,44 @@ test "inverted, it never ends on a caller that says nothing new" (
     expect shown.nodes[last].samples < shown.nodes[before].samples
   }
 }
+
+// How many of an inverted row's samples have its commonest chain of callers, and how many it has.
+fn commonest_chain(lines: [Line], row: [Text]) -> (Int, Int) {
+  in_row = lines.filter(line => line.names().reversed().starts_with(row))
+  chains = in_row.map(line => model.samples_where(in_row, names => names == line.names()))
+  (chains.max() else panic("a row has samples"), in_row.sum(line => line.count))
+}
+
+// One line often has nearly all of a row's samples, and sometimes exactly 95%.
+table Weight | count: model.Count {
+  stray      | 1
+  under      | 18
+  exact      | 19
+  heavy      | 1000
+}
+
+type WeightedCalls = List<(model.Returns, model.Name, Weight)> where it.size <= 12
+
+test "inverted, it ends at the first row where 95% of the samples have the same callers" (
+  drawn: WeightedCalls,
+) {
+  calls = drawn.map(((returns, name, weight)) => Call { returns, name, count: weight.count })
+
+  // Read backward, these lines share their innermost calls, as stacks that were cut short do.
+  lines = model.lines_of(calls).map(line => line.reversed())
+  parsed = profile.parse(model.text_of(lines))
+  shown = Tree.new(parsed.stacks, :inverted)
+  for start in 0..shown.nodes.size {
+    (path, whole) = (find(shown, start), follow(shown, start))
+    shares = whole.steps.map(step => {
+      commonest_chain(lines, shown.path(step).map(function => parsed.names[function]))
+    })
+
+    if shares.find_where(((alike, samples)) => 100 * alike >= 95 * samples) is some(end) {
+      expect path.steps == whole.steps[..=end]
+      expect (path.stop is :one_chain) == (shares[end].0 == shares[end].1)
+    } else {
+      expect path == whole
+    }
+  }
+}

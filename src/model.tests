@@ -11,6 +11,11 @@ pub fn Line.names(self) -> List<Text> {
   names
 }
 
+pub fn Line.reversed(self) -> Line {
+  names: List<Name> = @rest.reversed() + [@outermost]
+  Line { outermost: names[0], rest: copy names[1..], count: @count }
+}
+
 pub fn text_of(lines: [Line]) -> Text {
   lines.map(line => "{line.names().join(";")} {line.count}\n").join("")
 }
