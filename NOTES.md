@@ -1,13 +1,9 @@
 # Notes
 
 ## Open questions
-1. **Should the inverted hot path stop when the time spreads out among the top rows?** It follows the
-   first row however small that is, as 8.4% in the demo, since those rows are a ranking. The other
-   direction stops there. Also, with `start;main;a;x 99` and `main;a;x 1`, the one short stack counts
-   as a branch, so it runs out to `start`. It could pass over so small a branch.
-2. **Should a profile come through a pipe?** `zcat p.gz | calltree /dev/stdin` ends with "can't use
+1. **Should a profile come through a pipe?** `zcat p.gz | calltree /dev/stdin` ends with "can't use
    the terminal". `calltree <(zcat p.gz)` works.
-3. **Should names that look alike be marked?** Names that differ only in unseen characters, in bytes
+2. **Should names that look alike be marked?** Names that differ only in unseen characters, in bytes
    that aren't UTF-8 or past the screen's edge are different functions that read the same. There's no
    way to scroll along a name.
 
@@ -19,8 +15,9 @@
 4. **The hot path lands on something worth fixing.** It takes only the heaviest call, and stops where
    the time spreads out, which from the top down may be among the top rows. In that direction, it
    never passes a function that costs more by itself, in that branch, than the place it lands, however
-   that function recurses. When a recursion stops it, I land on that function. Only for that does it
-   end before a step that its rules allow.
+   that function recurses. When a recursion stops it, I land on that function. Inverted, it never goes
+   past a row where at least 95% of the samples have the same chain of callers. Only for those two
+   reasons does it end before a step that its rules allow.
 5. **I stay on the function I was studying** when I invert, zoom or resize, and it's on the screen,
    unless the help covers it or a search takes the screen's only line.
 6. **A file is read whole or refused.** No line is dropped in silence.
@@ -48,6 +45,8 @@
   is below the function's first row on the path. Of several reasons, it gives the first of these: the
   own time of the furthest row reached, the time spreading out, the tenth, and the costliest function
   passed.
+- Samples that have no caller in the view count as having the same chain of callers, so with `x 95`
+  and `main;x 5`, the inverted hot path says "nearly all".
 - A search ignores case and looks inside folded branches. It visits whole-name matches first, and
   then the rest, each from the heaviest row down.
 - Percentages are rounded one by one, so they may miss their sum by a little. The counts are exact,

@@ -113,6 +113,7 @@ fn App.explain(self, stop: Stop) -> Text {
     (:tops_spread, _) => "the time spreads out among the top rows. Pick one and press P."
     (:dwindles, _) => "much of the time has branched off above. P goes on from here."
     (:one_chain, _) => "from here, all of these samples have the same callers."
+    (:usual_chain, _) => "from here, nearly all of these samples have the same callers."
   }
 }
 

@@ -13,6 +13,7 @@ pub type Stop =
   | tops_spread            // No top row does.
   | dwindles               // A call stands out, but it's small beside what the path has passed.
   | one_chain              // Inverted, the callers from here on are the same for every sample.
+  | usual_chain            // They're the same for at least 95% of the samples, but not for all.
 
 pub data HotPath { steps: List<NodeId>, stop: Stop } where steps.size > 0
 
@@ -69,20 +70,22 @@ pub fn find(shown: Tree, start: NodeId) -> HotPath {
     }
   }
 
+  // It keeps at least a tenth of the time that it started with.
+  claim 10 * shown.nodes[result.landing()].samples >= shown.nodes[start].samples
+
   // **Inverted, it never goes past a row where 95% of the samples have the same callers.**
   claim if shown.direction is :inverted {
     every row in result.steps[..result.steps.size - 1] { not has_usual_chain(shown, row) }
   }
 
-  // Inverted, it ends sooner only at the first row whose samples all have the same callers.
+  // It ends sooner only at such a row, and there that reason comes before any other.
   claim result.steps.is_prefix_of(follow(shown, start).steps)
   claim if shown.direction is :inverted {
-    (every row in result.steps[..result.steps.size - 1] { not has_one_chain(shown, row) })
-      and if has_one_chain(shown, result.landing()) {
-        result.stop is :one_chain
-      } else {
-        result == follow(shown, start)
-      }
+    if has_usual_chain(shown, result.landing()) {
+      result.stop == if has_one_chain(shown, result.landing()) { :one_chain } else { :usual_chain }
+    } else {
+      result == follow(shown, start)
+    }
   }
 
   // It never says that a function recurses when it doesn't.
@@ -92,6 +95,7 @@ pub fn find(shown: Tree, start: NodeId) -> HotPath {
 
   path = follow(shown, start)
   proof is_called_again(shown, path.steps, path.stop)
+  proof last_is_lightest(shown, path.steps)
   prove if shown.direction is :top_down {
     every row in path.steps {
       cost_of(shown, row) == own_time.in_branch(shown.stacks, shown.nodes[row].path)
@@ -104,31 +108,10 @@ pub fn find(shown: Tree, start: NodeId) -> HotPath {
     }
   }
 
-  spec last = path.steps.size - 1
-  prove if shown.direction is :inverted {
-    has_one_chain(shown, path.landing()) == not shown.has_children(path.landing())
-  } by {
-    one_chain_at_end(shown, start, path.steps)
+  match shown.direction {
+    :top_down => end_on_recursion(shown, path)
+    :inverted => end_on_usual_chain(shown, path)
   }
-
-  prove every i, row in path.steps {
-    has_one_chain(shown, row)
-        == (has_one_chain(shown, path.landing())
-          and shown.nodes[row].samples == shown.nodes[path.landing()].samples)
-      and shown.nodes[row].samples >= shown.nodes[path.landing()].samples
-  } by {
-    one_chain_above(shown, path.steps, i, last)
-  }
-
-  if shown.direction is :top_down { return end_on_recursion(shown, path) }
-  if shown.has_children(path.landing()) { return path }
-
-  // Callers that never spread out lead to main, which tells nobody anything. So this goes back to
-  // the last one that was chosen over others.
-  samples = shown.nodes[path.landing()].samples
-  passed = path.steps.count(step => shown.nodes[step].samples > samples)
-  proof heavier_come_first(shown, path.steps, samples)
-  HotPath { steps: copy path.steps[..=passed], stop: :one_chain }
 }
 
 // The path may have gone on through functions whose time is really the recursion's.
@@ -137,6 +120,59 @@ fn end_on_recursion(shown: Tree, path: HotPath) -> HotPath {
   last = path.steps.find_last_where(row => shown.nodes[row].function == function)
     else panic("the function that's blamed is on the path")
   HotPath { steps: copy path.steps[..=last], stop: path.stop }
+}
+
+// Callers that hardly spread out lead to main, which tells nobody anything.
+fn end_on_usual_chain(shown: Tree, path: HotPath) -> HotPath {
+  proved require shown.is_heaviest_chain(path.steps)
+
+  claim result.steps.is_prefix_of(path.steps)
+  claim every row in result.steps[..result.steps.size - 1] { not has_usual_chain(shown, row) }
+  claim if has_usual_chain(shown, result.landing()) {
+    result.stop == if has_one_chain(shown, result.landing()) { :one_chain } else { :usual_chain }
+  } else {
+    result == path
+  }
+
+  chain = shown.heaviest_chain(path.steps[0])
+  alike = most_alike(shown, chain)
+  proof same_start_same_rows(shown, path.steps, chain)
+  for step, row in path.steps {
+    invariant every passed in path.steps[..step] { not has_usual_chain(shown, passed) }
+
+    proof majority_decides(shown, row, alike[step])
+    samples = shown.nodes[row].samples
+    strays = samples - alike[step]
+    if strays <= samples / 20 {
+      stop: Stop = if strays == 0 { :one_chain } else { :usual_chain }
+      return HotPath { steps: copy path.steps[..=step], stop }
+    }
+  }
+
+  path
+}
+
+// For each row of the chain, returns the most samples that end together there or further along it.
+// A stack that has most of a row's samples can't end anywhere else.
+fn most_alike(shown: Tree, chain: [NodeId]) -> List<Samples> {
+  proved require shown.is_heaviest_chain(chain) and not shown.has_children(chain[chain.size - 1])
+
+  claim result.size == chain.size
+  claim every i, row in chain { counts_any_majority(shown, row, result[i]) }
+
+  var alike: List<Samples> = List.filled(chain.size, 0), most: Samples = 0
+  for step, row in reverse chain {
+    invariant alike.size == chain.size and most == (alike.get(step) else 0)
+    invariant every done in step..chain.size {
+      counts_any_majority(shown, chain[done], alike[done])
+    }
+
+    proof majority_goes_first(shown, row, most)
+    most = max(most, shown.nodes[row].ending)
+    alike[step] = most
+  }
+
+  alike
 }
 
 fn follow(shown: Tree, start: NodeId) -> HotPath {
@@ -316,6 +352,19 @@ spec fn has_usual_chain(shown: Tree, row: NodeId) -> Bool {
       and 100 * samples_like(shown, stack)
         >= 95 * tree.samples_in(shown.stacks, shown.direction, path)
   }
+}
+
+// Some stack of the row has just this many samples, and none with over half of the row has more.
+spec fn counts_any_majority(shown: Tree, row: NodeId, alike: Int) -> Bool {
+  node = shown.nodes[row]
+  (any stack in shown.stacks {
+    shown.direction.is_in(stack, node.path) and samples_like(shown, stack) == alike
+  })
+    and every stack in shown.stacks {
+      if shown.direction.is_in(stack, node.path) and 2 * samples_like(shown, stack) > node.samples {
+        samples_like(shown, stack) <= alike
+      }
+    }
 }
 
 // The samples of all the stacks that have just the same functions as this one.

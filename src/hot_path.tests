@@ -174,6 +174,16 @@ test "inverted, it finds the caller to blame and doesn't run on to main" {
   expect hot("m;w;x 8", :inverted) == ("x", :one_chain)
 }
 
+test "inverted, having the same callers comes before any other reason, even if that's no callers" {
+  expect hot("x 95,m;x 5", :inverted) == ("x", :usual_chain)
+  expect hot("x 94,m;x 6", :inverted) == ("x", :own_time)
+}
+
+test "inverted, 95% is exact for the largest counts" {
+  expect hot("m;x 8740000000000000000,x 460000000000000000", :inverted) == ("x", :usual_chain)
+  expect hot("m;x 8740000000000000000,x 460000000000000001", :inverted) == ("x;m", :one_chain)
+}
+
 test "inverted, a recursion doesn't stop it" {
   expect hot("f;f;f 3,g;f;f 1,h;f 1", :inverted) == ("f;f;f", :one_chain)
 }
@@ -226,7 +236,7 @@ test "inverted, it ends at the first row where 95% of the samples have the same 
 
     if shares.find_where(((alike, samples)) => 100 * alike >= 95 * samples) is some(end) {
       expect path.steps == whole.steps[..=end]
-      expect (path.stop is :one_chain) == (shares[end].0 == shares[end].1)
+      expect path.stop == if shares[end].0 == shares[end].1 { :one_chain } else { :usual_chain }
     } else {
       expect path == whole
     }

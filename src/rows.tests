@@ -233,6 +233,10 @@ fn Model.check_inverted_stop(self, path: [Text], said: Str) {
       4 * @through(path) <= 3 * @through(path[..1])
     "from here, all of these samples have the same callers." =>
       stacks.all(stack => stack.names == stacks[0].names)
+    "from here, nearly all of these samples have the same callers." => stacks.any(usual => {
+      alike = samples_of(stacks, stack => stack.names == usual.names)
+      95 * @through(path) <= 100 * alike < 100 * @through(path)
+    })
     else => false
   }
 }

@@ -63,51 +63,98 @@ proof fn is_called_again(shown: Tree, steps: [NodeId], stop: Stop) {
   }
 }
 
-// A row has one chain of callers just when it has one further down that has all of its samples.
-proof fn one_chain_above(shown: Tree, steps: [NodeId], above: Int, below: Int) {
-  require shown.is_heaviest_chain(steps) and 0 <= above <= below < steps.size
-
-  spec outer = shown.nodes[steps[above]]
-  spec inner = shown.nodes[steps[below]]
-  claim inner.samples <= outer.samples
-  claim has_one_chain(shown, steps[above])
-    == (has_one_chain(shown, steps[below]) and inner.samples == outer.samples)
-
-  tree.chain_descends(shown, steps)
-  tree.narrows(shown.stacks, shown.direction, outer.path, inner.path)
-}
-
-// An inverted path only runs out at a row whose samples have one chain of callers.
-proof fn one_chain_at_end(shown: Tree, start: NodeId, steps: [NodeId]) {
-  require shown.direction is :inverted
-    and shown.is_heaviest_chain(steps)
-    and start < shown.nodes.size
-  require is_worth_it(shown, start, steps[..steps.size - 1], steps[steps.size - 1])
-  require every call in 0..shown.nodes.size {
-    not (is_clear_winner(shown, steps[steps.size - 1], call)
-      and is_worth_it(shown, start, steps, call))
-  }
-
-  spec landing = steps[steps.size - 1]
-  claim has_one_chain(shown, landing) == not shown.has_children(landing)
-
-  if shown.has_children(landing) and has_one_chain(shown, landing) {
-    spec call = shown.children(landing).start
-    one_chain_above(shown, [landing, call], 0, 1)
-    prove shown.nodes[landing].ending == 0
-  }
-}
-
-// The rows only get lighter, so counting the heavier ones finds where they end.
-proof fn heavier_come_first(shown: Tree, steps: [NodeId], samples: Int) {
+// Ending a path sooner can only make it land on more samples.
+proof fn last_is_lightest(shown: Tree, steps: [NodeId]) {
   require shown.is_heaviest_chain(steps)
   decreases steps.size
 
-  spec heavier = steps.count(step => shown.nodes[step].samples > samples)
-  claim every i, row in steps { (shown.nodes[row].samples > samples) == (i < heavier) }
+  claim every row in steps {
+    shown.nodes[row].samples >= shown.nodes[steps[steps.size - 1]].samples
+  }
 
-  if steps.size > 1 {
-    heavier_come_first(shown, steps[..steps.size - 1], samples)
-    one_chain_above(shown, steps, steps.size - 2, steps.size - 1)
+  if steps.size > 1 { last_is_lightest(shown, steps[..steps.size - 1]) }
+}
+
+// There's only one heaviest chain from a row.
+proof fn same_start_same_rows(shown: Tree, steps: [NodeId], chain: [NodeId]) {
+  require shown.is_heaviest_chain(steps) and shown.is_heaviest_chain(chain)
+  require steps[0] == chain[0] and not shown.has_children(chain[chain.size - 1])
+  decreases steps.size
+
+  claim steps.is_prefix_of(chain)
+
+  if steps.size > 1 { same_start_same_rows(shown, steps[..steps.size - 1], chain) }
+}
+
+// A row has all the samples that are like one of its stacks, and more if it has a different stack.
+proof fn has_all_alike(
+  stacks: [Stack],
+  direction: Direction,
+  path: [FunctionId],
+  whole: [FunctionId],
+) {
+  require path.is_prefix_of(whole)
+
+  spec alike = tree.samples_ending_in(stacks, direction, whole)
+  claim alike <= tree.samples_in(stacks, direction, path)
+  claim (alike == tree.samples_in(stacks, direction, path)) == every stack in stacks {
+    if direction.is_in(stack, path) { direction.in_order(stack) == whole }
+  }
+}
+
+// A stack that has most of a row's samples ends there, or goes on to the first row under it.
+proof fn majority_goes_first(shown: Tree, row: NodeId, under: Int) {
+  require row < shown.nodes.size
+  require if shown.has_children(row) {
+    counts_any_majority(shown, shown.children(row).start, under)
+  } else {
+    under == 0
+  }
+
+  spec node = shown.nodes[row]
+  spec calls = shown.children(row)
+  claim counts_any_majority(shown, row, max(under, node.ending))
+
+  tree.ends_or_goes_on(shown, row)
+  prove if node.ending > 0 {
+    any stack in shown.stacks { shown.direction.in_order(stack) == node.path }
+  }
+
+  prove every call in calls.start + 1..calls.end {
+    2 * shown.nodes[call].samples <= node.samples
+  } by {
+    tree.later_child_has_half_at_most(shown, row, call)
+  }
+
+  prove every call in calls.start + 1..calls.end {
+    every stack in shown.stacks {
+      if shown.direction.is_in(stack, shown.nodes[call].path) {
+        samples_like(shown, stack) <= shown.nodes[call].samples
+      }
+    }
+  } by {
+    has_all_alike(
+      shown.stacks,
+      shown.direction,
+      shown.nodes[call].path,
+      shown.direction.in_order(stack),
+    )
+  }
+}
+
+proof fn majority_decides(shown: Tree, row: NodeId, alike: Int) {
+  require row < shown.nodes.size and counts_any_majority(shown, row, alike)
+
+  spec node = shown.nodes[row]
+  claim has_usual_chain(shown, row) == (100 * alike >= 95 * node.samples)
+  claim has_one_chain(shown, row) == (alike == node.samples)
+
+  prove every stack in shown.stacks {
+    if shown.direction.is_in(stack, node.path) {
+      samples_like(shown, stack) <= node.samples
+        and has_one_chain(shown, row) == (samples_like(shown, stack) == node.samples)
+    }
+  } by {
+    has_all_alike(shown.stacks, shown.direction, node.path, shown.direction.in_order(stack))
   }
 }

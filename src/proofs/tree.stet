@@ -106,22 +106,15 @@ pub proof fn chain_descends(tree: Tree, chain: [NodeId]) {
   }
 }
 
-// A row further down a branch has some of the stacks of one above it, or all if it weighs the same.
-pub proof fn narrows(
-  stacks: [Stack],
-  direction: Direction,
-  outer: [FunctionId],
-  inner: [FunctionId],
-) {
-  require outer.is_prefix_of(inner)
+// Only the first row under another can have most of its samples.
+pub proof fn later_child_has_half_at_most(tree: Tree, id: NodeId, child: Int) {
+  require id < tree.nodes.size and tree.children(id).start < child < tree.children(id).end
 
-  claim every stack in stacks {
-    if direction.is_in(stack, inner) { direction.is_in(stack, outer) }
-  }
+  claim 2 * tree.nodes[child].samples <= tree.nodes[id].samples
 
-  claim samples_in(stacks, direction, inner) <= samples_in(stacks, direction, outer)
-  claim (samples_in(stacks, direction, inner) == samples_in(stacks, direction, outer))
-    == every stack in stacks {
-      direction.is_in(stack, inner) == direction.is_in(stack, outer)
-    }
+  spec calls = tree.children(id)
+  prove weight(tree.nodes[calls.start..calls.end])
+    == weight(tree.nodes[calls.start..child]) + weight(tree.nodes[child..calls.end])
+  prove tree.nodes[calls.start].samples <= weight(tree.nodes[calls.start..child])
+  prove tree.nodes[child].samples <= weight(tree.nodes[child..calls.end])
 }
