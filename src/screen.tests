@@ -125,6 +125,15 @@ test "a long name doesn't push a row's samples that have no caller off the scree
   expect user.is_on("Gi") == "▾ com.example.server.RequestDispatche…  (+1,234)"
 }
 
+const adapter = "org.springframework.web.servlet.mvc.method.annotation.RequestMappingHandlerAdapter"
+const java = "main;{adapter}.handleInternal 3,main;{adapter}.getModelFactory 2"
+
+test "two methods of a class with a long name can be told apart" {
+  var user = user_of(java)
+  expect user.is_on("j") == "· org.springframework.we…Adapter.handleInternal"
+  expect user.is_on("j") == "· org.springframework.we…dapter.getModelFactory"
+}
+
 test "a zoomed branch is measured against itself, in either direction" {
   var user = User()
   expect user.sees("jjjjz").lines().first_items(5).join("\n") == """
