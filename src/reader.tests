@@ -14,6 +14,8 @@ pub data Row {
   own: Gauge,
   is_hot: Bool,
   is_selected: Bool,
+  // The columns up to the end of its text.
+  width: Int,
 }
 
 pub data Screen { title: Text, rows: List<Row>, details: List<Text>, bottom: Text, bar_width: Int }
@@ -53,6 +55,7 @@ pub fn read(frame: Frame) -> Screen {
       own: read_gauge(cells[gauge_width..tree_column]),
       is_hot: cells[tree_column] == '»',
       is_selected: runs[at].any(run => run.style.reverse),
+      width: tui.display_width(lines[at]),
     })
   }
 

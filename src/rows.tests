@@ -112,6 +112,37 @@ test "however long the names are, every row has the same figures" (
   }
 }
 
+test "a name is whole, or fills its row with about as much of its end as of its start" (
+  calls: Calls,
+  keys: Keys,
+  length: Length,
+  columns: UsualColumns,
+  has_wide_characters: Bool,
+) {
+  set_time_limit(120s)
+  suffix =
+    List.filled_by(length / 2, n => "{if has_wide_characters { "界" } else { "." }}{n}").join("")
+  var terminal = Terminal(calls, suffix)
+  terminal.session.resize((columns, large.1))
+  for key in keys + [:invert, :expand] {
+    for row in terminal.press(key.keys).rows {
+      name = row.name()[..1] + suffix
+      (start, some(end)) = row.name().cut_text("…") else {
+        expect row.name() == name
+        continue
+      }
+
+      expect name.starts_with(start) and name.ends_with(end)
+
+      // A wide character that doesn't fit can leave a column unused on either side.
+      slack = if has_wide_characters { 2 } else { 0 }
+      expect (tui.display_width(start) - tui.display_width(end)).abs() <= max(slack, 1)
+      expect columns - row.width <= slack
+      expect row.width - tui.display_width(row.name()) + tui.display_width(name) > columns
+    }
+  }
+}
+
 // Each row's first letter, its gauges, and the digits that follow its name.
 fn figures_of(seen: Screen) -> List<(u8, reader.Gauge, reader.Gauge, List<u8>)> {
   seen.rows.map(
