@@ -3,6 +3,7 @@ import extra/tui { Color, Frame, Style }
 import ./app { App }
 import ./figures { percent_width }
 import ./indent { Window }
+import ./names
 import ./profile { Samples }
 import ./tree { Node, NodeId, Tree }
 
@@ -114,7 +115,10 @@ fn draw_function(edit frame: Frame, row: Int, app: App, layout: Layout, id: Node
 
   matched = Style { ..style, color: :green, underline: true }
   (name, note) = name_and_note(app, node, room(frame))
-  append_fitted(edit frame, name, if app.search.has(node.function) { matched } else { style })
+
+  // With `put`, a tab in the name is as wide as it was measured to be.
+  (column, _) = frame.write_position()
+  frame.put(column, row, name, if app.search.has(node.function) { matched } else { style })
   append_fitted(edit frame, note, Style { ..style, bold: false, dim: true })
   if is_selected { frame.append(" ".repeat(room(frame)), style) }
 }
@@ -126,7 +130,9 @@ const least_name_width = 8
 // and without them the callers wouldn't add up.
 fn name_and_note(app: App, node: Node, columns: Size) -> (Text, Text) {
   name = app.names[node.function]
-  if app.view.direction() is :top_down or not 0 < node.ending < node.samples { return (name, "") }
+  if app.view.direction() is :top_down or not 0 < node.ending < node.samples {
+    return (names.shortened(name, columns), "")
+  }
 
   count = node.ending.with_commas()
   whence = if app.hides_callers() { "from outside the zoom" } else { "with no caller" }
@@ -134,7 +140,7 @@ fn name_and_note(app: App, node: Node, columns: Size) -> (Text, Text) {
   if tui.display_width(name) + in_words.size <= columns { return (name, in_words) }
 
   brief = "  (+{count})"
-  (tui.truncate(name, max(columns - brief.size, least_name_width)), brief)
+  (names.shortened(name, max(columns - brief.size, min(least_name_width, columns))), brief)
 }
 
 // The lines that join a row to its ancestors. A row outside the window gives its depth instead.

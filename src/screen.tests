@@ -122,7 +122,7 @@ test "the inverted tree starts where samples landed, and its callers add up" {
 test "a long name doesn't push a row's samples that have no caller off the screen" {
   name = "com.example.server.RequestDispatcher.dispatch"
   var user = User("main;{name} 2000\n{name} 1234", (80, 20))
-  expect user.is_on("Gi") == "▾ com.example.server.RequestDispatche…  (+1,234)"
+  expect user.is_on("Gi") == "▾ com.example.server…spatcher.dispatch  (+1,234)"
 }
 
 const adapter = "org.springframework.web.servlet.mvc.method.annotation.RequestMappingHandlerAdapter"
@@ -130,8 +130,13 @@ const java = "main;{adapter}.handleInternal 3,main;{adapter}.getModelFactory 2"
 
 test "two methods of a class with a long name can be told apart" {
   var user = user_of(java)
-  expect user.is_on("j") == "· org.springframework.we…Adapter.handleInternal"
-  expect user.is_on("j") == "· org.springframework.we…dapter.getModelFactory"
+  expect user.is_on("j") == "· org.springframework.we…dapter.handleInternal"
+  expect user.is_on("j") == "· org.springframework.we…apter.getModelFactory"
+}
+
+test "a tab doesn't push the end of a name off its row" {
+  var user = User("main;abcdef\t{"x".repeat(each(25..45))}end 1", (80, 24))
+  expect user.is_on("j").ends_with("end")
 }
 
 test "a zoomed branch is measured against itself, in either direction" {
