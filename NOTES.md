@@ -3,9 +3,6 @@
 ## Open questions
 1. **Should a profile come through a pipe?** `zcat p.gz | calltree /dev/stdin` ends with "can't use
    the terminal". `calltree <(zcat p.gz)` works.
-2. **Should names that look alike be marked?** Names that differ only in unseen characters, in bytes
-   that aren't UTF-8 or past the screen's edge are different functions that read the same. There's no
-   way to scroll along a name.
 
 ## Rules that must always hold
 1. **The numbers add up.** In every view, each sample is in exactly one top row, and a row's samples
@@ -19,8 +16,9 @@
    past a row where at least 95% of the samples have the same chain of callers. Only for those two
    reasons does it end before a step that its rules allow.
 5. **I stay on the function I was studying** when I invert, zoom or resize, and it's on the screen,
-   unless the help covers it or a search takes the screen's only line.
+   unless the help or its whole name covers it or a search takes the screen's only line.
 6. **A file is read whole or refused.** No line is dropped in silence.
+7. **I can read all of the selected function's name,** however long it is.
 
 ## Other rules
 - The count is what follows a line's last space or tab, so names may have spaces. Spaces around a
@@ -38,6 +36,8 @@
 - An inverted row says how many of its samples have no caller, if only some do. If a zoom has cut
   their callers off, it says that they're from outside the zoom. Where the words don't fit, it says
   `(+12)`, and a long name is cut to make room for that, though not to less than 8 columns.
+- A tab in a name is shown as a space in a cut name and by `w`. On a screen that's too small for a
+  dialog, `w` gives the name the whole screen.
 - Zooming out keeps the current direction and function, and brings back the wider view's folds. The
   rows above the selected one are opened, and so is that row if it was open in the zoom.
 - Esc clears the marks in every view, including the other direction and those that were zoomed from.

@@ -1,8 +1,9 @@
-// The program's state, and what the user can do to it. This module knows nothing about the screen.
+// The program's state, and what the user can do to it. This module draws nothing.
 import ./hot_path { HotPath, Stop }
 import ./profile { Profile, Samples }
 import ./search { Move, Search }
 import ./view { View }
+import ./whole_name { WholeName }
 
 pub data App {
   title: Text,
@@ -13,6 +14,7 @@ pub data App {
   search: Search,
   prompt: Prompt? = none,
   shows_help: Bool = false,
+  whole_name: WholeName? = none,
   // What the last key has to say for itself.
   notice: Text = "",
 }

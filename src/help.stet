@@ -11,6 +11,7 @@ const keys: List<(Text, Text)> = [
   ("i", "invert, to start from where samples landed"),
   ("p  P", "hot path from the top; from this row"),
   ("/  n  N", "search by name; next and previous match"),
+  ("w", "show this function's whole name"),
   ("Esc", "clear the marks of the search and the hot path"),
   ("q", "quit"),
 ]

@@ -37,3 +37,32 @@ fn end_of(name: Str, columns: Int) -> Text {
 
 // A tab's width depends on what comes before it, so in a part of a name it's shown as a space.
 fn without_tabs(text: Str) -> Text { text.replace("\t", " ") }
+
+// Breaks a name into full lines. Unlike `tui.wrap`, it lets nothing hang past the edge, where it
+// couldn't be read.
+pub fn wrapped(name: Str, columns: Size) -> List<Text> {
+  var lines: List<Text> = [""], used = 0
+  for_each_piece(without_tabs(name), columns, (piece, width) => {
+    if used > 0 and used + width > columns {
+      lines.push("")
+      used = 0
+    }
+
+    lines[lines.size - 1].add(piece)
+    used += width
+  })
+
+  lines
+}
+
+// Visits each grapheme with its width, or each character of one that's wider than a whole line.
+fn for_each_piece(text: Str, columns: Size, visit: fn(Str, Size)) {
+  for grapheme in unicode.graphemes(text) {
+    width = tui.display_width(grapheme)
+    if width <= columns {
+      visit(grapheme, width)
+    } else {
+      for char in grapheme.chars { visit("{char}", tui.display_width("{char}")) }
+    }
+  }
+}

@@ -32,3 +32,13 @@ test "a shortened name always fits, and one that fits is left alone" (
   expect tui.display_width(short) <= columns
   expect if tui.display_width(name) <= columns { short == name } else { short.contains("…") }
 }
+
+expect wrapped("ab  c界d", 3) == ["ab ", " c", "界d"]
+expect wrapped("ab🇫🇷", 3) == ["ab", "🇫🇷"]
+
+test "wrapping loses nothing, and every line fits" (pieces: List<Piece>, columns: Columns) {
+  name = pieces.map(piece => piece.spelling).join("")
+  lines = wrapped(name, columns)
+  expect lines.join("") == name.replace("\t", " ")
+  expect lines.all(line => tui.display_width(line) <= columns)
+}

@@ -8,6 +8,7 @@ import ./help
 import ./profile { Samples }
 import ./rows
 import ./view { View }
+import ./whole_name { WholeName }
 
 const key_hints = "←→ fold  z zoom  u unzoom  i invert  p hot path  / search  ? help  q quit"
 
@@ -24,18 +25,21 @@ pub fn show(edit app: App) {
     if height >= 5 { title_bar(app, width) }
     ui.with_size((_, tree_height) => {
       page = rows.page_size(tree_height)
-      if app.prompt is none { handle_moves(edit app.view, page) }
+      if tree_has_keys(app) { handle_moves(edit app.view, page) }
       app.view.scroll_to_cursor(page)
       ui.canvas((edit frame) => rows.draw(edit frame, app))
     })
 
     if height >= 12 { details(app, width) }
     if app.prompt is not none { search_line(edit app) } else if height >= 2 { bottom_line(app) }
+    if edit app.whole_name is some(name) and name.show(width, height) { app.whole_name = none }
   })
 
-  if app.prompt is none { handle_commands(edit app) }
+  if tree_has_keys(app) { handle_commands(edit app) }
   if app.shows_help and help.show() { app.shows_help = false }
 }
+
+fn tree_has_keys(app: App) -> Bool { app.prompt is none and app.whole_name is none }
 
 fn handle_commands(edit app: App) {
   if is_typed('z') { app.zoom_in() }
@@ -47,6 +51,7 @@ fn handle_commands(edit app: App) {
   if is_typed('n') { app.go_to_match(:next(app.view.outline.selected())) }
   if is_typed('N') { app.go_to_match(:previous(app.view.outline.selected())) }
   if ui.is_pressed(:escape) { app.clear_marks() }
+  if is_typed('w') { app.whole_name = WholeName(app.selected_name()) }
   if is_typed('?') { app.shows_help = true }
   if is_typed('q') { ui.quit() }
 }

@@ -24,6 +24,7 @@ const adds_up = "Hot path: this function's own time adds up over its recursion."
 const all_alike = "Hot path: from here, all of these samples have the same callers."
 const nearly_alike = "Hot path: from here, nearly all of these samples have the same callers."
 
+const up = "\x1b[A"
 const down = "\x1b[B"
 const right = "\x1b[C"
 const left = "\x1b[D"
@@ -98,6 +99,7 @@ test "a resize keeps the selected function on the screen" {
 test "a name can't send commands to the terminal" {
   var user = User("\x1b[2Jevil 1")
   expect user.is_on("") == "· ?[2Jevil"
+  expect user.name_lines("w") == ["?[2Jevil"]
 
   user = User("\x1b[2Jevil;\x1b[2Jevil 1")
   expect user.sees("j").contains("?[2Jevil ← ?[2Jevil")
@@ -367,6 +369,7 @@ test "any keys at any size leave the selected function in sight" (
   }
 
   if user.app.shows_help { _ = user.press("?") }
+  if user.app.whole_name is not none { _ = user.press("w") }
   name = Text(user.app.selected_name())
   user.session.resize((Int(columns), Int(rows)))
   highlighted = user.is_on("")
@@ -378,7 +381,81 @@ test "? lists the keys, and closing it changes nothing" {
   var user = User()
   before = user.sees("j")
   expect user.sees("?").contains("zoom into this branch")
+  expect user.sees("").contains("w          show this function's whole name")
   expect user.sees("jz{each("\x1b", "?", "q")}") == before and not user.session.has_quit()
+}
+
+// The lines of a whole name that are in sight after these keys. A tiny screen has no dialog.
+fn User.name_lines(edit self, keys: Str) -> List<Text> {
+  text = @sees(keys)
+  boxed = text.lines().filter_map(line => line.strip_prefix("│ ")?.strip_suffix("│"))
+  lines = if boxed.is_empty() { text.lines() } else { copy boxed[..boxed.size - 1] }
+  lines.map(line => Text(line.trim_end())).filter(line => not line.is_empty())
+}
+
+// Reads on until scrolling changes nothing, so the name mustn't have the same line twice running.
+fn User.reads_name(edit self) -> Text {
+  var lines = @name_lines("")
+  var name = lines.join("")
+  loop {
+    before = replace(edit lines, @name_lines(down))
+    if lines == before { return name }
+    name.add(lines[lines.size - 1])
+  }
+}
+
+// A name of this many characters, some of them double width.
+fn long_name(length: Size) -> Text {
+  unicode.first_graphemes(List.filled_by(length, n => "f{n}界").join(""), length)
+}
+
+test "w shows the whole name, and closing it leaves the selection, folds and marks" {
+  var user = user_of(java)
+  _ = user.press("/model\rp")
+  before = user.press("x").runs()  // This key only clears the bottom line.
+  expect user.name_lines("w").join("") == "{adapter}.handleInternal"
+  expect user.press("jhczi/?{each("\x1b", "w", "q")}").runs() == before
+  expect user.sees("").count("»") == 2 and not user.session.has_quit()
+}
+
+test "a name of 5,000 characters can be read to its end" {
+  name = long_name(5000)
+  var user = user_of("{name} 1")
+  expect user.sees("w").contains("↑ ↓ scroll. Esc closes this. Lines 1 to 21 of 80.")
+  expect user.reads_name() == name
+}
+
+test "a whole name scrolls by arrows and letters, stops at its ends, and reopens at its start" {
+  var user = user_of("{long_name(5000)} 1")
+  (forward, back) = each(("j", "k"), (down, up))
+  top = user.name_lines("w")
+  expect user.name_lines(back) == top
+  expect user.name_lines(forward)[..20] == top[1..]
+  bottom = user.name_lines(forward.repeat(100))
+  expect user.name_lines(back)[1..] == bottom[..20]
+  expect user.name_lines("ww") == top
+}
+
+type NameLength = Int where 1 <= it <= 300
+type Columns = Int where 2 <= it <= 100
+type Rows = Int where 1 <= it <= 30
+
+test "all of a name can be read at any size, and the tree gets no keys meanwhile" (
+  length: NameLength,
+  columns: Columns,
+  rows: Rows,
+) {
+  set_time_limit(120s)
+  name = long_name(length)
+  var user = user_of("main;{name};leaf 1")
+  before = user.sees("j")
+  _ = user.press("w")
+  user.session.resize((columns, rows))
+  expect user.reads_name() == name
+
+  _ = user.press("hi/?{each("\x1b", "w", "q")}")
+  user.session.resize((80, 24))
+  expect user.sees("") == before and not user.session.has_quit()
 }
 
 test "the tour in README.md" {

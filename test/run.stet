@@ -73,6 +73,14 @@ fn browse_wide() {
   ])
 }
 
+fn read_long_name() {
+  browse("{"x".repeat(200_000)}middle{"y".repeat(100)} 1\n", [
+    ("w", "Lines 1 to 21 of 2,633"),
+    ("j".repeat(2612), "middle"),
+    ("w", "q quit"),
+  ])
+}
+
 // About 50 MB, whose inverted tree has 2 million nodes.
 fn browse_large() {
   var text = ""
@@ -98,5 +106,6 @@ fn main() {
   browse_deep()
   follow_deep_hot_paths()
   browse_wide()
+  read_long_name()
   browse_large()
 }
