@@ -3,7 +3,6 @@
 import exec
 import io
 import net
-import settings
 import tasks
 import extra/tui
 
@@ -15,9 +14,8 @@ fn wait_for(terminal: net.Conn, edit screen: tui.Pane, text: Str) {
   }
 }
 
-// Each step is some keys, and text that wasn't on the screen before them.
-fn browse(profile: Str, steps: [(Str, Str)]) {
-  program = settings.program("PROGRAM") else panic("PROGRAM isn't set")
+// Runs a line of bash on a terminal of its own, with the same variables as this script.
+fn start(line: Str) -> exec.Child {
   options = exec.Start {
     input: :terminal,
     output: :terminal,
@@ -26,8 +24,15 @@ fn browse(profile: Str, steps: [(Str, Str)]) {
     input_permit: exec.any_input(),
   }
 
+  io.save("line.sh", line)
+  :started(child) = exec.start("bash line.sh", options) else panic("it didn't start")
+  child
+}
+
+// Each step is some keys, and text that wasn't on the screen before them.
+fn browse(profile: Str, steps: [(Str, Str)], file: Str = "app.folded") {
   io.save("app.folded", profile)
-  :started(child) = exec.start("{program} app.folded", options) else panic("it didn't start")
+  child = start("exec \"$PROGRAM\" {file}")
   terminal = Exec.stream(child, :input) else panic("it has no terminal")
   var screen = tui.Pane.new(80, 24, 0)
   wait_for(terminal, edit screen, "q quit")
@@ -41,6 +46,16 @@ fn browse(profile: Str, steps: [(Str, Str)]) {
   // Read to the end, since it can't end while the terminal's buffer is full.
   while tasks.limit_waits(30s, () => terminal.next()) is not none {}
   if not exec.wait_for_end(child) is :exited(0) { panic("it didn't end cleanly") }
+}
+
+fn browse_a_command() {
+  browse("main;a 3\n", [("p", "a ← main")], file: "<(cat app.folded)")
+
+  child = start(`echo 'main;a 3' | "$PROGRAM" /dev/stdin 2>&1`)
+  terminal = Exec.stream(child, :input) else panic("it has no terminal")
+  var screen = tui.Pane.new(200, 24, 0)
+  for words in ["standard input", "<(COMMAND)"] { wait_for(terminal, edit screen, words) }
+  if not exec.wait_for_end(child) is :exited(1) { panic("it didn't refuse a pipe") }
 }
 
 fn browse_deep() {
@@ -103,6 +118,7 @@ fn browse_large() {
 
 fn main() {
   browse("main;parse 3\n", [(" ", "▸ main")])
+  browse_a_command()
   browse_deep()
   follow_deep_hot_paths()
   browse_wide()
