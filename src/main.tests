@@ -43,6 +43,27 @@ test "it says so if there's no terminal" {
   expect main() == 1 and Log.lines.any(line => line.contains("can't use the terminal"))
 }
 
+test "whenever standard input isn't a terminal, it says why that's needed and what to do" {
+  Env.arguments = [each("app.folded", "--demo")]
+  (Terminal.attached, Terminal.has_piped_output) = (each(true, false), each(true, false))
+  Terminal.has_piped_input = true
+  expect main() == 1 and Stdout.out.is_empty()
+  expect Log.lines is [line]
+    and line.contains("standard input")
+    and line.contains("calltree <(COMMAND)")
+}
+
+test "a bad profile is reported before a piped input is" {
+  Terminal.has_piped_input = true
+  Fs.files["app.folded"] = []
+  expect main() == 1 and Log.lines == ["calltree: app.folded has no samples"]
+}
+
+test "a piped output isn't blamed on standard input" {
+  Terminal.has_piped_output = true
+  expect main() == 1 and Log.lines is [line] and not line.contains("standard input")
+}
+
 test "a bad line is reported by its number" {
   Fs.files["app.folded"] = copy "main 1\nmain;parse many\n".bytes
   expect main() == 1
