@@ -1,8 +1,7 @@
 # Notes
 
 ## Open questions
-1. **Should a profile come through a pipe?** `zcat p.gz | calltree /dev/stdin` ends with "can't use
-   the terminal". `calltree <(zcat p.gz)` works.
+None.
 
 ## Rules that must always hold
 1. **The numbers add up.** In every view, each sample is in exactly one top row, and a row's samples

@@ -72,6 +72,12 @@ fn main() -> u8 {
     none => demo.open()
   }
 
+  if not Terminal.is_terminal(:input) {
+    reason: LogLine = "the keys are read from standard input, so it has to be a terminal"
+    advice: LogLine = "To browse a command's output, use calltree <(COMMAND)"
+    return io.report(1, "calltree: can't use the terminal: {reason}. {advice}")
+  }
+
   ending = run_on_screen(edit app) catch e {
     return io.report(1, "calltree: can't use the terminal: {e}")
   }
