@@ -14,6 +14,9 @@ pub data Row {
   own: Gauge,
   is_hot: Bool,
   is_selected: Bool,
+  // The parts of its text that have each of a search's marks.
+  green: Text,
+  underlined: Text,
   // The columns up to the end of its text.
   width: Int,
 }
@@ -55,6 +58,8 @@ pub fn read(frame: Frame) -> Screen {
       own: read_gauge(cells[gauge_width..tree_column]),
       is_hot: cells[tree_column] == '»',
       is_selected: runs[at].any(run => run.style.reverse),
+      green: text_where(runs[at], style => style.color is :green),
+      underlined: text_where(runs[at], style => style.underline),
       width: tui.display_width(lines[at]),
     })
   }
@@ -70,6 +75,10 @@ pub fn read(frame: Frame) -> Screen {
 
 fn column_of(headings: Str, title: Str) -> Int {
   headings.find_bytes(title) else panic("there's no {title} in {headings}")
+}
+
+fn text_where(runs: [tui.Run], is_wanted: fn(tui.Style) -> Bool) -> Text {
+  runs.filter(run => is_wanted(run.style)).map(run => run.text).join("")
 }
 
 fn text_of(cells: [Char]) -> Text { cells.map(cell => "{cell}").join("") }

@@ -18,6 +18,7 @@ table Key  | keys: Str {
   expand   | "e"
   collapse | "c"
   search   | "/b\r"
+  clear    | "\x1b"
   hot_path | "p"
   invert   | "i"
   zoom_in  | "z"
@@ -43,7 +44,13 @@ fn Terminal.press(edit self, keys: Str) -> Screen {
 }
 
 // What should be on the screen. `wider` has what each zoom came from, and how it looked then.
-data Model { stacks: List<Sampled>, is_inverted: Bool = false, wider: List<Zoom> = [] }
+data Model {
+  stacks: List<Sampled>,
+  is_inverted: Bool = false,
+  wider: List<Zoom> = [],
+  searched_name: Text? = none,
+}
+
 data Zoom { stacks: List<Sampled>, was_inverted: Bool, rows: List<Row> }
 
 test "after any keys, every row and figure on the screen agrees with the file" (
@@ -154,6 +161,8 @@ fn Model.follow(edit self, key: Key, before: Screen, after: Screen) {
   selected = after.selected().path
   match key {
     :invert => @is_inverted = not @is_inverted
+    :search => @searched_name = "b"
+    :clear => @searched_name = none
     :zoom_in => {
       inner = model.zoomed(@stacks, before.selected().path, @is_inverted)
       if inner == @stacks { return }
@@ -232,6 +241,8 @@ fn Model.check_row(self, row: Row, bar_width: Int) {
     (reader.Gauge {}, @gauge(through, bar_width))
   }
 
+  marked = if @searched_name == row.name() { row.name() } else { "" }
+  expect row.green == marked and row.underlined == marked
   expect row.total == total and row.own == own
   expect (row.mark == '·') == (ending == through)
   expect row.note

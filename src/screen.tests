@@ -309,6 +309,16 @@ test "a search jumps as it's typed, and n and N go round its matches" {
   }
 }
 
+test "a search marks the names that match, and no others, until Esc" {
+  var user = user_of("main;read 3,main;write 2,main;write;pread 1")
+  for (keys, marked) in [("/read\r", ["", "read", "", "pread"]), ("\x1b", ["", "", "", ""])] {
+    seen = reader.read(user.press(keys))
+    expect seen.rows.map(row => row.name()) == ["main", "read", "write", "pread"]
+    expect seen.rows.map(row => row.green) == marked.map(name => Text(name))
+    expect seen.rows.map(row => row.underlined) == marked.map(name => Text(name))
+  }
+}
+
 test "keys that are typed into a search aren't commands" {
   var user = User()
   expect user.sees("/qizp").contains("No match") and not user.session.has_quit()
