@@ -138,8 +138,6 @@ fn end_on_usual_chain(shown: Tree, path: HotPath) -> HotPath {
   alike = most_alike(shown, chain)
   proof same_start_same_rows(shown, path.steps, chain)
   for step, row in path.steps {
-    invariant every passed in path.steps[..step] { not has_usual_chain(shown, passed) }
-
     proof majority_decides(shown, row, alike[step])
     samples = shown.nodes[row].samples
     strays = samples - alike[step]

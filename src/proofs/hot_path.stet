@@ -41,9 +41,6 @@ proof fn is_called_again(shown: Tree, steps: [NodeId], stop: Stop) {
           and stack.frames.value != path {
         is_twice_on(stack, function)
       }
-    } by {
-      prove stack.frames[path.size - 1] == function
-        and stack.frames[stack.frames.size - 1] == function
     }
 
     prove own_time.in_branch(shown.stacks, path)

@@ -113,8 +113,5 @@ pub proof fn later_child_has_half_at_most(tree: Tree, id: NodeId, child: Int) {
   claim 2 * tree.nodes[child].samples <= tree.nodes[id].samples
 
   spec calls = tree.children(id)
-  prove weight(tree.nodes[calls.start..calls.end])
-    == weight(tree.nodes[calls.start..child]) + weight(tree.nodes[child..calls.end])
   prove tree.nodes[calls.start].samples <= weight(tree.nodes[calls.start..child])
-  prove tree.nodes[child].samples <= weight(tree.nodes[child..calls.end])
 }
