@@ -15,7 +15,7 @@ None.
    past a row where at least 95% of the samples have the same chain of callers. Only for those two
    reasons does it end before a step that its rules allow.
 5. **I stay on the function I was studying** when I invert, zoom or resize, and it's on the screen,
-   unless the help or its whole name covers it or a search takes the screen's only line.
+   unless the help or `w` covers it or a search takes the screen's only line.
 6. **A file is read whole or refused.** No line is dropped in silence.
 7. **I can read all of the selected function's name,** however long it is.
 
