@@ -18,6 +18,9 @@ None.
    unless the help or `w` covers it or a search takes the screen's only line.
 6. **A file is read whole or refused.** No line is dropped in silence.
 7. **I can read all of the selected function's name,** however long it is.
+8. **Merging loses no sample** and changes no function's total or own time, and the rows still add up.
+9. **In a merged tree, no function is ever under itself,** and every call shown really happened.
+10. **Merging or unmerging keeps me on my function** whenever it has a row, unless I'm going back.
 
 ## Other rules
 - The count is what follows a line's last space or tab, so names may have spaces. Spaces around a
@@ -32,14 +35,32 @@ None.
 - Inverting goes to the function's top row if it has any time of its own. Otherwise, and in the other
   direction, it goes to the function's row that shares the most samples with the selected one.
   Inverting again from there returns to the very same row.
+- `r` keeps the direction and the zoom. It goes to the function's row that shares the most samples
+  with the selected one, then to the lighter, then to the higher with everything open. If none shares
+  any, it goes to the heaviest, then the higher.
+- If merging leaves the function no row, `r` takes the nearest function that has one among the rows
+  that the selected one hangs from, and says so. It's still the selected row's samples that choose
+  among that function's rows.
+- `r` from where the last `r` landed returns to the very same row. That and the way back from an
+  inversion both last until the tree that was left is shown again, so `r i i r` and `i r r i` end
+  where they began.
+- The merged and unmerged trees each keep their own folds and hot path, in each direction. When `r`
+  first shows an inverted tree, the row that it lands on is open if the row that it left was.
 - An inverted row says how many of its samples have no caller, if only some do. If a zoom has cut
   their callers off, it says that they're from outside the zoom. Where the words don't fit, it says
   `(+12)`, and a long name is cut to make room for that, though not to less than 8 columns.
+- `↻N` comes between a name and its note, and a long name is cut for it in the same way. N has commas,
+  as other counts do. A call that was dropped with the rest of a loop isn't one of the N.
 - A tab in a name is shown as a space in a cut name and by `w`. On a screen that's too small for a
   dialog, `w` gives the name the whole screen.
 - Zooming out keeps the current direction and function, and brings back the wider view's folds. The
   rows above the selected one are opened, and so is that row if it was open in the zoom.
-- Esc clears the marks in every view, including the other direction and those that were zoomed from.
+- Zooming in or out keeps the view merged or unmerged. From the top down, a zoom into a merged row
+  cuts each real stack just before the call that the row kept.
+- Zooming out merged after zooming in unmerged, or the reverse, picks the row as `r` does. If the
+  function would have no row in the wider view, that view is shown unmerged, and says so.
+- Esc clears the marks in every tree: in both directions, merged or not, and in the views that were
+  zoomed from.
 - A recursion is the hot path's reason to stop when a function's own time stops it, and some of that
   is below the function's first row on the path. Of several reasons, it gives the first of these: the
   own time of the furthest row reached, the time spreading out, the tenth, and the costliest function
@@ -47,6 +68,7 @@ None.
 - Samples that have no caller in the view count as having the same chain of callers, so with `x 95`
   and `main;x 5`, the inverted hot path says "nearly all".
 - A search ignores case and looks inside folded branches. It visits whole-name matches first, and
-  then the rest, each from the heaviest row down.
+  then the rest, each from the heaviest row down. If the only functions in the view that match have
+  no merged row, it says to press `r`.
 - Percentages are rounded one by one, so they may miss their sum by a little. The counts are exact,
   and are in the rows of a wide screen and at the bottom of any that has room for them.
