@@ -71,3 +71,22 @@ pub fn zoomed(stacks: [Sampled], path: [Text], is_inverted: Bool) -> List<Sample
     has_lost_callers: stack.has_lost_callers or cut > 0,
   })
 }
+
+// A call that merging keeps: where it is in the real stack, and how many calls it stands for.
+pub data Kept { name: Text, at: Int, calls: Int = 1 }
+
+pub fn Sampled.kept(self) -> List<Kept> {
+  var kept = List<Kept>()
+  for at, name in @names {
+    if kept.any(call => call.name == name) {
+      while kept[kept.size - 1].name != name { _ = kept.pop() }
+      kept[kept.size - 1].calls += 1
+    } else {
+      kept.push(Kept { name, at })
+    }
+  }
+
+  kept
+}
+
+pub fn Sampled.merged(self) -> Sampled { Sampled { ..self, names: @kept().map(call => call.name) } }

@@ -1,0 +1,45 @@
+// Merges the recursion out of stacks, so that no function is on one twice.
+import ./profile { FunctionId, Stack }
+
+// A stack is read from its outermost caller. On reaching a function that's already in the merged
+// stack, it goes back to that earlier call, and drops everything after it.
+pub spec fn merged(frames: [FunctionId]) -> [FunctionId] {
+  function = frames.last() else return []
+  before = merged(frames[..frames.size - 1])
+  match before.find(function) {
+    some(earlier) => before[..=earlier]
+    none => before + [function]
+  }
+}
+
+// Each stack has been merged, and has kept its place and its samples.
+pub spec fn are_merged(stacks: [Stack], real: [Stack]) -> Bool {
+  stacks.size == real.size and every at, stack in stacks {
+    stack.samples == real[at].samples and stack.frames.value == merged(real[at].frames.value)
+  }
+}
+
+pub fn stacks(real: [Stack], function_count: Size) -> List<Stack> {
+  claim are_merged(result, real)
+
+  // Where each function was last put in `frames`. It may have been dropped since.
+  var depths: List<Size> = List.filled(function_count, 0)
+  var done = List<Stack>(), frames = List<FunctionId>()
+  for stack in real {
+    frames.clear()
+    for function in stack.frames.value {
+      if frames.get(depths[function]) == function {
+        frames.truncate(depths[function] + 1)
+      } else {
+        depths[function] = frames.size
+        frames.push(function)
+      }
+    }
+
+    // A stack with no recursion shares its frames.
+    is_same = frames.size == stack.frames.size
+    done.push(if is_same { stack } else { Stack { ..stack, frames: Frozen.of(copy frames) } })
+  }
+
+  done
+}

@@ -1,0 +1,23 @@
+import ./model { Line }
+
+// The merged stacks, as the lines of a profile.
+fn merged_lines(text: Str) -> List<Text> {
+  parsed = profile.parse(text)
+  stacks(parsed.stacks, parsed.names.size).map(stack => {
+    "{stack.frames.value.map(function => parsed.names[function]).join(";")} {stack.samples}"
+  })
+}
+
+test "a function that's reached again goes back to its earlier call" {
+  expect merged_lines("main;f;f;x 1\nmain;f;g;f;x 2\nmain;f;g;f;g;x 3\nmain;f;g;f 4\ng;f 5")
+    == ["main;f;x 1", "main;f;x 2", "main;f;g;x 3", "main;f 4", "g;f 5"]
+}
+
+test "a call that was dropped isn't gone back to" {
+  expect merged_lines("a;b;c;a;d;e;c;b 1") == ["a;d;e;c;b 1"]
+}
+
+test "stacks are merged as the model merges them" (lines: List<Line>) {
+  expect merged_lines(model.text_of(lines))
+    == model.stacks_of(lines).map(stack => "{stack.merged().names.join(";")} {stack.count}")
+}
