@@ -1,0 +1,50 @@
+// Chooses the row to land on, when I go between a merged tree and an unmerged one.
+import ./outline
+import ./profile { FunctionId, Samples, Stack }
+import ./route { Router }
+import ./tree { NodeId, Tree }
+
+// Returns the last function of the path that has a row in the tree.
+pub fn nearest_function(shown: Tree, path: [FunctionId], function_count: Size) -> FunctionId? {
+  var has_row = List.filled(function_count, false)
+  for node in shown.nodes { has_row[node.function] = true }
+
+  path[try path.find_last_where(function => has_row[function])]
+}
+
+// Returns the function's row that shares the most samples with the row that I left, if it has any
+// row. `stacks` are the tree's, and `left` has the positions of those that were in my row.
+pub fn row(shown: Tree, stacks: [Stack], function: FunctionId, left: [Size]) -> NodeId? {
+  var rows = List<NodeId>()
+  for id, node in shown.nodes {
+    if node.function == function { rows.push(id) }
+  }
+
+  if rows.size <= 1 { return rows.first() }
+
+  shared = samples_by_row(shown, stacks, function, left)
+  heights = outline.positions_when_open(shown)
+  rows.min_by(id => {
+    samples = shown.nodes[id].samples
+    (-shared[id], if shared[id] > 0 { samples } else { -samples }, heights[id])
+  })
+}
+
+// For each of the function's rows, returns its samples that are in the chosen stacks.
+fn samples_by_row(
+  shown: Tree,
+  stacks: [Stack],
+  function: FunctionId,
+  chosen: [Size],
+) -> List<Samples> {
+  router = Router.new(shown)
+  var samples: List<Samples> = List.filled(shown.nodes.size, 0)
+  for at in chosen {
+    stack = stacks[at]
+    router.follow(shown, stack, (id, _) => {
+      if shown.nodes[id].function == function { samples[id] += stack.samples }
+    })
+  }
+
+  samples
+}
