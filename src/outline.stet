@@ -1,11 +1,13 @@
 // A tree as rows on a screen: which branches are open, which row is selected, and how far the rows
 // are scrolled.
-import ./profile { FunctionId }
-import ./tree { Node, NodeId, Span, Tree }
+import ./profile { FunctionId, Stack }
+import ./tree { Direction, Node, NodeId, Span, Tree }
 
 // The state is copied for each key, so everything that grows with the profile is Frozen.
 pub type Outline {
   pub readonly tree: Frozen<Tree>,
+  // The stacks that the tree was made from, if it's a merged one.
+  pub readonly merged_stacks: Frozen<List<Stack>>?,
   pub readonly is_open: Frozen<List<Bool>>,
   pub readonly rows: Frozen<List<NodeId>>,
   // The nodes of the last hot path that was asked for.
@@ -15,7 +17,12 @@ pub type Outline {
   pub readonly first_shown: Size = 0,
 } where cursor < rows.size
   claim @is_open.size == @tree.nodes.size and every id in @rows.value { id < @tree.nodes.size }
-  claim every method { identical(@tree, old @tree) }
+  claim every method {
+    identical(@tree, old @tree) and identical(@merged_stacks, old @merged_stacks)
+  }
+
+// Which of the four trees of some samples it is.
+pub data Form { direction: Direction, is_merged: Bool }
 
 // From the top down, a branch starts open if it has at least one in this many of the samples.
 const opening_share = 20
@@ -24,13 +31,19 @@ const opening_share = 20
 const scroll_margin = 4
 
 // The tree can't be empty. An inverted one starts folded, as a ranking of functions.
-pub fn Outline.new(take shown: Tree) -> Outline {
+pub fn Outline.new(take shown: Tree, take merged_stacks: Frozen<List<Stack>>? = none) -> Outline {
   claim identical(result.tree.value, old shown)
+    and identical(result.merged_stacks, old merged_stacks)
 
   least = shown.samples().ceil_div(opening_share)
   is_open = shown.nodes.map(node => shown.direction is :top_down and node.samples >= least)
   rows = visible_rows(shown, is_open)
-  Outline { tree: Frozen.of(shown), is_open: Frozen.of(is_open), rows: Frozen.of(rows) }
+  Outline {
+    tree: Frozen.of(shown),
+    merged_stacks,
+    is_open: Frozen.of(is_open),
+    rows: Frozen.of(rows),
+  }
 }
 
 fn visible_rows(shown: Tree, is_open: [Bool]) -> List<NodeId> {
@@ -68,11 +81,17 @@ fn walk(shown: Tree, siblings: Span, visit: fn(NodeId) -> Bool) {
   }
 }
 
+pub fn Outline.form(self) -> Form {
+  Form { direction: @tree.direction, is_merged: @merged_stacks is not none }
+}
+
 pub fn Outline.selected(self) -> NodeId { @rows[@cursor] }
 
 pub fn Outline.selected_node(self) -> Node { @tree.nodes[@selected()] }
 
 pub fn Outline.selected_path(self) -> List<FunctionId> { @tree.path(@selected()) }
+
+pub fn Outline.is_selected_open(self) -> Bool { @is_open[@selected()] }
 
 pub fn Outline.shown_rows(self, height: Size) -> [NodeId] {
   @rows.value[@first_shown..].first_items(height)

@@ -1,6 +1,9 @@
-// A set of samples, with its functions' times and its tree in each direction. Zooming makes a new
-// View from the samples of one branch, so a zoomed view works just like the whole profile's.
-import ./outline { Action, Outline }
+// A set of samples, with its functions' times and its trees: in each direction, merged or not.
+// Zooming makes a new View from the samples of one branch, so a zoomed view works just like the
+// whole profile's.
+import ./landing
+import ./merge
+import ./outline { Action, Form, Outline }
 import ./profile { FunctionId, Samples, Stack }
 import ./times { Time }
 import ./tree { Direction, NodeId, Tree }
@@ -9,44 +12,93 @@ pub type View {
   pub readonly samples: Samples,
   pub readonly times: Frozen<List<Time>>,
   pub readonly outline: Outline,
+  // These are the real stacks, whichever tree is shown.
   pub readonly stacks: Frozen<List<Stack>>,
-  // The other direction. It isn't built until it's asked for, since it can be far larger.
-  hidden: Outline? = none,
-  // Where the last inversion put the cursor.
-  arrived_at: NodeId? = none,
+  // The other trees. None is built until it's asked for, since it can be far larger.
+  hidden: Map<Form, Hidden> = Map(),
 }
-  // **Every number in a view is about the same samples,** in both directions.
+  // **Every number in a view is about the same samples,** in each of its trees.
   claim @samples == @stacks.value.sum(stack => stack.samples)
   claim times.are_times_of(@times.value, @stacks.value)
-  claim identical(@outline.tree.stacks, @stacks.value)
-  claim if @hidden is some(other) {
-    identical(other.tree.stacks, @stacks.value) and other.tree.direction != @outline.tree.direction
+  claim is_outline_of(@outline, @stacks.value)
+  claim every form, other in @hidden {
+    is_outline_of(other.outline, @stacks.value) and other.outline.form() == form
   }
 
-  // Until the cursor moves, the other direction is still on the same function.
-  claim if @arrived_at is some(id) {
-    id < @outline.tree.nodes.size
-      and @hidden is some(other)
-      and other.selected_node().function == @outline.tree.nodes[id].function
+  // The way back from an inversion is to the same function.
+  claim every form, other in @hidden {
+    if other.led_to is some(place) and place.form.is_merged == form.is_merged {
+      other.outline.selected_node().function == place.function
+    }
   }
 
   claim every method { identical(@stacks, old @stacks) }
 
+// A tree that isn't shown. If it was left by inverting, merging or unmerging, `led_to` is where
+// that put the cursor.
+data Hidden { outline: Outline, led_to: Place? }
+
+data Place { form: Form, row: NodeId, function: FunctionId }
+
+fn place_in(shown: Outline) -> Place {
+  Place { form: shown.form(), row: shown.selected(), function: shown.selected_node().function }
+}
+
+spec fn is_outline_of(shown: Outline, stacks: [Stack]) -> Bool {
+  match shown.merged_stacks {
+    none => identical(shown.tree.stacks, stacks)
+    some(merged) =>
+      identical(shown.tree.stacks, merged.value) and merge.are_merged(merged.value, stacks)
+  }
+}
+
 // There has to be at least one stack.
-pub fn View.new(take stacks: List<Stack>, function_count: Size, direction: Direction) -> View {
-  claim identical(result.stacks.value, old stacks) and result.direction() == direction
+pub fn View.new(
+  take stacks: List<Stack>,
+  function_count: Size,
+  direction: Direction,
+  is_merged: Bool = false,
+) -> View {
+  claim identical(result.stacks.value, old stacks)
+  claim result.direction() == direction and result.is_merged() == is_merged
 
   View {
     samples: profile.count_samples(stacks),
     times: Frozen.of(times.measure(stacks, function_count)),
-    outline: Outline.new(Tree.new(stacks, direction)),
+    outline: new_outline(stacks, function_count, Form { direction, is_merged }),
     stacks: Frozen.of(stacks),
   }
+}
+
+fn new_outline(stacks: [Stack], function_count: Size, form: Form) -> Outline {
+  claim is_outline_of(result, stacks) and result.form() == form
+
+  if not form.is_merged { return Outline.new(Tree.new(stacks, form.direction)) }
+  merged = merge.stacks(stacks, function_count)
+  Outline.new(Tree.new(merged, form.direction), Frozen.of(merged))
 }
 
 pub fn View.selected_function(self) -> FunctionId { @outline.selected_node().function }
 
 pub fn View.direction(self) -> Direction { @outline.tree.direction }
+
+pub fn View.is_merged(self) -> Bool { @outline.form().is_merged }
+
+// The stacks that one of its trees was made from. They're in the same order as the real ones.
+fn View.stacks_of(self, shown: Outline) -> [Stack] {
+  if shown.merged_stacks is some(merged) { merged.value } else { @stacks.value }
+}
+
+// The positions of the stacks that are in the selected row.
+fn View.selected_stacks(self) -> List<Size> {
+  path = @outline.selected_path()
+  var positions = List<Size>()
+  for at, stack in @stacks_of(@outline) {
+    if @direction().begins_with(stack, path) { positions.push(at) }
+  }
+
+  positions
+}
 
 // Whether it's on the same function as the other view, in the same direction.
 pub spec fn View.is_on_function_of(self, other: View) -> Bool {
@@ -57,9 +109,10 @@ pub spec fn View.is_on_function_of(self, other: View) -> Bool {
 // time among its callers, so they have no total.
 pub fn View.row_times(self, id: NodeId) -> (Samples?, Samples) {
   spec path = @outline.tree.nodes[id].path
-  spec through = tree.samples_in(@stacks.value, @direction(), path)
+  spec shown = @outline.tree.stacks
+  spec through = tree.samples_in(shown, @direction(), path)
   claim if @direction() is :top_down {
-    result.0 == through and result.1 == tree.samples_ending_in(@stacks.value, :top_down, path)
+    result.0 == through and result.1 == tree.samples_ending_in(shown, :top_down, path)
   } else if path.size == 1 {
     result.0 == times.total_of(@stacks.value, path[0])
       and result.1 == times.own_of(@stacks.value, path[0])
@@ -98,50 +151,90 @@ pub fn View.clear_hot_path(edit self) {
   claim @is_unmarked()
 
   @outline.hot = Frozen.of(Set())
-  if edit @hidden is some(other) { other.hot = Frozen.of(Set()) }
+  for _, edit other in @hidden { other.outline.hot = Frozen.of(Set()) }
 }
 
-// Whether it has no hot path in either direction.
+// Whether it has no hot path in any of its trees.
 pub spec fn View.is_unmarked(self) -> Bool {
-  @outline.hot.value.size == 0 and if @hidden is some(other) { other.hot.value.size == 0 }
+  @outline.hot.value.size == 0 and every _, other in @hidden { other.outline.hot.value.size == 0 }
 }
 
 // Turns the tree over, and stays on the same function. Doing it twice comes back to the same row.
 pub fn View.invert(edit self) {
   // **Inverting keeps me on my function.**
   claim @selected_function() == (old self).selected_function()
-  claim @direction() != (old self).direction()
+  claim @direction() != (old self).direction() and @is_merged() == (old self).is_merged()
+  claim @can_undo(old self)
 
-  // The row that it leaves is kept, and it goes back there if the cursor hasn't moved.
-  claim @arrived_at == @outline.selected()
-  claim @hidden is some(left) and left.selected() == (old self).outline.selected()
-  claim if old @arrived_at == (old self).outline.selected() and old @hidden is some(left) {
-    @outline.selected() == left.selected()
-  }
-
-  has_moved = @arrived_at != @outline.selected()
-  var other = @take_hidden()
-  if has_moved {
+  form = Form { ..@outline.form(), direction: @direction().opposite() }
+  var other = @outline_in(form)
+  if @way_back(form) is none {
     other.select(@counterpart(other.tree.value))
-    if other.tree.direction is :inverted { other.set_open(true) }
+    if form.direction is :inverted { other.set_open(true) }
   }
 
-  @arrived_at = other.selected()
-  @hidden = replace(edit @outline, other)
+  @switch_to(other, place_in(other))
 }
 
-fn View.take_hidden(edit self) -> Outline {
-  claim identical(result.tree.stacks, @stacks.value) and result.tree.direction != @direction()
-  claim if old @hidden is some(kept) { identical(result, kept) }
-  claim identical(self, View { ..old self, hidden: none, arrived_at: none })
+// Merges recursion, or undoes that. Doing it twice comes back to the same row.
+pub fn View.toggle_merged(edit self) {
+  claim @direction() == (old self).direction() and @is_merged() != (old self).is_merged()
+  claim @can_undo(old self)
 
-  @arrived_at = none
-  @hidden.take() else Outline.new(Tree.new(@stacks.value, @direction().opposite()))
+  form = Form { ..@outline.form(), is_merged: not @is_merged() }
+  var other = @outline_in(form)
+  if @way_back(form) is none {
+    function = landing.nearest_function(other.tree.value, @outline.selected_path(), @times.size)
+      else panic("merging keeps the functions at both ends of a stack")
+    row = landing.row(other.tree.value, @stacks_of(other), function, @selected_stacks())
+    other.select(row else panic("the function has a row"))
+
+    // A new inverted tree is all folded, and would hide the callers that I was reading.
+    if form.direction is :inverted and not @hidden.has(form) {
+      other.set_open(@outline.is_selected_open())
+    }
+  }
+
+  @switch_to(other, place_in(other))
+}
+
+// The row that I left in another tree, if the cursor is where leaving it led.
+fn View.way_back(self, form: Form) -> NodeId? {
+  other = try @hidden.get(form)
+  if other.led_to == place_in(@outline) { other.outline.selected() } else { none }
+}
+
+// The row that I've just left is the way back from here, and if there was a way back from there,
+// I've taken it.
+pub spec fn View.can_undo(self, before: View) -> Bool {
+  @way_back(before.outline.form()) == before.outline.selected()
+    and if before.way_back(@outline.form()) is some(row) { @outline.selected() == row }
+}
+
+// One of the view's trees, as it was left, or else a new one.
+fn View.outline_in(self, form: Form) -> Outline {
+  claim is_outline_of(result, @stacks.value) and result.form() == form
+
+  if form == @outline.form() { return @outline }
+  if @hidden.get(form) is some(other) { return other.outline }
+  new_outline(@stacks.value, @times.size, form)
+}
+
+// Shows this outline, and keeps the one that it replaces if that's of another tree.
+fn View.switch_to(edit self, take other: Outline, led_to: Place?) {
+  proved require is_outline_of(other, @stacks.value)
+  proved require if led_to is some(place) and place.form.is_merged == @is_merged() {
+    place.function == @selected_function()
+  }
+
+  @hidden[@outline.form()] = Hidden { outline: @outline, led_to }
+  @hidden.swap_remove(other.form())
+  @outline = other
 }
 
 // Chooses one of the selected function's nodes in the tree of the other direction.
 fn View.counterpart(self, other: Tree) -> NodeId {
-  proved require identical(other.stacks, @stacks.value) and other.direction != @direction()
+  proved require identical(other.stacks, @outline.tree.stacks) and other.direction != @direction()
 
   claim result < other.nodes.size and other.nodes[result].function == @selected_function()
 
@@ -150,15 +243,14 @@ fn View.counterpart(self, other: Tree) -> NodeId {
 
   // Otherwise, it's the node that has the most samples in common with the selected one.
   path = @outline.selected_path()
+  stacks = @stacks_of(@outline)
   var in_common = Map<List<FunctionId>, Samples>()
-  for at, stack in @stacks.value {
+  for at, stack in stacks {
     invariant every found, _ in in_common {
       other.has_row(found) and found[found.size - 1] == @selected_function()
     }
 
-    invariant if any done in @stacks.value[..at] { @direction().is_in(done, path) } {
-      in_common.size > 0
-    }
+    invariant if any done in stacks[..at] { @direction().is_in(done, path) } { in_common.size > 0 }
 
     if not @direction().begins_with(stack, path) { continue }
     size = stack.frames.size - path.size + 1
@@ -238,13 +330,9 @@ pub fn View.return_from(edit self, inner: View) {
   claim @is_on_function_of(inner)
 
   callers = if inner.direction() is :top_down { @callers_outside_branch() } else { [] }
-  if inner.direction() != @direction() {
-    other = @take_hidden()
-    @hidden = replace(edit @outline, other)
-  }
-
+  @switch_to(@outline_in(Form { ..@outline.form(), direction: inner.direction() }), none)
   @select_path(callers + inner.outline.selected_path())
-  if inner.outline.is_open[inner.outline.selected()] { @outline.set_open(true) }
+  if inner.outline.is_selected_open() { @outline.set_open(true) }
 }
 
 // The frames that zooming removes from the start of each stack.

@@ -99,3 +99,52 @@ test "inverting goes to the function's top row, or else to its row with the most
     }
   }
 }
+
+const mutual = "main;f;g;f;g;x 6\nmain;f;g;f 3\nmain;f;g 1"
+
+test "merging stays on the function, and unmerging goes back to the same row" {
+  parsed = profile.parse(mutual)
+  var view = view_at(parsed, "main;f;g;f")
+  for expected in ["main;f", "main;f;g;f", "main;f"] {
+    view.toggle_merged()
+    expect view.place(parsed) == expected
+  }
+}
+
+test "after a move, unmerging follows the function that's now selected" {
+  parsed = profile.parse(mutual)
+  var view = view_at(parsed, "main;f;g;f")
+  view.toggle_merged()
+  view.go_to(parsed, "main;f;g")
+  view.toggle_merged()
+  expect view.place(parsed) == "main;f;g" and not view.is_merged()
+}
+
+test "a function with no merged row gives way to the nearest that it hangs from" {
+  parsed = profile.parse("main;f;g;h;f;x 1")
+  (direction, path, nearest) =
+    each((Direction.top_down, "main;f;g;h", "main;f"), (Direction.inverted, "x;f;h;g", "x;f"))
+  var view = View.new(parsed.stacks, parsed.names.size, direction)
+  view.go_to(parsed, path)
+  for expected in [nearest, path, nearest] {
+    view.toggle_merged()
+    expect view.place(parsed) == expected
+  }
+}
+
+test "it's my own row's samples that choose among the rows of the function that I hang from" {
+  parsed = profile.parse("m;a;f;g;f;m;b;f 1\nm;a;f 9")
+  var view = view_at(parsed, "m;a;f;g")
+  view.toggle_merged()
+  expect view.place(parsed) == "m;b;f"
+}
+
+test "the way back from a merge outlasts two inversions, and the reverse" {
+  parsed = profile.parse(mutual)
+  var view = view_at(parsed, "main;f;g;f;g")
+  for key in each("riir", "irri").chars {
+    if key == 'r' { view.toggle_merged() } else { view.invert() }
+  }
+
+  expect view.place(parsed) == "main;f;g;f;g"
+}
