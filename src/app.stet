@@ -48,7 +48,7 @@ pub fn App.hides_callers(self) -> Bool {
 }
 
 pub fn App.zoom_in(edit self) {
-  claim @view.is_on_function_of(old @view)
+  claim @view.is_on_function_of(old @view) and @view.is_merged() == (old @view).is_merged()
   claim (old @view).has_in_branch(@view.stacks.value)
   claim identical(
     @wider,
@@ -79,6 +79,7 @@ pub fn App.zoom_out(edit self) {
   }
 
   outer.return_from(@view)
+  if @view.is_merged() and not outer.is_merged() { @notice = "Unmerged, to stay on this function." }
   @view = outer
 }
 

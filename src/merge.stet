@@ -12,6 +12,16 @@ pub spec fn merged(frames: [FunctionId]) -> [FunctionId] {
   }
 }
 
+// For each function of the merged stack, where the call that it kept is in the real one.
+pub spec fn kept_calls(frames: [FunctionId]) -> [Int] {
+  function = frames.last() else return []
+  before = kept_calls(frames[..frames.size - 1])
+  match merged(frames[..frames.size - 1]).find(function) {
+    some(earlier) => before[..=earlier]
+    none => before + [frames.size - 1]
+  }
+}
+
 // Each stack has been merged, and has kept its place and its samples.
 pub spec fn are_merged(stacks: [Stack], real: [Stack]) -> Bool {
   stacks.size == real.size and every at, stack in stacks {
@@ -42,4 +52,18 @@ pub fn stacks(real: [Stack], function_count: Size) -> List<Stack> {
   }
 
   done
+}
+
+// Returns where the call is that merging keeps under this caller. Any made before the caller's last
+// call were dropped on going back to it.
+pub fn call_kept_under(real: Stack, caller: FunctionId) -> Size {
+  claim every depth in 1..merged(real.frames.value).size {
+    if merged(real.frames.value)[depth - 1] == caller {
+      result == kept_calls(real.frames.value)[depth]
+    }
+  }
+
+  last = real.frames.value.find_last_where(function => function == caller)
+    else panic("the caller is on the stack")
+  last + 1
 }

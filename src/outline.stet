@@ -128,6 +128,12 @@ pub fn Outline.select(edit self, id: NodeId) {
   @rows = Frozen.of(rows)
 }
 
+pub fn Outline.select_path(edit self, path: [FunctionId]) {
+  claim @selected_node().path == path
+
+  @select(@tree.find(path) else panic("the path is from one of the tree's stacks"))
+}
+
 // Moves down, or up if `rows` is negative, and stops at either end.
 fn Outline.move_by(edit self, rows: Int) { @cursor = (@cursor + rows).clamp(0, @rows.size - 1) }
 

@@ -373,6 +373,10 @@ pub fn Tree.children(self, id: NodeId) -> Span { Span { start: @bounds[id], end:
 
 pub fn Tree.has_children(self, id: NodeId) -> Bool { @bounds[id] < @bounds[id + 1] }
 
+pub fn Tree.has_function(self, function: FunctionId) -> Bool {
+  @nodes.any(node => node.function == function)
+}
+
 // The children of all these nodes, which are next to each other too.
 pub fn Tree.level_under(self, level: Span) -> Span {
   Span { start: @bounds[level.start], end: @bounds[level.end] }

@@ -91,6 +91,8 @@ fn View.stacks_of(self, shown: Outline) -> [Stack] {
 
 // The positions of the stacks that are in the selected row.
 fn View.selected_stacks(self) -> List<Size> {
+  claim result == @positions_in_branch()
+
   path = @outline.selected_path()
   var positions = List<Size>()
   for at, stack in @stacks_of(@outline) {
@@ -186,8 +188,7 @@ pub fn View.toggle_merged(edit self) {
   if @way_back(form) is none {
     function = landing.nearest_function(other.tree.value, @outline.selected_path(), @times.size)
       else panic("merging keeps the functions at both ends of a stack")
-    row = landing.row(other.tree.value, @stacks_of(other), function, @selected_stacks())
-    other.select(row else panic("the function has a row"))
+    @land(edit other, function, @selected_stacks())
 
     // A new inverted tree is all folded, and would hide the callers that I was reading.
     if form.direction is :inverted and not @hidden.has(form) {
@@ -196,6 +197,12 @@ pub fn View.toggle_merged(edit self) {
   }
 
   @switch_to(other, place_in(other))
+}
+
+// Selects one of the function's rows, given the positions of the stacks in the row that I left.
+fn View.land(self, edit other: Outline, function: FunctionId, left: [Size]) {
+  row = landing.row(other.tree.value, @stacks_of(other), function, left)
+  other.select(row else panic("the function has a row"))
 }
 
 // The row that I left in another tree, if the cursor is where leaving it led.
@@ -275,45 +282,44 @@ fn View.counterpart(self, other: Tree) -> NodeId {
 pub fn View.zoomed(self) -> View {
   // **A zoom keeps the right samples,** and keeps me on my function.
   claim @has_in_branch(result.stacks.value)
-  claim result.is_on_function_of(self)
+  claim result.is_on_function_of(self) and result.is_merged() == @is_merged()
 
   // The row that I was on has as many samples as it had, and they're now all that there are.
   claim result.outline.selected_node().samples == result.samples == @outline.selected_node().samples
 
   path = @outline.selected_path()
-  left_out = @callers_outside_branch().size
-  stacks = @stacks.value.filter(stack => @direction().begins_with(stack, path)).map(stack => {
-    if left_out == 0 {
-      stack
-    } else {
-      Stack { ..stack, frames: Frozen.of(copy stack.frames.value[left_out..]) }
-    }
+  callers = @callers_outside_branch()
+  stacks = @selected_stacks().map(at => {
+    stack = @stacks[at]
+    caller = callers.last() else return stack
+    start = if @is_merged() { merge.call_kept_under(stack, caller) } else { callers.size }
+    Stack { ..stack, frames: Frozen.of(copy stack.frames.value[start..]) }
   })
 
-  spec kept = @stacks.value.filter(stack => @direction().is_in(stack, path))
-  prove @has_in_branch(stacks)
-  prove stacks.sum(stack => stack.samples) == kept.sum(stack => stack.samples)
-  prove kept.sum(stack => stack.samples) == @outline.selected_node().samples
-  prove every stack in stacks { @direction().is_in(stack, path[left_out..]) }
-  var inner = View.new(stacks, @times.size, @direction())
-
-  // This lookup can't fail.
-  prove inner.outline.tree.has_row(path[left_out..])
-  inner.select_path(path[left_out..])
+  var inner = View.new(stacks, @times.size, @direction(), @is_merged())
+  inner.outline.select_path(path[callers.size..])
   inner.outline.set_open(true)
   inner
 }
 
-// Whether these are the stacks of the selected row, in order and with their counts. From the top
-// down, each has lost the callers above that row.
+// Whether these are the real stacks of the selected row, in order and with their counts. From the
+// top down, each has lost the callers above that row.
 pub spec fn View.has_in_branch(self, stacks: [Stack]) -> Bool {
-  path = @outline.selected_node().path
-  kept = @stacks.value.filter(stack => @direction().is_in(stack, path))
-  callers = if @direction() is :top_down { path[..path.size - 1] } else { [] }
-  stacks.size == kept.size and every i in 0..kept.size {
-    stacks[i].samples == kept[i].samples
-      and callers + stacks[i].frames.value == kept[i].frames.value
-  }
+  kept = @positions_in_branch()
+  stacks.size == kept.size
+    and every i in 0..kept.size { @is_cut_at_branch(stacks[i], @stacks[kept[i]]) }
+}
+
+spec fn View.positions_in_branch(self) -> [Int] {
+  shown = @outline.tree.stacks
+  range_list(0, shown.size)
+    .filter(at => @direction().is_in(shown[at], @outline.selected_node().path))
+}
+
+spec fn View.is_cut_at_branch(self, stack: Stack, real: Stack) -> Bool {
+  depth = if @direction() is :top_down { @outline.selected_node().depth } else { 0 }
+  start = if @is_merged() { merge.kept_calls(real.frames.value)[depth] } else { depth }
+  stack.samples == real.samples and stack.frames.value == real.frames.value[start..]
 }
 
 // Whether zooming would show the same stacks again.
@@ -321,30 +327,39 @@ pub fn View.is_filled_by_branch(self) -> Bool {
   claim if result { @has_in_branch(@stacks.value) }
 
   spec path = @outline.selected_node().path
-  proof tree.only_all_stacks_have_all_samples(@stacks.value, @direction(), path)
+  proof tree.only_all_stacks_have_all_samples(@outline.tree.stacks, @direction(), path)
   @outline.selected_node().samples == @samples and @callers_outside_branch().is_empty()
 }
 
 // Comes back from the view that `zoomed` returned, and takes over its direction and its function.
+// It's merged if that view is, unless the function would then have no row.
 pub fn View.return_from(edit self, inner: View) {
   claim @is_on_function_of(inner)
 
-  callers = if inner.direction() is :top_down { @callers_outside_branch() } else { [] }
-  @switch_to(@outline_in(Form { ..@outline.form(), direction: inner.direction() }), none)
-  @select_path(callers + inner.outline.selected_path())
-  if inner.outline.is_selected_open() { @outline.set_open(true) }
+  var other = @outline_in(inner.outline.form())
+  if inner.is_merged() == @is_merged() {
+    callers = if inner.direction() is :top_down { @callers_outside_branch() } else { [] }
+    other.select_path(callers + inner.outline.selected_path())
+  } else {
+    // The zoom has the stacks of my selected row, in order.
+    zoomed_into = @selected_stacks()
+    left = inner.selected_stacks().map(at => zoomed_into[at])
+    function = inner.selected_function()
+    if not other.tree.has_function(function) {
+      other = @outline_in(Form { direction: inner.direction(), is_merged: false })
+    }
+
+    @land(edit other, function, left)
+  }
+
+  if inner.outline.is_selected_open() { other.set_open(true) }
+  @switch_to(other, none)
 }
 
-// The frames that zooming removes from the start of each stack.
+// The functions above the selected row, which zooming removes from the start of each stack.
 fn View.callers_outside_branch(self) -> List<FunctionId> {
   match @direction() {
     :top_down => copy @outline.selected_path()[..@outline.selected_node().depth]
     :inverted => []
   }
-}
-
-fn View.select_path(edit self, path: [FunctionId]) {
-  claim @outline.selected_node().path == path and @direction() == (old self).direction()
-
-  @outline.select(@outline.tree.find(path) else panic("the path is from one of this view's stacks"))
 }
