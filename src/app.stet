@@ -83,6 +83,14 @@ pub fn App.zoom_out(edit self) {
   @view = outer
 }
 
+pub fn App.toggle_merged(edit self) {
+  function = @view.selected_function()
+  @view.toggle_merged()
+  if @view.is_merged() and @view.selected_function() != function {
+    @notice = "That function is merged into a recursion. Press r to go back."
+  }
+}
+
 pub fn App.show_hot_path(edit self) {
   claim @view.outline.selected() == hot_path.from_top((old @view).outline.tree.value).landing()
 

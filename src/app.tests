@@ -76,3 +76,147 @@ test "zooming out comes back to the row that I've moved to" {
   app.zoom_out()
   expect app.path_names(app.view.outline.selected()) == ["m", "b", "x"]
 }
+
+// A view of the model: its real stacks, and which of their trees is shown.
+data Shown { stacks: List<Sampled>, is_inverted: Bool = false, is_merged: Bool = false }
+
+// The lines of the file that are in this row.
+fn Shown.lines_in(self, path: [Text]) -> List<Int> {
+  inside = @stacks.filter(stack => has_path(stack.as_shown(@is_merged), path, @is_inverted))
+  inside.map(stack => stack.line)
+}
+
+fn Shown.rows_of(self, name: Str) -> List<List<Text>> {
+  stacks = @stacks.map(stack => stack.as_shown(@is_merged))
+  model.rows_under(stacks, [], @is_inverted, _ => true).filter(path => path.last() == name)
+}
+
+// The function's row to land on, from a row that had these lines. The rows are in the order of the
+// screen, and the sorts are stable.
+fn Shown.landing(self, name: Str, left: [Int]) -> List<Text> {
+  rows = @rows_of(name).map(path => {
+    lines = @lines_in(path)
+    weight = samples_of(@stacks, stack => lines.has(stack.line))
+    shared = samples_of(@stacks, stack => lines.has(stack.line) and left.has(stack.line))
+    Rival { path, weight, shared }
+  })
+
+  if rows.all(row => row.shared == 0) { return rows.sorted_by(row => -row.weight)[0].path }
+  rows.sorted_by(row => (-row.shared, row.weight))[0].path
+}
+
+data Rival { path: List<Text>, weight: Int, shared: Int }
+
+fn App.selected_names(self) -> List<Text> { @path_names(@view.outline.selected()) }
+
+// The model of a view that may be zoomed into, and of the row that each zoom was made from.
+data Zooms { shown: Shown, wider: List<(Shown, List<Text>)> = [] }
+
+fn Zooms.invert(edit self, edit app: App) {
+  app.view.invert()
+  @shown.is_inverted = not @shown.is_inverted
+}
+
+fn Zooms.zoom_in(edit self, edit app: App) {
+  path = app.selected_names()
+  app.zoom_in()
+  stacks = model.zoomed(@shown.stacks, path, @shown.is_inverted, @shown.is_merged)
+  if stacks == @shown.stacks { return }
+  @wider.push((@shown, path))
+  @shown.stacks = stacks
+}
+
+fn Zooms.zoom_out(edit self, edit app: App) {
+  (path, name) = (app.selected_names(), Text(app.selected_name()))
+  (outer, zoomed_into) = @wider.pop() else return
+  left = @shown.lines_in(path)
+  keeps_path = outer.is_merged == @shown.is_merged
+  @shown.stacks = outer.stacks
+  has_row = not @shown.rows_of(name).is_empty()
+  if not has_row { @shown.is_merged = false }
+
+  app.zoom_out()
+  expect app.notice == if has_row { "" } else { "Unmerged, to stay on this function." }
+  expect app.selected_names()
+    == if not keeps_path {
+      @shown.landing(name, left)
+    } else if outer.is_inverted or @shown.is_inverted {
+      path
+    } else {
+      zoomed_into[..zoomed_into.size - 1] + path
+    }
+}
+
+// `way_back` is the row that was left, if an earlier r landed here.
+fn Zooms.toggle_merged(edit self, edit app: App, way_back: List<Text>?) {
+  (path, name) = (app.selected_names(), Text(app.selected_name()))
+  left = @shown.lines_in(path)
+  @shown.is_merged = not @shown.is_merged
+  nearest = path.last_where(above => not @shown.rows_of(above).is_empty()) else panic("no row")
+
+  app.toggle_merged()
+  expect app.selected_names() == (way_back else @shown.landing(nearest, left))
+  expect app.notice
+    == if nearest == name {
+      ""
+    } else {
+      "That function is merged into a recursion. Press r to go back."
+    }
+}
+
+// Each round selects a row, may press r once or twice, and then may invert or zoom.
+data Round { row: u8, presses: Presses, then: Turn }
+type Presses = Int where 0 <= it <= 2
+type Turn = stay | invert | zoom_in | zoom_out
+type Rounds = List<Round> where it.size <= 10
+
+// With these, stacks are long enough to recurse, and rows often weigh the same.
+data Small { names: Names, count: Few }
+type Names = List<model.Name> where 1 <= it.size <= 8
+type Few = Int where 1 <= it <= 2
+type Smalls = List<Small> where 1 <= it.size <= 8
+
+test "r and zooming out land on the row that the rules pick, after any zooms and inversions" (
+  smalls: Smalls,
+  rounds: Rounds,
+) {
+  set_time_limit(120s)
+  lines = smalls.map(small => Line {
+    outermost: small.names[0],
+    rest: copy small.names[1..],
+    count: small.count,
+  })
+
+  var app = App.new("", profile.parse(model.text_of(lines)))
+  var zooms = Zooms { shown: Shown { stacks: model.stacks_of(lines) } }
+
+  // For each tree that r was the last to leave, the row that it left and the one where it landed.
+  var trips = Map<(Int, Bool, Bool), (List<Text>, List<Text>)>()
+  for round in rounds + [Round { row: 3, presses: 1, then: :zoom_out }] {
+    app.view.apply(:select(round.row % app.view.outline.tree.nodes.size))
+    for _ in 0..round.presses {
+      (from, path) = (zooms.tree(), app.selected_names())
+      trip = trips.get((from.0, from.1, not from.2))
+      zooms.toggle_merged(edit app, if trip?.1 == path { trip?.0 } else { none })
+      trips[from] = (path, app.selected_names())
+      trips.swap_remove(zooms.tree())
+      app.notice.clear()
+    }
+
+    match round.then {
+      :stay => {}
+      :invert => zooms.invert(edit app)
+      :zoom_in => zooms.zoom_in(edit app)
+      :zoom_out => zooms.zoom_out(edit app)
+    }
+
+    trips.retain((tree, _) => tree.0 <= zooms.wider.size and tree != zooms.tree())
+    app.notice.clear()
+    expect app.view.is_merged() == zooms.shown.is_merged
+    expect app.view.stacks.value.map(stack => stack.frames.value.map(id => app.names[id]))
+      == zooms.shown.stacks.map(stack => stack.names)
+  }
+}
+
+// Which tree is shown: how far it's zoomed in, and whether it's inverted and merged.
+fn Zooms.tree(self) -> (Int, Bool, Bool) { (@wider.size, @shown.is_inverted, @shown.is_merged) }

@@ -47,10 +47,14 @@ pub fn lines_of(calls: [Call]) -> List<Line> {
 }
 
 // A stack of the model, which zooms by filtering and cutting lists of names.
-pub data Sampled { names: List<Text>, count: Int, has_lost_callers: Bool = false }
+pub data Sampled { line: Int, names: List<Text>, count: Int, has_lost_callers: Bool = false }
 
 pub fn stacks_of(lines: [Line]) -> List<Sampled> {
-  lines.map(line => Sampled { names: line.names(), count: line.count })
+  List.filled_by(lines.size, line => Sampled {
+    line,
+    names: lines[line].names(),
+    count: lines[line].count,
+  })
 }
 
 pub fn has_path(stack: Sampled, path: [Text], is_inverted: Bool) -> Bool {
@@ -62,13 +66,21 @@ pub fn samples_of(stacks: [Sampled], is_counted: fn(Sampled) -> Bool) -> Int {
   stacks.filter(is_counted).sum(stack => stack.count)
 }
 
-pub fn zoomed(stacks: [Sampled], path: [Text], is_inverted: Bool) -> List<Sampled> {
-  cut = if is_inverted { 0 } else { path.size - 1 }
-  kept = stacks.filter(stack => has_path(stack, path, is_inverted))
-  kept.map(stack => Sampled {
-    ..stack,
-    names: copy stack.names[cut..],
-    has_lost_callers: stack.has_lost_callers or cut > 0,
+pub fn zoomed(
+  stacks: [Sampled],
+  path: [Text],
+  is_inverted: Bool,
+  is_merged: Bool = false,
+) -> List<Sampled> {
+  depth = if is_inverted { 0 } else { path.size - 1 }
+  kept = stacks.filter(stack => has_path(stack.as_shown(is_merged), path, is_inverted))
+  kept.map(stack => {
+    cut = if is_merged { stack.kept()[depth].at } else { depth }
+    Sampled {
+      ..stack,
+      names: copy stack.names[cut..],
+      has_lost_callers: stack.has_lost_callers or cut > 0,
+    }
   })
 }
 
@@ -90,3 +102,33 @@ pub fn Sampled.kept(self) -> List<Kept> {
 }
 
 pub fn Sampled.merged(self) -> Sampled { Sampled { ..self, names: @kept().map(call => call.name) } }
+
+pub fn Sampled.as_shown(self, is_merged: Bool) -> Sampled {
+  if is_merged { @merged() } else { self }
+}
+
+// The paths of the rows under this one, in the order of the screen. The heaviest comes first, and
+// of equal ones, the first in the file.
+pub fn rows_under(
+  stacks: [Sampled],
+  above: [Text],
+  is_inverted: Bool,
+  is_open: fn([Text]) -> Bool,
+) -> List<List<Text>> {
+  var paths = List<List<Text>>(), rows = List<List<Text>>()
+  for stack in stacks {
+    names = if is_inverted { stack.names.reversed() } else { stack.names }
+    if names.size > above.size and names.starts_with(above) {
+      paths.push_unique(copy names[..=above.size])
+    }
+  }
+
+  for path in paths.sorted_by(
+    path => -samples_of(stacks, stack => has_path(stack, path, is_inverted))
+  ) {
+    rows.push(path)
+    if is_open(path) { rows.append(rows_under(stacks, path, is_inverted, is_open)) }
+  }
+
+  rows
+}

@@ -21,6 +21,7 @@ table Key  | keys: Str {
   clear    | "\x1b"
   hot_path | "p"
   invert   | "i"
+  merge    | "r"
   zoom_in  | "z"
   zoom_out | "u"
 }
@@ -47,11 +48,12 @@ fn Terminal.press(edit self, keys: Str) -> Screen {
 data Model {
   stacks: List<Sampled>,
   is_inverted: Bool = false,
+  is_merged: Bool = false,
   wider: List<Zoom> = [],
   searched_name: Text? = none,
 }
 
-data Zoom { stacks: List<Sampled>, was_inverted: Bool, rows: List<Row> }
+data Zoom { stacks: List<Sampled>, was_inverted: Bool, was_merged: Bool, rows: List<Row> }
 
 test "after any keys, every row and figure on the screen agrees with the file" (
   calls: Calls,
@@ -62,7 +64,7 @@ test "after any keys, every row and figure on the screen agrees with the file" (
   var expected = Model { stacks: model.stacks_of(model.lines_of(calls)) }
   var seen = terminal.press("")
   expected.check(seen)
-  for key in keys + [:invert, :hot_path] {
+  for key in keys + [:invert, :hot_path, :merge, :hot_path, :invert] {
     before = replace(edit seen, terminal.press(key.keys))
     expected.follow(key, before, seen)
     expected.check(seen)
@@ -161,20 +163,28 @@ fn Model.follow(edit self, key: Key, before: Screen, after: Screen) {
   selected = after.selected().path
   match key {
     :invert => @is_inverted = not @is_inverted
+    :merge => @is_merged = not @is_merged
     :search => @searched_name = "b"
     :clear => @searched_name = none
     :zoom_in => {
-      inner = model.zoomed(@stacks, before.selected().path, @is_inverted)
+      inner = model.zoomed(@stacks, before.selected().path, @is_inverted, @is_merged)
       if inner == @stacks { return }
-      @wider.push(Zoom { stacks: @stacks, was_inverted: @is_inverted, rows: before.rows })
+      @wider.push(Zoom {
+        stacks: @stacks,
+        was_inverted: @is_inverted,
+        was_merged: @is_merged,
+        rows: before.rows,
+      })
+
       @stacks = inner
     }
     :zoom_out => {
       outer = @wider.pop() else return
       @stacks = outer.stacks
+      if not @shown().any(stack => stack.names.has(before.selected().name())) { @is_merged = false }
 
       // The folds are as they were, apart from those on the way to the selected row.
-      if outer.was_inverted != @is_inverted { return }
+      if outer.was_inverted != @is_inverted or outer.was_merged != @is_merged { return }
       for row in outer.rows {
         if selected.starts_with(row.path) { continue }
         expect after.rows.any(now => now.path == row.path and now.mark == row.mark)
@@ -189,47 +199,32 @@ fn Model.follow(edit self, key: Key, before: Screen, after: Screen) {
 }
 
 fn Model.check(self, seen: Screen) {
-  expect seen.rows.map(row => row.path) == @rows_under([], seen)
+  expect seen.rows.map(row => row.path) == model.rows_under(@shown(), [], @is_inverted, path => {
+    seen.rows.any(row => row.path == path and row.mark == '▾')
+  })
+
   for row in seen.rows { @check_row(row, seen.bar_width) }
   @check_title(seen.title)
   @check_details(seen.selected(), seen.details)
 }
 
+// The stacks that the rows are made from. A function's times come from the real ones.
+fn Model.shown(self) -> List<Sampled> { @stacks.map(stack => stack.as_shown(@is_merged)) }
+
 fn Model.whole(self) -> Int { samples_of(@stacks, _ => true) }
 
 fn Model.through(self, path: [Text]) -> Int {
-  samples_of(@stacks, stack => has_path(stack, path, @is_inverted))
+  samples_of(@shown(), stack => has_path(stack, path, @is_inverted))
 }
 
 fn Model.ending(self, path: [Text]) -> Int {
   samples_of(
-    @stacks,
+    @shown(),
     stack => has_path(stack, path, @is_inverted) and stack.names.size == path.size,
   )
 }
 
 fn Model.total(self, name: Str) -> Int { samples_of(@stacks, stack => stack.names.has(name)) }
-
-// The rows that should be under this one, given which are drawn as open. The heaviest comes first,
-// and of equal ones, the first in the file.
-fn Model.rows_under(self, above: [Text], seen: Screen) -> List<List<Text>> {
-  var paths = List<List<Text>>(), rows = List<List<Text>>()
-  for stack in @stacks {
-    names = if @is_inverted { stack.names.reversed() } else { stack.names }
-    if names.size > above.size and names.starts_with(above) {
-      paths.push_unique(copy names[..=above.size])
-    }
-  }
-
-  for path in paths.sorted_by(path => -@through(path)) {
-    rows.push(path)
-    if seen.rows.any(row => row.path == path and row.mark == '▾') {
-      rows.append(@rows_under(path, seen))
-    }
-  }
-
-  rows
-}
 
 fn Model.check_row(self, row: Row, bar_width: Int) {
   (through, ending) = (@through(row.path), @ending(row.path))
@@ -257,14 +252,14 @@ fn Model.check_row(self, row: Row, bar_width: Int) {
 
 // The samples of an inverted row that have no caller in the file, whatever has been zoomed into.
 fn Model.uncalled(self, path: [Text]) -> Int {
-  samples_of(@stacks, stack => stack.names.reversed() == path and not stack.has_lost_callers)
+  samples_of(@shown(), stack => stack.names.reversed() == path and not stack.has_lost_callers)
 }
 
 // Whatever the bottom line says of the row's callers has to be so.
 fn Model.check_inverted_stop(self, path: [Text], said: Str) {
   callers = model.Name.all.map(name => @through(path + [name.name]))
   (uncalled, ending) = (@uncalled(path), @ending(path))
-  stacks = @stacks.filter(stack => has_path(stack, path, true))
+  stacks = @shown().filter(stack => has_path(stack, path, true))
   expect match said.trim_prefix("Hot path: ") {
     "no caller outweighs the samples that have none." => callers.all(caller => caller <= uncalled)
     "no caller outweighs the calls from outside the zoom." =>
@@ -285,13 +280,14 @@ fn Model.check_inverted_stop(self, path: [Text], said: Str) {
 
 fn Model.check_title(self, title: Str) {
   direction = if @is_inverted { "Inverted" } else { "Top down" }
+  merged = if @is_merged { ", merged" } else { "" }
   samples = "{@whole().with_commas()} sample{if @whole() == 1 { "" } else { "s" }}"
   of_all = match @wider.first() {
     some(widest) => " ({percent(@whole(), samples_of(widest.stacks, _ => true))} of all)"
     none => ""
   }
 
-  expect title.starts_with("{direction} · {samples}{of_all} · ")
+  expect title.starts_with("{direction}{merged} · {samples}{of_all} · ")
 }
 
 fn Model.check_details(self, row: Row, details: [Text]) {

@@ -45,6 +45,7 @@ fn handle_commands(edit app: App) {
   if is_typed('z') { app.zoom_in() }
   if is_either(:backspace, 'u') { app.zoom_out() }
   if is_typed('i') { app.view.invert() }
+  if is_typed('r') { app.toggle_merged() }
   if is_typed('p') { app.show_hot_path() }
   if is_typed('P') { app.show_hot_path_from_here() }
   if is_typed('/') { app.start_search() }
@@ -76,7 +77,8 @@ fn handle_moves(edit view: View, page: Size) {
 
 fn title_bar(app: App, width: Size) {
   direction = if app.view.direction() is :inverted { "Inverted" } else { "Top down" }
-  var start = " {direction} · {count(app.view.samples)}", place = app.title
+  merged = if app.view.is_merged() { ", merged" } else { "" }
+  var start = " {direction}{merged} · {count(app.view.samples)}", place = app.title
   if not app.wider.is_empty() {
     start.add(" ({figures.percent(app.view.samples, app.all_samples())} of all)")
     for outer in app.wider { place.add(" › {describe_zoom(app, outer)}") }

@@ -476,3 +476,96 @@ test "the tour in README.md" {
   expect user.is_on("i") == "▾ malloc" and user.sees("").contains("779 (17.4%) landed here")
   expect user.is_on("u") == "▾ malloc" and user.sees("").contains("983 (8.2%) landed here")
 }
+
+const mutual = "main;f;g;f;g;x 6,main;f;g;f 3,main;f;g 1"
+const interpreter = "main;eval;apply;eval 99,main;eval;print 1"
+const merged_away = "That function is merged into a recursion. Press r to go back."
+
+// Each row's path, its note, and its Total and Own as percentages. The selected one has brackets.
+fn User.rows(edit self, keys: Str) -> List<Text> {
+  reader.read(@press(keys)).rows.map(row => {
+    parts: List<Text> = [row.path.join(";"), row.note, row.total.percent, row.own.percent]
+    text = parts.filter(part => not part.is_empty()).join(" ")
+    if row.is_selected { "[{text}]" } else { text }
+  })
+}
+
+fn User.title(edit self, keys: Str) -> Text { reader.read(@press(keys)).title }
+
+test "a zoom into a merged row keeps its samples, and zooming out unmerged finds them again" {
+  var user = user_of(mutual)
+  rows: List<Text> = ["[g 100.0% 14.3%]", "g;x 85.7% 85.7%"]
+  expect user.rows("rjjz") == rows and user.title("").starts_with("Top down, merged · 7 samples")
+  expect user.rows("r") == rows and user.title("").starts_with("Top down · 7 samples")
+  expect user.rows("u").has("[main;f;g 100.0% 10.0%]")
+  expect user.title("") == "Top down · 10 samples · example"
+}
+
+test "r in a merged zoom shows the recursion from there" {
+  var user = user_of(mutual)
+  expect user.rows("rjzr") == [
+    "[f 100.0% 0.0%]",
+    "f;g 100.0% 10.0%",
+    "f;g;f 90.0% 30.0%",
+    "f;g;f;g 60.0% 0.0%",
+    "f;g;f;g;x 60.0% 60.0%",
+  ]
+  expect user.lands("jju").0 == "main;f;g;f" and user.title("") == "Top down · 10 samples · example"
+}
+
+test "callers that a zoom has cut off aren't merged with, and zooming out unmerges if it has to" {
+  var user = user_of(interpreter)
+  expect user.rows("jjzr") == ["[apply 100.0% 0.0%]", "apply;eval 100.0% 100.0%"]
+  expect user.lands("u") == ("main;eval;apply", "Unmerged, to stay on this function.")
+  expect user.title("") == "Top down · 100 samples · example"
+}
+
+test "zooming out merged goes to the heaviest row, if none has the samples that I was on" {
+  var user = user_of("m;a;x;m 5,m;b;x 1,m;c;x 2")
+  expect user.lands("jzrj").0 == "a;x"
+  expect user.lands("u").0 == "m;c;x" and user.title("").starts_with("Top down, merged")
+}
+
+test "r says when it has to leave my function, and only then" {
+  var user = user_of(interpreter)
+  _ = user.press("jj")
+  for _ in 0..2 {
+    expect user.lands("r") == ("main;eval", merged_away)
+    expect user.lands("r") == ("main;eval;apply", key_hints)
+  }
+
+  expect user.lands("jr") == ("main;eval", key_hints)
+}
+
+test "the merged and unmerged trees each keep their own folds" {
+  var user = user_of(mutual)
+  expect user.is_on("jjhr") == "▾ g" and user.is_on("r") == "▸ g"
+  expect user.rows("gr").size == 4 and user.rows("jhgr").size == 3
+  expect user.rows("jr").size == 2 and user.rows("gr").size == 3
+}
+
+test "a new inverted tree opens only the row that I had open" {
+  var user = user_of("m;a 2,m;b 1")
+  expect user.rows("jir").size == 3 and user.is_on("") == "▾ a"
+  expect user.is_on("hjrgr") == "▸ a"
+
+  user = user_of("m;a 2,m;b 1")
+  expect user.rows("jijjr").size == 2 and user.is_on("") == "▸ b"
+}
+
+test "each of the four trees keeps its own hot path, until Esc clears them all" {
+  var user = user_of(mutual)
+  for key in ["", "r", "i", "r"] {
+    expect not user.sees(key).contains("»") and user.sees("p").contains("»")
+  }
+
+  for key in ["i", "r", "i", "r"] { expect user.sees(key).contains("»") }
+  _ = user.press(each("\x1b", "ijjz\x1bu"))
+  for key in ["i", "r", "i", "r"] { expect not user.sees(key).contains("»") }
+}
+
+test "r isn't a command in a search, the help or a whole name" {
+  var user = user_of(mutual)
+  before = user.sees("")
+  expect user.sees("{each("/", "?", "w")}r\x1b") == before
+}
