@@ -1,5 +1,14 @@
 // Merges the recursion out of stacks, so that no function is on one twice.
 import ./profile { FunctionId, Stack }
+import ./route { Router }
+import ./tree { NodeId, Tree }
+
+// What a merged tree was made from.
+pub data Merged {
+  stacks: List<Stack>,
+  // For each row that calls were merged into, the most calls that one sample has in it.
+  most_calls: Map<NodeId, Size>,
+}
 
 // A stack is read from its outermost caller. On reaching a function that's already in the merged
 // stack, it goes back to that earlier call, and drops everything after it.
@@ -66,4 +75,33 @@ pub fn call_kept_under(real: Stack, caller: FunctionId) -> Size {
   last = real.frames.value.find_last_where(function => function == caller)
     else panic("the caller is on the stack")
   last + 1
+}
+
+// Works out `Merged.most_calls` for the tree of these merged stacks.
+pub fn most_calls(shown: Tree, stacks: [Stack], real: [Stack]) -> Map<NodeId, Size> {
+  router = Router.new(shown)
+  var most = Map<NodeId, Size>()
+  for at, stack in stacks {
+    if stack.frames.size == real[at].frames.size { continue }
+
+    var calls = count_calls(stack, real[at])
+    if shown.direction is :inverted { calls.reverse() }
+    router.follow(shown, stack, (row, depth) => {
+      if calls[depth] > 1 and calls[depth] > (most.get(row) else 1) { most[row] = calls[depth] }
+    })
+  }
+
+  most
+}
+
+// For each function of a merged stack, counts its real calls from the kept one on. Those all come
+// after its caller's last call, so this works from the end.
+fn count_calls(stack: Stack, real: Stack) -> List<Size> {
+  var calls: List<Size> = List.filled(stack.frames.size, 0), depth = stack.frames.size - 1
+  for function in reverse real.frames.value {
+    if depth > 0 and function == stack.frames[depth - 1] { depth -= 1 }
+    if function == stack.frames[depth] { calls[depth] += 1 }
+  }
+
+  calls
 }

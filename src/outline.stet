@@ -1,13 +1,13 @@
 // A tree as rows on a screen: which branches are open, which row is selected, and how far the rows
 // are scrolled.
-import ./profile { FunctionId, Stack }
+import ./merge { Merged }
+import ./profile { FunctionId }
 import ./tree { Direction, Node, NodeId, Span, Tree }
 
 // The state is copied for each key, so everything that grows with the profile is Frozen.
 pub type Outline {
   pub readonly tree: Frozen<Tree>,
-  // The stacks that the tree was made from, if it's a merged one.
-  pub readonly merged_stacks: Frozen<List<Stack>>?,
+  pub readonly merged: Frozen<Merged>?,
   pub readonly is_open: Frozen<List<Bool>>,
   pub readonly rows: Frozen<List<NodeId>>,
   // The nodes of the last hot path that was asked for.
@@ -18,7 +18,7 @@ pub type Outline {
 } where cursor < rows.size
   claim @is_open.size == @tree.nodes.size and every id in @rows.value { id < @tree.nodes.size }
   claim every method {
-    identical(@tree, old @tree) and identical(@merged_stacks, old @merged_stacks)
+    identical(@tree, old @tree) and identical(@merged, old @merged)
   }
 
 // Which of the four trees of some samples it is.
@@ -31,19 +31,13 @@ const opening_share = 20
 const scroll_margin = 4
 
 // The tree can't be empty. An inverted one starts folded, as a ranking of functions.
-pub fn Outline.new(take shown: Tree, take merged_stacks: Frozen<List<Stack>>? = none) -> Outline {
-  claim identical(result.tree.value, old shown)
-    and identical(result.merged_stacks, old merged_stacks)
+pub fn Outline.new(take shown: Tree, take merged: Frozen<Merged>? = none) -> Outline {
+  claim identical(result.tree.value, old shown) and identical(result.merged, old merged)
 
   least = shown.samples().ceil_div(opening_share)
   is_open = shown.nodes.map(node => shown.direction is :top_down and node.samples >= least)
   rows = visible_rows(shown, is_open)
-  Outline {
-    tree: Frozen.of(shown),
-    merged_stacks,
-    is_open: Frozen.of(is_open),
-    rows: Frozen.of(rows),
-  }
+  Outline { tree: Frozen.of(shown), merged, is_open: Frozen.of(is_open), rows: Frozen.of(rows) }
 }
 
 fn visible_rows(shown: Tree, is_open: [Bool]) -> List<NodeId> {
@@ -82,8 +76,11 @@ fn walk(shown: Tree, siblings: Span, visit: fn(NodeId) -> Bool) {
 }
 
 pub fn Outline.form(self) -> Form {
-  Form { direction: @tree.direction, is_merged: @merged_stacks is not none }
+  Form { direction: @tree.direction, is_merged: @merged is not none }
 }
+
+// The most calls that one sample has merged into the row, if any has more than one.
+pub fn Outline.merged_calls(self, id: NodeId) -> Size? { (try @merged).most_calls.get(id) }
 
 pub fn Outline.selected(self) -> NodeId { @rows[@cursor] }
 

@@ -5,7 +5,7 @@ import ./figures { percent_width }
 import ./indent { Window }
 import ./names
 import ./profile { Samples }
-import ./tree { Node, NodeId, Tree }
+import ./tree { NodeId, Tree }
 
 const faint = Style { dim: true }
 const hot = Style { color: :red, bold: true }
@@ -114,7 +114,7 @@ fn draw_function(edit frame: Frame, row: Int, app: App, layout: Layout, id: Node
   }
 
   matched = Style { ..style, color: :green, underline: true }
-  (name, note) = name_and_note(app, node, room(frame))
+  (name, note) = name_and_note(app, id, room(frame))
 
   // With `put`, a tab in the name is as wide as it was measured to be.
   (column, _) = frame.write_position()
@@ -126,21 +126,23 @@ fn draw_function(edit frame: Frame, row: Int, app: App, layout: Layout, id: Node
 // A name gives way to its note, but not to fewer columns than this.
 const least_name_width = 8
 
-// An inverted row's note gives its samples that have no caller in this view. No column has those,
-// and without them the callers wouldn't add up.
-fn name_and_note(app: App, node: Node, columns: Size) -> (Text, Text) {
+// A note begins with the mark of a row that calls were merged into. An inverted row's then gives
+// its samples that have no caller in this view. No column has those, and without them the callers
+// wouldn't add up.
+fn name_and_note(app: App, id: NodeId, columns: Size) -> (Text, Text) {
+  node = app.view.outline.tree.nodes[id]
   name = app.names[node.function]
-  if app.view.direction() is :top_down or not 0 < node.ending < node.samples {
-    return (names.shortened(name, columns), "")
+  var note = app.view.outline.merged_calls(id).map(calls => " ↻{calls.with_commas()}") else ""
+  if app.view.direction() is :inverted and 0 < node.ending < node.samples {
+    count = node.ending.with_commas()
+    whence = if app.hides_callers() { "from outside the zoom" } else { "with no caller" }
+    in_words = "{note}  ({count} {whence})"
+    if tui.display_width(name) + tui.display_width(in_words) <= columns { return (name, in_words) }
+    note.add("  (+{count})")
   }
 
-  count = node.ending.with_commas()
-  whence = if app.hides_callers() { "from outside the zoom" } else { "with no caller" }
-  in_words = "  ({count} {whence})"
-  if tui.display_width(name) + in_words.size <= columns { return (name, in_words) }
-
-  brief = "  (+{count})"
-  (names.shortened(name, max(columns - brief.size, min(least_name_width, columns))), brief)
+  width = max(columns - tui.display_width(note), min(least_name_width, columns))
+  (names.shortened(name, width), note)
 }
 
 // The lines that join a row to its ancestors. A row outside the window gives its depth instead.

@@ -116,7 +116,7 @@ test "however long the names are, every row has the same figures" (
   var short = Terminal(calls), long = Terminal(calls, "_".repeat(length))
   short.session.resize((columns, large.1))
   long.session.resize((columns, large.1))
-  for key in keys + [:invert, :expand, :invert, :expand] {
+  for key in keys + [:invert, :expand, :merge, :expand, :invert, :expand, :merge, :expand] {
     expect figures_of(long.press(key.keys)) == figures_of(short.press(key.keys))
   }
 }
@@ -133,7 +133,7 @@ test "a name is whole, or fills its row with about as much of its end as of its 
     List.filled_by(length / 2, n => "{if has_wide_characters { "界" } else { "." }}{n}").join("")
   var terminal = Terminal(calls, suffix)
   terminal.session.resize((columns, large.1))
-  for key in keys + [:invert, :expand] {
+  for key in keys + [:invert, :expand, :merge, :expand] {
     for row in terminal.press(key.keys).rows {
       name = row.name()[..1] + suffix
       (start, some(end)) = row.name().cut_text("…") else {
@@ -240,14 +240,23 @@ fn Model.check_row(self, row: Row, bar_width: Int) {
   expect row.green == marked and row.underlined == marked
   expect row.total == total and row.own == own
   expect (row.mark == '·') == (ending == through)
-  expect row.note
-    == if not (@is_inverted and 0 < ending < through) {
-      ""
-    } else if @uncalled(row.path) == ending {
-      "({ending.with_commas()} with no caller)"
-    } else {
-      "({ending.with_commas()} from outside the zoom)"
-    }
+  callers = if not (@is_inverted and 0 < ending < through) {
+    ""
+  } else if @uncalled(row.path) == ending {
+    "({ending.with_commas()} with no caller)"
+  } else {
+    "({ending.with_commas()} from outside the zoom)"
+  }
+
+  expect row.note == "{@merge_mark(row.path)}  {callers}".trim()
+}
+
+fn Model.merge_mark(self, path: [Text]) -> Text {
+  if not @is_merged { return "" }
+  inside = @stacks.filter(stack => has_path(stack.merged(), path, @is_inverted))
+  kept = inside.flat_map(stack => stack.kept().filter(call => call.name == path[path.size - 1]))
+  most = kept.map(call => call.calls).max() else panic("a row has no stacks")
+  if most > 1 { "↻{most}" } else { "" }
 }
 
 // The samples of an inverted row that have no caller in the file, whatever has been zoomed into.

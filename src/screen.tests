@@ -492,6 +492,72 @@ fn User.rows(edit self, keys: Str) -> List<Text> {
 
 fn User.title(edit self, keys: Str) -> Text { reader.read(@press(keys)).title }
 
+test "r gathers a merge sort's time into one row, which the hot path then finds" {
+  merges = "main;sort;merge 25,main;sort;sort;merge 25,main;sort;sort;sort;merge 25"
+  var user = user_of("{merges},main;sort;sort;sort 5,main;load 20")
+  expect user.title("r").starts_with("Top down, merged")
+    and user.rows("") == [
+      "[main 100.0% 0.0%]",
+      "main;sort ↻3 80.0% 5.0%",
+      "main;sort;merge 75.0% 75.0%",
+      "main;load 20.0% 20.0%",
+    ]
+  expect user.lands("p").0 == "main;sort;merge"
+  expect user.lands("i").0 == "merge" and user.lands("p") == ("merge", all_alike)
+  expect user.rows("e")[..3]
+    == ["[merge 75.0% 75.0%]", "merge;sort ↻3 75.0%", "merge;sort;main 75.0%"]
+}
+
+test "a function's total comes from the real stacks, and may exceed that of its merged rows" {
+  var user = user_of(mutual)
+  expect user.rows("jjjr") == [
+    "main 100.0% 0.0%",
+    "[main;f ↻2 100.0% 30.0%]",
+    "main;f;g 70.0% 10.0%",
+    "main;f;g;x 60.0% 60.0%",
+  ]
+  expect user.lands("r").0 == "main;f;g;f"
+  expect reader.read(user.press("rj")).details[1..] == [
+    "This row    total 7 (70.0%), own 1 (10.0%)",
+    "Everywhere  total 10 (100.0%), own 1 (10.0%)",
+  ]
+  expect user.rows("i").has("[g 100.0% 10.0%]")
+}
+
+test "the mark comes before an inverted row's note" {
+  var user = user_of("f;f;f 3,main;f;f 2")
+  expect user.rows("ir") == ["[f ↻3  (3 with no caller) 100.0% 100.0%]", "f;main 40.0%"]
+  expect user.title("").starts_with("Inverted, merged")
+  expect user.is_on("") == "▾ f ↻3  (3 with no caller)"
+}
+
+test "a long name is cut to make room for the mark, though not to less than 8 columns" {
+  name = "com.example.server.RequestDispatcher.dispatch"
+  var user = user_of("main;{name} 2000,{"{name};".repeat(1499)}{name} 1234")
+  expect user.is_on("Gr") == "· com.example.server.…Dispatcher.dispatch ↻1,500"
+  expect user.is_on("i") == "▾ com.example.se…tcher.dispatch ↻1,500  (+1,234)"
+  user.session.resize((24, 24))
+  expect user.is_on("").starts_with("▾ com.…tch ↻1,500")
+}
+
+test "merged, the demo has one row for each recursion, and the same culprit" {
+  var user = User { app: demo.open(), session: ui.Session.new((120, 200)) }
+  rows = reader.read(user.press("re")).rows
+  for (name, figures) in [
+    ("parse_pattern", "↻3 1,189 818"),
+    ("eval_node", "↻3 916 263"),
+    ("call_partial", " 27 27"),
+  ] {
+    [row] = rows.filter(row => row.name() == name) else panic("{name} doesn't have one row")
+    expect "{row.note} {row.total.count} {row.own.count}" == figures
+  }
+
+  user.session.resize((80, 24))
+  expect user.sees("/call_partial\r").contains("Everywhere  total 371 ")
+  expect user.is_on("p") == "▾ compile_regex" and user.is_on("rp") == "▾ compile_regex"
+  expect not user.sees("\x1b").contains("»") and not user.sees("r").contains("»")
+}
+
 test "a zoom into a merged row keeps its samples, and zooming out unmerged finds them again" {
   var user = user_of(mutual)
   rows: List<Text> = ["[g 100.0% 14.3%]", "g;x 85.7% 85.7%"]
@@ -518,6 +584,8 @@ test "callers that a zoom has cut off aren't merged with, and zooming out unmerg
   expect user.rows("jjzr") == ["[apply 100.0% 0.0%]", "apply;eval 100.0% 100.0%"]
   expect user.lands("u") == ("main;eval;apply", "Unmerged, to stay on this function.")
   expect user.title("") == "Top down · 100 samples · example"
+  expect user.rows("zrju").has("[main;eval ↻2 100.0% 99.0%]")
+  expect user.title("") == "Top down, merged · 100 samples · example"
 }
 
 test "zooming out merged goes to the heaviest row, if none has the samples that I was on" {

@@ -2,7 +2,7 @@
 // Zooming makes a new View from the samples of one branch, so a zoomed view works just like the
 // whole profile's.
 import ./landing
-import ./merge
+import ./merge { Merged }
 import ./outline { Action, Form, Outline }
 import ./profile { FunctionId, Samples, Stack }
 import ./times { Time }
@@ -45,10 +45,10 @@ fn place_in(shown: Outline) -> Place {
 }
 
 spec fn is_outline_of(shown: Outline, stacks: [Stack]) -> Bool {
-  match shown.merged_stacks {
+  match shown.merged {
     none => identical(shown.tree.stacks, stacks)
     some(merged) =>
-      identical(shown.tree.stacks, merged.value) and merge.are_merged(merged.value, stacks)
+      identical(shown.tree.stacks, merged.stacks) and merge.are_merged(merged.stacks, stacks)
   }
 }
 
@@ -75,7 +75,9 @@ fn new_outline(stacks: [Stack], function_count: Size, form: Form) -> Outline {
 
   if not form.is_merged { return Outline.new(Tree.new(stacks, form.direction)) }
   merged = merge.stacks(stacks, function_count)
-  Outline.new(Tree.new(merged, form.direction), Frozen.of(merged))
+  shown = Tree.new(merged, form.direction)
+  most_calls = merge.most_calls(shown, merged, stacks)
+  Outline.new(shown, Frozen.of(Merged { stacks: merged, most_calls }))
 }
 
 pub fn View.selected_function(self) -> FunctionId { @outline.selected_node().function }
@@ -86,7 +88,7 @@ pub fn View.is_merged(self) -> Bool { @outline.form().is_merged }
 
 // The stacks that one of its trees was made from. They're in the same order as the real ones.
 fn View.stacks_of(self, shown: Outline) -> [Stack] {
-  if shown.merged_stacks is some(merged) { merged.value } else { @stacks.value }
+  if shown.merged is some(merged) { merged.stacks } else { @stacks.value }
 }
 
 // The positions of the stacks that are in the selected row.
