@@ -172,6 +172,8 @@ pub fn App.go_to_match(edit self, move: Move) {
     @view.apply(:select(found.node))
     @notice = "Match {found.number.with_commas()} of {found.count.with_commas()}"
     if @prompt is none and found.count > 1 { @notice.add(". Press n for the next.") }
+  } else if @search.has_any_of(@view.times.value) {
+    @notice = "No match while merged. Press r."
   } else {
     @notice = if @wider.is_empty() { "No match" } else { "No match in this zoom" }
   }

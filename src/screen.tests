@@ -605,6 +605,27 @@ test "r says when it has to leave my function, and only then" {
   expect user.lands("jr") == ("main;eval", key_hints)
 }
 
+test "a search says when its only matches have no merged row" {
+  var user = user_of(interpreter)
+  expect user.rows("jjr").has("[main;eval ↻2 100.0% 99.0%]") and user.lands("").1 == merged_away
+  expect user.lands("r").0 == "main;eval;apply"
+  expect user.sees("r/apply").contains("No match while merged. Press r.")
+  for keys in ["\r", "n", "N"] {
+    expect user.lands(keys).1 == "No match while merged. Press r."
+  }
+
+  expect user.lands("rgn") == ("main;eval;apply", "Match 1 of 1")
+  expect user.lands("r/zzz\r").1 == "No match"
+  expect user.lands("/p\r") == ("main;eval;print", "Match 1 of 1")
+}
+
+test "a merged search in a zoom goes by the functions that are in the zoom" {
+  var user = user_of(interpreter)
+  expect user.lands("rjz/apply\r").1 == "No match while merged. Press r."
+  expect user.lands("/main\r").1 == "No match in this zoom"
+  expect user.lands("jz/apply\r").1 == "No match in this zoom"
+}
+
 test "the merged and unmerged trees each keep their own folds" {
   var user = user_of(mutual)
   expect user.is_on("jjhr") == "▾ g" and user.is_on("r") == "▸ g"

@@ -1,6 +1,7 @@
 // Finds rows by part of their function's name, including rows inside folded branches.
 import unicode
 import ./profile { FunctionId }
+import ./times { Time }
 import ./tree { NodeId, Tree }
 
 // A whole name ranks first, so that `read` can be found beside a heavier `read_file`.
@@ -25,6 +26,11 @@ pub fn Search.new(query: Str, names: [Text]) -> Search {
 }
 
 pub fn Search.has(self, function: FunctionId) -> Bool { @matches.value.has(function) }
+
+// Whether a function that matches has any time in a view, whether or not it has a row.
+pub fn Search.has_any_of(self, times: [Time]) -> Bool {
+  @matches.value.any((function, _) => times[function].total > 0)
+}
 
 // `number` counts from 1.
 pub data Found { node: NodeId, number: Size, count: Size }
