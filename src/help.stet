@@ -9,6 +9,7 @@ const keys: List<(Text, Text)> = [
   ("e  c", "expand or collapse everything in this branch"),
   ("z  u", "zoom into this branch; zoom back out"),
   ("i", "invert, to start from where samples landed"),
+  ("r", "merge each recursion into one row; undo that"),
   ("p  P", "hot path from the top; from this row"),
   ("/  n  N", "search by name; next and previous match"),
   ("w", "show this function's whole name"),
@@ -19,6 +20,9 @@ const keys: List<(Text, Text)> = [
 const columns = "Total is the time in a function and all that it calls. Own is the time in its own "
   + "code. Inverted, the rows under a function divide its own time among its callers, and (+12) "
   + "means that 12 more samples have none in this view."
+
+const merged =
+  "Merged, ↻3 means that up to 3 of a sample's calls of that function are in that one row."
 
 // Returns true when the user closes it.
 pub fn show() -> Bool {
@@ -35,6 +39,7 @@ pub fn show() -> Bool {
 
     ui.separator()
     ui.text(columns)
+    ui.text(merged)
     ui.label("Esc closes this.", style: Style { dim: true })
     if ui.is_pressed(:escape) or ui.is_pressed(:char('?')) or ui.is_pressed(:char('q')) {
       is_closed = true

@@ -395,6 +395,22 @@ test "? lists the keys, and closing it changes nothing" {
   expect user.sees("jz{each("\x1b", "?", "q")}") == before and not user.session.has_quit()
 }
 
+test "the help explains r and its mark, and all of it fits 80 by 24" {
+  var user = user_of(mutual)
+  text = user.sees("?")
+  for words in [
+    "╭",
+    "move, or PgUp",
+    "r          merge each recursion into one row; undo that",
+    "↻3 means",
+    "one row.",
+    "Esc closes this.",
+    "╰",
+  ] {
+    expect text.contains(words)
+  }
+}
+
 // The lines of a whole name that are in sight after these keys. A tiny screen has no dialog.
 fn User.name_lines(edit self, keys: Str) -> List<Text> {
   text = @sees(keys)
