@@ -79,6 +79,32 @@ fn follow_deep_hot_paths() {
   browse("{deep}f 6\n{deep}g 4\n", [("p", "adds up over its recursion")])
 }
 
+fn merge_deep() {
+  browse("main;{"recurse;".repeat(200_000)}leaf 9\nmain;other 1\n", [
+    ("jr", "recurse ↻200,000"),
+    ("zr", "Top down · 9 samples"),
+    ("pkri", "Inverted, merged · 9 samples"),
+    ("ru", "Inverted · 10 samples"),
+  ])
+
+  // None of these 200,000 functions has a merged row.
+  browse("main;{List.filled_by(200_000, n => "f{n};").join("")}main 1\n", [
+    ("Gkr", "That function is merged into a recursion"),
+    ("r", "f199999 ← f199998"),
+  ])
+}
+
+// Each of 200,000 siblings has a mark under it, and a row of the function that's selected.
+fn merge_wide() {
+  browse(List.filled_by(200_000, n => "main;f{n};x;x 1\n").join(""), [
+    ("Gljr", "x ↻2"),
+    ("ir", "Inverted · 200,000 samples"),
+    ("jr", "Inverted, merged"),
+    ("i", "x ← f"),
+    ("/main\ri", "main → f0 → x"),
+  ])
+}
+
 fn browse_wide() {
   browse(List.filled_by(200_000, n => "main;f{n} 1\n").join(""), [
     ("p", "the time spreads out"),
@@ -113,6 +139,8 @@ fn browse_large() {
     ("/leaf_99999\ri", "landed here"),
     ("z", "1 sample (<0.1% of all)"),
     ("ui", "Top down · 100,000 samples"),
+    ("r", "Top down, merged"),
+    ("i", "Inverted, merged"),
   ])
 }
 
@@ -121,7 +149,9 @@ fn main() {
   browse_a_command()
   browse_deep()
   follow_deep_hot_paths()
+  merge_deep()
   browse_wide()
+  merge_wide()
   read_long_name()
   browse_large()
 }
