@@ -1,6 +1,9 @@
 // Merges the recursion out of stacks, so that no function is on one twice.
+part proofs/merge
+
 import ./profile { FunctionId, Stack }
 import ./route { Router }
+import ./times
 import ./tree { NodeId, Tree }
 
 // What a merged tree was made from.
@@ -13,6 +16,12 @@ pub data Merged {
 // A stack is read from its outermost caller. On reaching a function that's already in the merged
 // stack, it goes back to that earlier call, and drops everything after it.
 pub spec fn merged(frames: [FunctionId]) -> [FunctionId] {
+  claim result.size <= frames.size and if result.size == frames.size { result == frames }
+  claim result.first() == frames.first() and result.last() == frames.last()
+  claim every j in 0..result.size {
+    every i in 0..j { result[i] != result[j] }
+  }
+
   function = frames.last() else return []
   before = merged(frames[..frames.size - 1])
   match before.find(function) {
@@ -23,6 +32,9 @@ pub spec fn merged(frames: [FunctionId]) -> [FunctionId] {
 
 // For each function of the merged stack, where the call that it kept is in the real one.
 pub spec fn kept_calls(frames: [FunctionId]) -> [Int] {
+  claim result.size == merged(frames).size and every at in result { 0 <= at < frames.size }
+  claim if frames.size > 0 { result[0] == 0 }
+
   function = frames.last() else return []
   before = kept_calls(frames[..frames.size - 1])
   match merged(frames[..frames.size - 1]).find(function) {
@@ -44,9 +56,14 @@ pub fn stacks(real: [Stack], function_count: Size) -> List<Stack> {
   // Where each function was last put in `frames`. It may have been dropped since.
   var depths: List<Size> = List.filled(function_count, 0)
   var done = List<Stack>(), frames = List<FunctionId>()
-  for stack in real {
+  for at, stack in real {
+    invariant are_merged(done, real[..at])
+
     frames.clear()
-    for function in stack.frames.value {
+    for position, function in stack.frames.value {
+      invariant frames == merged(stack.frames.value[..position])
+      invariant every depth, kept in frames { kept < depths.size and depths[kept] == depth }
+
       if frames.get(depths[function]) == function {
         frames.truncate(depths[function] + 1)
       } else {
@@ -72,6 +89,7 @@ pub fn call_kept_under(real: Stack, caller: FunctionId) -> Size {
     }
   }
 
+  proof kept_calls_follow_callers(real.frames.value)
   last = real.frames.value.find_last_where(function => function == caller)
     else panic("the caller is on the stack")
   last + 1
