@@ -6,17 +6,41 @@ import ./tree { NodeId, Tree }
 
 // Returns the last function of the path that has a row in the tree.
 pub fn nearest_function(shown: Tree, path: [FunctionId], function_count: Size) -> FunctionId? {
+  claim match result {
+    none => every function in path { not shown.has_function(function) }
+    some(nearest) => is_nearest(shown, path, nearest)
+  }
+
   var has_row = List.filled(function_count, false)
-  for node in shown.nodes { has_row[node.function] = true }
+  for id, node in shown.nodes {
+    invariant has_row.size == function_count and every function, is_seen in has_row {
+      is_seen == any seen in shown.nodes[..id] { seen.function == function }
+    }
+
+    has_row[node.function] = true
+  }
 
   path[try path.find_last_where(function => has_row[function])]
+}
+
+pub spec fn is_nearest(shown: Tree, path: [FunctionId], nearest: FunctionId) -> Bool {
+  shown.has_function(nearest) and any depth in 0..path.size {
+    path[depth] == nearest
+      and every below in depth + 1..path.size { not shown.has_function(path[below]) }
+  }
 }
 
 // Returns the function's row that shares the most samples with the row that I left, if it has any
 // row. `stacks` are the tree's, and `left` has the positions of those that were in my row.
 pub fn row(shown: Tree, stacks: [Stack], function: FunctionId, left: [Size]) -> NodeId? {
+  claim if result is some(id) {
+    id < shown.nodes.size and shown.nodes[id].function == function
+  }
+
   var rows = List<NodeId>()
   for id, node in shown.nodes {
+    invariant every found in rows { found < id and shown.nodes[found].function == function }
+
     if node.function == function { rows.push(id) }
   }
 

@@ -78,6 +78,18 @@ pub spec fn samples_in(stacks: [Stack], direction: Direction, path: [FunctionId]
   stacks.sum(stack => if direction.is_in(stack, path) { stack.samples } else { 0 })
 }
 
+// Where the stacks are that belong in the row that has this path.
+pub spec fn positions_in(stacks: [Stack], direction: Direction, path: [FunctionId]) -> [Int] {
+  claim every at in result { 0 <= at < stacks.size and direction.is_in(stacks[at], path) }
+  claim if every stack in stacks { direction.is_in(stack, path) } {
+    result.size == stacks.size and every i, at in result { at == i }
+  }
+
+  last = stacks.last() else return []
+  before = positions_in(stacks[..stacks.size - 1], direction, path)
+  if direction.is_in(last, path) { before + [stacks.size - 1] } else { before }
+}
+
 pub spec fn samples_ending_in(stacks: [Stack], direction: Direction, path: [FunctionId]) -> Int {
   stacks.sum(stack => if direction.in_order(stack) == path { stack.samples } else { 0 })
 }

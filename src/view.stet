@@ -1,6 +1,8 @@
 // A set of samples, with its functions' times and its trees: in each direction, merged or not.
 // Zooming makes a new View from the samples of one branch, so a zoomed view works just like the
 // whole profile's.
+part proofs/view
+
 import ./landing
 import ./merge { Merged }
 import ./outline { Action, Form, Outline }
@@ -98,6 +100,8 @@ fn View.selected_stacks(self) -> List<Size> {
   path = @outline.selected_path()
   var positions = List<Size>()
   for at, stack in @stacks_of(@outline) {
+    invariant positions == tree.positions_in(@outline.tree.stacks[..at], @direction(), path)
+
     if @direction().begins_with(stack, path) { positions.push(at) }
   }
 
@@ -125,6 +129,10 @@ pub fn View.row_times(self, id: NodeId) -> (Samples?, Samples) {
   }
 
   node = @outline.tree.nodes[id]
+  prove times.own_of(shown, path[0]) == times.own_of(@stacks.value, path[0]) by {
+    if @is_merged() { merge.keeps_samples(shown, @stacks.value) }
+  }
+
   match @direction() {
     :top_down => (node.samples, node.ending)
     :inverted if node.parent is none => (@times[node.function].total, node.samples)
@@ -182,6 +190,19 @@ pub fn View.invert(edit self) {
 
 // Merges recursion, or undoes that. Doing it twice comes back to the same row.
 pub fn View.toggle_merged(edit self) {
+  // **It keeps me on my function whenever that has a row,** unless I'm going back.
+  claim if (old self).way_back(@outline.form()) is none {
+    if @outline.tree.has_function((old self).selected_function()) {
+      @selected_function() == (old self).selected_function()
+    } else {
+      landing.is_nearest(
+        @outline.tree.value,
+        (old self).outline.selected_node().path,
+        @selected_function(),
+      )
+    }
+  }
+
   claim @direction() == (old self).direction() and @is_merged() != (old self).is_merged()
   claim @can_undo(old self)
 
@@ -203,6 +224,9 @@ pub fn View.toggle_merged(edit self) {
 
 // Selects one of the function's rows, given the positions of the stacks in the row that I left.
 fn View.land(self, edit other: Outline, function: FunctionId, left: [Size]) {
+  claim other.selected_node().function == function
+  claim identical(other.tree, old other.tree) and identical(other.merged, old other.merged)
+
   row = landing.row(other.tree.value, @stacks_of(other), function, left)
   other.select(row else panic("the function has a row"))
 }
@@ -291,17 +315,25 @@ pub fn View.zoomed(self) -> View {
 
   path = @outline.selected_path()
   callers = @callers_outside_branch()
-  stacks = @selected_stacks().map(at => {
-    stack = @stacks[at]
-    caller = callers.last() else return stack
-    start = if @is_merged() { merge.call_kept_under(stack, caller) } else { callers.size }
-    Stack { ..stack, frames: Frozen.of(copy stack.frames.value[start..]) }
-  })
-
+  stacks = @selected_stacks().map(at => @cut_at_branch(at, callers))
+  prove @has_in_branch(stacks)
   var inner = View.new(stacks, @times.size, @direction(), @is_merged())
+  proof zoom_has_same_samples(self, inner)
+  proof zoom_is_one_row(self, inner, path[callers.size..])
+
+  // This lookup can't fail.
+  prove inner.outline.tree.has_row(path[callers.size..])
   inner.outline.select_path(path[callers.size..])
   inner.outline.set_open(true)
   inner
+}
+
+// One of the selected row's real stacks, without the callers above that row.
+fn View.cut_at_branch(self, at: Size, callers: [FunctionId]) -> Stack {
+  stack = @stacks[at]
+  caller = callers.last() else return stack
+  start = if @is_merged() { merge.call_kept_under(stack, caller) } else { callers.size }
+  Stack { ..stack, frames: Frozen.of(copy stack.frames.value[start..]) }
 }
 
 // Whether these are the real stacks of the selected row, in order and with their counts. From the
@@ -313,15 +345,16 @@ pub spec fn View.has_in_branch(self, stacks: [Stack]) -> Bool {
 }
 
 spec fn View.positions_in_branch(self) -> [Int] {
-  shown = @outline.tree.stacks
-  range_list(0, shown.size)
-    .filter(at => @direction().is_in(shown[at], @outline.selected_node().path))
+  tree.positions_in(@outline.tree.stacks, @direction(), @outline.selected_node().path)
 }
 
 spec fn View.is_cut_at_branch(self, stack: Stack, real: Stack) -> Bool {
   depth = if @direction() is :top_down { @outline.selected_node().depth } else { 0 }
-  start = if @is_merged() { merge.kept_calls(real.frames.value)[depth] } else { depth }
-  stack.samples == real.samples and stack.frames.value == real.frames.value[start..]
+  start: Int? = if @is_merged() { merge.kept_calls(real.frames.value).get(depth) } else { depth }
+  stack.samples == real.samples
+    and start is some(at)
+    and at < real.frames.size
+    and stack.frames.value == real.frames.value[at..]
 }
 
 // Whether zooming would show the same stacks again.
@@ -329,6 +362,7 @@ pub fn View.is_filled_by_branch(self) -> Bool {
   claim if result { @has_in_branch(@stacks.value) }
 
   spec path = @outline.selected_node().path
+  proof rows_have_all_samples(self)
   proof tree.only_all_stacks_have_all_samples(@outline.tree.stacks, @direction(), path)
   @outline.selected_node().samples == @samples and @callers_outside_branch().is_empty()
 }
@@ -337,6 +371,11 @@ pub fn View.is_filled_by_branch(self) -> Bool {
 // It's merged if that view is, unless the function would then have no row.
 pub fn View.return_from(edit self, inner: View) {
   claim @is_on_function_of(inner)
+  claim if @is_merged() != inner.is_merged() {
+    inner.is_merged() and every stack in @stacks.value {
+      not merge.merged(stack.frames.value).has(inner.selected_function())
+    }
+  }
 
   var other = @outline_in(inner.outline.form())
   if inner.is_merged() == @is_merged() {
@@ -348,6 +387,7 @@ pub fn View.return_from(edit self, inner: View) {
     left = inner.selected_stacks().map(at => zoomed_into[at])
     function = inner.selected_function()
     if not other.tree.has_function(function) {
+      proof tree.has_every_function(other.tree.value, function)
       other = @outline_in(Form { direction: inner.direction(), is_merged: false })
     }
 

@@ -115,3 +115,30 @@ pub proof fn later_child_has_half_at_most(tree: Tree, id: NodeId, child: Int) {
   spec calls = tree.children(id)
   prove tree.nodes[calls.start].samples <= weight(tree.nodes[calls.start..child])
 }
+
+// Any function that's on a stack has a row.
+pub proof fn has_every_function(tree: Tree, function: FunctionId) {
+  claim every stack in tree.stacks {
+    every depth, called in stack.frames.value {
+      if called == function { tree.has_function(function) }
+    }
+  } by {
+    has_row_at(
+      tree,
+      stack,
+      if tree.direction is :top_down { depth } else { stack.frames.size - 1 - depth },
+    )
+  }
+}
+
+proof fn has_row_at(tree: Tree, stack: Stack, depth: Int) {
+  require (any known in tree.stacks { identical(known, stack) }) and 0 <= depth < stack.frames.size
+  decreases depth
+
+  spec frames = tree.direction.in_order(stack)
+  claim any node in tree.nodes {
+    node.path == frames[..=depth] and node.function == frames[depth]
+  }
+
+  if depth > 0 { has_row_at(tree, stack, depth - 1) }
+}
