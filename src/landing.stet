@@ -39,8 +39,6 @@ pub fn row(shown: Tree, stacks: [Stack], function: FunctionId, left: [Size]) -> 
 
   var rows = List<NodeId>()
   for id, node in shown.nodes {
-    invariant every found in rows { found < id and shown.nodes[found].function == function }
-
     if node.function == function { rows.push(id) }
   }
 

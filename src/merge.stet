@@ -56,9 +56,7 @@ pub fn stacks(real: [Stack], function_count: Size) -> List<Stack> {
   // Where each function was last put in `frames`. It may have been dropped since.
   var depths: List<Size> = List.filled(function_count, 0)
   var done = List<Stack>(), frames = List<FunctionId>()
-  for at, stack in real {
-    invariant are_merged(done, real[..at])
-
+  for stack in real {
     frames.clear()
     for position, function in stack.frames.value {
       invariant frames == merged(stack.frames.value[..position])

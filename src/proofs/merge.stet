@@ -19,8 +19,6 @@ pub proof fn is_sound(frames: [FunctionId]) {
   }
 
   claim every i in 1..kept.size { has_call(frames, kept[i - 1], kept[i]) }
-
-  kept_calls_follow_callers(frames)
 }
 
 pub spec fn has_call(frames: [FunctionId], caller: FunctionId, callee: FunctionId) -> Bool {

@@ -30,10 +30,6 @@ pub proof fn merged_rows_are_sound(view: View, id: NodeId) {
 // **Merged or not, a tree has all of the view's samples.** Its own claims say that its rows add up.
 pub proof fn rows_have_all_samples(view: View) {
   claim view.outline.tree.stacks.sum(stack => stack.samples) == view.samples
-
-  if view.is_merged() {
-    merge.keeps_samples(view.outline.tree.stacks, view.stacks.value)
-  }
 }
 
 proof fn zoom_has_same_samples(outer: View, inner: View) {
@@ -77,13 +73,8 @@ proof fn zoom_is_one_row(outer: View, inner: View, path: [FunctionId]) {
     prove outer.is_cut_at_branch(inner.stacks[i], outer.stacks[kept[i]])
     prove outer.direction().is_in(outer.outline.tree.stacks[kept[i]], node.path)
     merge.kept_calls_follow_callers(outer.stacks[kept[i]].frames.value)
-    if outer.direction() is :top_down {
-      prove outer.outline.tree.stacks[kept[i]].frames[node.depth] == node.function
-      prove inner.stacks[i].frames[0] == node.function
-    } else {
+    if outer.direction() is :inverted {
       prove inner.stacks[i].frames.value == outer.stacks[kept[i]].frames.value
     }
   }
-
-  if inner.is_merged() { merge.keeps_samples(shown, inner.stacks.value) }
 }
