@@ -176,19 +176,26 @@ type Names = List<model.Name> where 1 <= it.size <= 8
 type Few = Int where 1 <= it <= 2
 type Smalls = List<Small> where 1 <= it.size <= 8
 
+fn lines_of(smalls: [Small]) -> List<Line> {
+  smalls.map(small => Line {
+    outermost: small.names[0],
+    rest: copy small.names[1..],
+    count: small.count,
+  })
+}
+
+fn app_of(smalls: [Small]) -> App { App.new("", profile.parse(model.text_of(lines_of(smalls)))) }
+
+fn Zooms.new(smalls: [Small]) -> Zooms {
+  Zooms { shown: Shown { stacks: model.stacks_of(lines_of(smalls)) } }
+}
+
 test "r and zooming out land on the row that the rules pick, after any zooms and inversions" (
   smalls: Smalls,
   rounds: Rounds,
 ) {
   set_time_limit(120s)
-  lines = smalls.map(small => Line {
-    outermost: small.names[0],
-    rest: copy small.names[1..],
-    count: small.count,
-  })
-
-  var app = App.new("", profile.parse(model.text_of(lines)))
-  var zooms = Zooms { shown: Shown { stacks: model.stacks_of(lines) } }
+  var app = app_of(smalls), zooms = Zooms.new(smalls)
 
   // For each tree that r was the last to leave, the row that it left and the one where it landed.
   var trips = Map<(Int, Bool, Bool), (List<Text>, List<Text>)>()
@@ -220,3 +227,28 @@ test "r and zooming out land on the row that the rules pick, after any zooms and
 
 // Which tree is shown: how far it's zoomed in, and whether it's inverted and merged.
 fn Zooms.tree(self) -> (Int, Bool, Bool) { (@wider.size, @shown.is_inverted, @shown.is_merged) }
+
+// Few rows lead to a tie, so this tries them all.
+test "from every row of a zoom, r and then u land where the rules say" (
+  smalls: Smalls,
+  zoomed_into: u8,
+  is_inverted: Bool,
+) {
+  set_time_limit(120s)
+  for is_merged in [false, true] {
+    var app = app_of(smalls), zooms = Zooms.new(smalls)
+    app.view = View.new(app.view.stacks.value, app.names.size, :top_down, is_merged)
+    zooms.shown.is_merged = is_merged
+    app.view.apply(:select(zoomed_into % app.view.outline.tree.nodes.size))
+    zooms.zoom_in(edit app)
+    if is_inverted { zooms.invert(edit app) }
+    for id in 0..app.view.outline.tree.nodes.size {
+      var tried = copy app, expected = copy zooms
+      tried.view.apply(:select(id))
+      tried.notice.clear()
+      expected.toggle_merged(edit tried, none)
+      tried.notice.clear()
+      expected.zoom_out(edit tried)
+    }
+  }
+}
