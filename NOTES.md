@@ -1,7 +1,10 @@
 # Notes
 
 ## Open questions
-None.
+- **What should a trimmed view do when `i`, `r`, `u`, `p` or `P` lands on a small row?** Hiding that
+  row would break rule 4, 5 or 10. So for now the view stays trimmed, and shows that row and those that
+  it hangs from until I move off them. It could untrim instead, but then most inversions from `main`
+  would undo `t`.
 
 ## Rules that must always hold
 1. **The numbers add up.** In every view, each sample is in exactly one top row, and a row's samples
@@ -21,6 +24,8 @@ None.
 8. **Merging loses no sample** and changes no function's total or own time, and the rows still add up.
 9. **In a merged tree, no function is ever under itself,** and every call shown really happened.
 10. **Merging or unmerging keeps me on my function** whenever it has a row, unless I'm going back.
+11. **Trimming changes no row's figures,** and never hides a row that has at least 1%.
+12. **What's shown under an open row still adds up to it** when trimmed, with the samples that end there.
 
 ## Other rules
 - The count is what follows a line's last space or tab, so names may have spaces. Spaces around a
@@ -69,6 +74,15 @@ None.
   and `main;x 5`, the inverted hot path says "nearly all".
 - A search ignores case and looks inside folded branches. It visits whole-name matches first, and
   then the rest, each from the heaviest row down. If the only functions in the view that match have
-  no merged row, it says to press `r`.
+  no merged row, it says to press `r`. When trimmed, if some rows match and all of those are small, it
+  says to press `t`.
+- `t` on a small row moves to the nearest row above it on the screen that isn't small. If every row of
+  the tree that's shown is small, it won't trim, and says so. It always untrims, and stays on its row.
+- A small row that's shown because I'm on it or under it isn't counted in the line for small rows, and
+  a search still skips it.
+- → stays on an open row that has only small rows under it. PgUp and PgDn count the lines for small
+  rows, and go on to the next row if they'd end on one.
+- The lines for small rows that directly follow the selected row are scrolled into sight, as far as
+  they fit, since no move can reach them. Their counts have commas.
 - Percentages are rounded one by one, so they may miss their sum by a little. The counts are exact,
   and are in the rows of a wide screen and at the bottom of any that has room for them.
