@@ -1,15 +1,18 @@
-// A tree as rows on a screen: which branches are open, which row is selected, and how far the rows
-// are scrolled.
+// A tree as rows on a screen: which branches are open, whether it's trimmed, which row is selected,
+// and how far the rows are scrolled.
 import ./merge { Merged }
-import ./profile { FunctionId }
+import ./profile { FunctionId, Samples }
 import ./tree { Direction, Node, NodeId, Span, Tree }
+import ./trim { SmallRows, Trimmed }
 
 // The state is copied for each key, so everything that grows with the profile is Frozen.
 pub type Outline {
   pub readonly tree: Frozen<Tree>,
   pub readonly merged: Frozen<Merged>?,
   pub readonly is_open: Frozen<List<Bool>>,
+  // When it's trimmed, some of these stand for a line of small rows, which can't be selected.
   pub readonly rows: Frozen<List<NodeId>>,
+  trimmed: Frozen<Trimmed>? = none,
   // The nodes of the last hot path that was asked for.
   pub hot: Frozen<Set<NodeId>> = Frozen.of(Set()),
   // These two are positions in `rows`.
@@ -82,6 +85,16 @@ pub fn Outline.form(self) -> Form {
 // The most calls that one sample has merged into the row, if any has more than one.
 pub fn Outline.merged_calls(self, id: NodeId) -> Size? { (try @merged).most_calls.get(id) }
 
+pub fn Outline.is_trimmed(self) -> Bool { @trimmed is not none }
+
+// The fewest samples that a row needs, not to be trimmed away.
+pub fn Outline.least_shown(self) -> Samples { @trimmed?.least else 0 }
+
+// The small rows that this one of `rows` stands for, unless it's a row of its own.
+pub fn Outline.small_rows(self, id: NodeId) -> SmallRows? { (try @trimmed).at(@tree.value, id) }
+
+fn Outline.is_selectable(self, id: NodeId) -> Bool { @small_rows(id) is none }
+
 pub fn Outline.selected(self) -> NodeId { @rows[@cursor] }
 
 pub fn Outline.selected_node(self) -> Node { @tree.nodes[@selected()] }
@@ -120,9 +133,37 @@ pub fn Outline.select(edit self, id: NodeId) {
     }
   })
 
-  rows = visible_rows(@tree.value, @is_open.value)
-  @cursor = rows.find(id) else panic("a node has a row if its ancestors are open")
+  @lay_out(id, @is_trimmed())
+}
+
+fn Outline.lay_out(edit self, selected: NodeId, trims: Bool) {
+  rows = if trims {
+    (lines, trimmed) = trim.rows(@tree.value, @is_open.value, selected)
+    @trimmed = Frozen.of(trimmed)
+    lines
+  } else {
+    @trimmed = none
+    visible_rows(@tree.value, @is_open.value)
+  }
+
+  @cursor = rows.find(selected) else panic("a node has a row if its ancestors are open")
   @rows = Frozen.of(rows)
+}
+
+// Trims or untrims it, and stays on the selected row even if that's small.
+pub fn Outline.set_trimmed(edit self, trims: Bool) {
+  if trims != @is_trimmed() { @lay_out(@selected(), trims) }
+}
+
+// Trims it, from the nearest row at or above the selected one that isn't small. If every row is
+// small, it changes nothing and returns false.
+pub fn Outline.trim(edit self) -> Bool {
+  least = trim.least_samples(@tree.value)
+  if @tree.nodes[0].samples < least { return false }
+
+  nearest = @rows.value[..=@cursor].last_where(id => @tree.nodes[id].samples >= least)
+  @lay_out(nearest else panic("the first row is the heaviest"), true)
+  true
 }
 
 pub fn Outline.select_path(edit self, path: [FunctionId]) {
@@ -131,8 +172,21 @@ pub fn Outline.select_path(edit self, path: [FunctionId]) {
   @select(@tree.find(path) else panic("the path is from one of the tree's stacks"))
 }
 
-// Moves down, or up if `rows` is negative, and stops at either end.
-fn Outline.move_by(edit self, rows: Int) { @cursor = (@cursor + rows).clamp(0, @rows.size - 1) }
+// Moves down, or up if `rows` is negative. It goes on past any lines for small rows, and stops at
+// the first row or the last.
+fn Outline.move_by(edit self, rows: Int) {
+  leaves_small_row = @selected_node().samples < @least_shown()
+  target = (@cursor + rows).clamp(0, @rows.size - 1)
+  lines = @rows.value
+  @cursor = if rows > 0 and lines[target..].find_where(id => @is_selectable(id)) is some(skipped) {
+    target + skipped
+  } else {
+    lines[..=target].find_last_where(id => @is_selectable(id)) else panic("the first line is a row")
+  }
+
+  // A small row is only shown while I'm on it or under it.
+  if leaves_small_row { @lay_out(@selected(), true) }
+}
 
 // Opens or folds the selected branch. What's open inside it is kept for when it reopens.
 pub fn Outline.set_open(edit self, opens: Bool) {
@@ -156,10 +210,15 @@ fn Outline.set_all_open(edit self, opens: Bool) {
   @select(id)
 }
 
-// Opens the selected branch, or if it's open already, goes to its heaviest child.
+// Opens the selected branch, or if it's open already, goes to its heaviest child, unless that has
+// been trimmed away.
 fn Outline.step_in(edit self) {
   if not @tree.has_children(@selected()) { return }
-  if @is_open[@selected()] { @move_by(1) } else { @set_open(true) }
+  if not @is_open[@selected()] {
+    @set_open(true)
+  } else if @is_selectable(@rows[@cursor + 1]) {
+    @move_by(1)
+  }
 }
 
 // Folds the selected branch, or if there's nothing to fold, goes to its parent.
@@ -179,6 +238,11 @@ pub fn Outline.scroll_to_cursor(edit self, height: Size) {
 
   if height == 0 { return }
   margin = min(scroll_margin, (height - 1) / 2)
-  nearest = Int(@first_shown).clamp(@cursor + margin + 1 - height, @cursor - margin)
+
+  // No move reaches the lines for small rows that come next, so they're brought into sight.
+  next = @rows.value[@cursor + 1..].first_items(height - 1)
+  below = max(margin, next.find_where(id => @is_selectable(id)) else next.size)
+  above = min(margin, height - 1 - below)
+  nearest = Int(@first_shown).clamp(@cursor + below + 1 - height, @cursor - above)
   @first_shown = nearest.clamp(0, max(@rows.size - height, 0))
 }

@@ -7,11 +7,13 @@ fn outline_of(text: Str, direction: Direction = :top_down) -> Outline {
   Outline.new(Tree.new(profile.parse(text).stacks, direction))
 }
 
-// The rows of `example`, with the selected one in brackets.
-fn Outline.describe(self) -> Text {
-  names = profile.parse(example).names
+// The rows of this profile, with the selected one in brackets. A line for small rows is their
+// count.
+fn Outline.describe(self, text: Str = example) -> Text {
+  names = profile.parse(text).names
   @rows.value
     .map(id => {
+      if @small_rows(id) is some(small) { return "{small.count}" }
       name = names[@tree.nodes[id].function]
       if id == @selected() { "[{name}]" } else { name }
     })
@@ -103,4 +105,67 @@ fn rows_under(outline: Outline, parent: NodeId?) -> List<NodeId> {
   }
 
   rows
+}
+
+const uneven = "a;b;c 900\na;b;d 5\na;e;f 4\ng 85\nh 6"
+
+fn trimmed_outline(text: Str = uneven) -> Outline {
+  var outline = outline_of(text)
+  expect outline.trim()
+  outline
+}
+
+test "moves skip the lines for small rows" {
+  var outline = trimmed_outline()
+  for (rows, expected) in [
+    (2, "a b [c] 1 1 g 1"),
+    (1, "a b c 1 1 [g] 1"),
+    (1, "a b c 1 1 [g] 1"),
+    (-1, "a b [c] 1 1 g 1"),
+    (-9, "[a] b c 1 1 g 1"),
+    (4, "a b c 1 1 [g] 1"),
+  ] {
+    outline.move_by(rows)
+    expect outline.describe(uneven) == expected
+  }
+}
+
+test "trimming moves up from a small row to the nearest that isn't, and untrimming stays" {
+  var outline = outline_of(uneven)
+  outline.move_by(4)
+  expect outline.describe(uneven) == "a b c d [e] g h"
+  expect outline.trim() and outline.describe(uneven) == "a b [c] 1 1 g 1"
+  outline.set_trimmed(false)
+  expect outline.describe(uneven) == "a b [c] d e g h"
+}
+
+test "a small row is shown only while I'm on it or under it" {
+  var outline = outline_of(uneven)
+  outline.set_all_open(true)
+  outline.move_by(5)
+  outline.set_trimmed(true)
+  expect outline.describe(uneven) == "a b c 1 e [f] g 1"
+  for expected in ["a b c 1 [e] 1 g 1", "a b [c] 1 1 g 1"] {
+    outline.move_by(-1)
+    expect outline.describe(uneven) == expected
+  }
+}
+
+test "stepping in stays on a row that has only small rows under it" {
+  text = "a;b 5\na 600\nc 395"
+  var outline = trimmed_outline(text)
+  outline.step_in()
+  expect outline.describe(text) == "[a] 1 c"
+}
+
+test "the lines for small rows after the last row are scrolled into sight, as far as they fit" {
+  // Each of 30 levels has a small row, so their 30 lines come last.
+  small = List.filled_by(30, depth => "{"f;".repeat(depth + 1)}x 1\n").join("")
+  var outline = trimmed_outline("{small}{"f;".repeat(30)}g 1000")
+  outline.move_by(99)
+  expect outline.cursor == 30 and outline.rows.size == 61
+  outline.scroll_to_cursor(40)
+  expect outline.first_shown == 21
+  outline.scroll_to_cursor(10)
+  expect outline.first_shown == 30
 }
