@@ -91,6 +91,10 @@ pub fn App.toggle_merged(edit self) {
   }
 }
 
+pub fn App.toggle_trimmed(edit self) {
+  if not @view.toggle_trimmed() { @notice = "Every row is under 1%." }
+}
+
 pub fn App.show_hot_path(edit self) {
   claim @view.outline.selected() == hot_path.from_top((old @view).outline.tree.value).landing()
 

@@ -93,6 +93,11 @@ pub fn Outline.least_shown(self) -> Samples { @trimmed?.least else 0 }
 // The small rows that this one of `rows` stands for, unless it's a row of its own.
 pub fn Outline.small_rows(self, id: NodeId) -> SmallRows? { (try @trimmed).at(@tree.value, id) }
 
+// Whether no line comes after this one directly under the same row.
+pub fn Outline.is_last_under(self, parent: NodeId, id: NodeId) -> Bool {
+  id == (@trimmed?.under(parent)?.first else @tree.children(parent).end - 1)
+}
+
 fn Outline.is_selectable(self, id: NodeId) -> Bool { @small_rows(id) is none }
 
 pub fn Outline.selected(self) -> NodeId { @rows[@cursor] }

@@ -5,6 +5,7 @@ import extra/tui { Frame }
 // A part that isn't drawn is empty, or 0.
 pub data Gauge { count: Text = "", percent: Text = "", eighths: Int = 0 }
 
+// A line for small rows is read as a row whose mark is `…`, and whose name is their count.
 pub data Row {
   // These come from the indentation, so they're only whole if no row is out of sight.
   path: List<Text>,
@@ -14,6 +15,8 @@ pub data Row {
   own: Gauge,
   is_hot: Bool,
   is_selected: Bool,
+  // Whether all of its line is dim.
+  is_dim: Bool,
   // The parts of its text that have each of a search's marks.
   green: Text,
   underlined: Text,
@@ -45,7 +48,7 @@ pub fn read(frame: Frame) -> Screen {
   for at in 2..rule {
     if lines[at].is_blank() { continue }
     cells = lines[at].char_list()
-    mark = cells.find_where(cell => cell is '▾' | '▸' | '·') else panic("a row has no mark")
+    mark = cells.find_where(cell => cell is '▾' | '▸' | '·' | '…') else panic("a row has no mark")
     label = text_of(cells[mark + 2..])
     (name, note) = label.cut(' ')
     path.truncate((mark - tree_column - 2) / 2)
@@ -58,6 +61,7 @@ pub fn read(frame: Frame) -> Screen {
       own: read_gauge(cells[gauge_width..tree_column]),
       is_hot: cells[tree_column] == '»',
       is_selected: runs[at].any(run => run.style.reverse),
+      is_dim: text_where(runs[at], style => not style.dim).is_blank(),
       green: text_where(runs[at], style => style.color is :green),
       underlined: text_where(runs[at], style => style.underline),
       width: tui.display_width(lines[at]),

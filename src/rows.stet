@@ -4,8 +4,10 @@ import ./app { App }
 import ./figures { percent_width }
 import ./indent { Window }
 import ./names
+import ./outline { Outline }
 import ./profile { Samples }
-import ./tree { NodeId, Tree }
+import ./tree { NodeId }
+import ./trim { SmallRows }
 
 const faint = Style { dim: true }
 const hot = Style { color: :red, bold: true }
@@ -31,12 +33,13 @@ fn Gauge.draw(
   part: Samples,
   whole: Samples,
   color: Color,
+  is_dim: Bool = false,
 ) {
   (column, row) = place
   count = if @count_width > 0 { part.with_commas().pad_start(@count_width) } else { "" }
   percent = figures.percent(part, whole).pad_start(percent_width)
-  frame.put(column, row, "{count} {percent} ", Style { dim: part == 0 })
-  frame.append(figures.bar(part, whole, @bar_width), Style { color })
+  frame.put(column, row, "{count} {percent} ", Style { dim: is_dim or part == 0 })
+  frame.append(figures.bar(part, whole, @bar_width), Style { color, dim: is_dim })
 }
 
 // Where things go on a screen of some size.
@@ -68,6 +71,11 @@ pub fn draw(edit frame: Frame, app: App) {
   whole = app.view.samples
   for index, id in app.view.outline.shown_rows(page) {
     row = frame.rows - page + index
+    if app.view.outline.small_rows(id) is some(small) {
+      draw_small_rows(edit frame, row, app, layout, small)
+      continue
+    }
+
     if layout.gauge is some(gauge) {
       (total, own) = app.view.row_times(id)
       if total is some(samples) { gauge.draw(edit frame, (0, row), samples, whole, :cyan) }
@@ -93,12 +101,32 @@ fn draw_headings(edit frame: Frame, app: App, layout: Layout) {
   append_fitted(edit frame, note, faint)
 }
 
+// Their samples go in the column that adds up.
+fn draw_small_rows(edit frame: Frame, row: Int, app: App, layout: Layout, small: SmallRows) {
+  if layout.gauge is some(gauge) {
+    (column, color) = match app.view.direction() {
+      :top_down => (0, Color.cyan)
+      :inverted => (gauge.width(), Color.yellow)
+    }
+
+    gauge.draw(edit frame, (column, row), small.samples, app.view.samples, color, is_dim: true)
+  }
+
+  frame.put(
+    layout.tree_column + 2,
+    row,
+    guides(app.view.outline, small.first, layout.window),
+    faint,
+  )
+  append_fitted(edit frame, "… {small.count.with_noun("small row")}", faint)
+}
+
 fn draw_function(edit frame: Frame, row: Int, app: App, layout: Layout, id: NodeId) {
   outline = app.view.outline
   node = outline.tree.nodes[id]
   is_hot = outline.hot.value.has(id)
   frame.put(layout.tree_column, row, if is_hot { "» " } else { "  " }, hot)
-  frame.append(guides(outline.tree.value, id, layout.window), faint)
+  frame.append(guides(outline, id, layout.window), faint)
 
   is_selected = id == outline.selected()
   style = if is_hot {
@@ -146,7 +174,8 @@ fn name_and_note(app: App, id: NodeId, columns: Size) -> (Text, Text) {
 }
 
 // The lines that join a row to its ancestors. A row outside the window gives its depth instead.
-fn guides(shown: Tree, id: NodeId, window: Window) -> Text {
+fn guides(outline: Outline, id: NodeId, window: Window) -> Text {
+  shown = outline.tree.value
   depth = shown.nodes[id].depth
   if depth < window.first { return "‹{depth} " }
   if depth > window.last {
@@ -155,8 +184,7 @@ fn guides(shown: Tree, id: NodeId, window: Window) -> Text {
 
   var pieces = List<Str>(), at = id
   while shown.nodes[at].depth > window.first and shown.nodes[at].parent is some(parent) {
-    is_last = at + 1 == shown.children(parent).end
-    pieces.push(guide(at == id, is_last))
+    pieces.push(guide(at == id, outline.is_last_under(parent, at)))
     at = parent
   }
 

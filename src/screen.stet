@@ -46,6 +46,7 @@ fn handle_commands(edit app: App) {
   if is_either(:backspace, 'u') { app.zoom_out() }
   if is_typed('i') { app.view.invert() }
   if is_typed('r') { app.toggle_merged() }
+  if is_typed('t') { app.toggle_trimmed() }
   if is_typed('p') { app.show_hot_path() }
   if is_typed('P') { app.show_hot_path_from_here() }
   if is_typed('/') { app.start_search() }
@@ -78,7 +79,8 @@ fn handle_moves(edit view: View, page: Size) {
 fn title_bar(app: App, width: Size) {
   direction = if app.view.direction() is :inverted { "Inverted" } else { "Top down" }
   merged = if app.view.is_merged() { ", merged" } else { "" }
-  var start = " {direction}{merged} · {count(app.view.samples)}", place = app.title
+  trimmed = if app.view.is_trimmed() { ", trimmed" } else { "" }
+  var start = " {direction}{merged}{trimmed} · {count(app.view.samples)}", place = app.title
   if not app.wider.is_empty() {
     start.add(" ({figures.percent(app.view.samples, app.all_samples())} of all)")
     for outer in app.wider { place.add(" › {describe_zoom(app, outer)}") }

@@ -674,3 +674,90 @@ test "r isn't a command in a search, the help or a whole name" {
   before = user.sees("")
   expect user.sees("{each("/", "?", "w")}r\x1b") == before
 }
+
+// The same as `user_of`, on a screen that's wide enough for the counts.
+fn wide_user(lines: Str) -> User { User(lines.replace(",", "\n"), (120, 24)) }
+
+// Each line's path and words, and the counts of its Total and Own. The selected one has brackets.
+fn User.counts(edit self, keys: Str) -> List<Text> {
+  reader.read(@press(keys)).rows.map(row => {
+    label = "{row.path.join(";")} {row.note}"
+    text = "{label.trim()} ({row.total.count}|{row.own.count})"
+    if row.is_selected { "[{text}]" } else { text }
+  })
+}
+
+const uneven = "main;a 900,main;b 75,main;c 10,main;d 9,main;e 6"
+
+test "t puts one dim line in place of the small rows, and t again brings them back" {
+  var user = wide_user(uneven)
+  untrimmed = user.sees("")
+  expect user.title("t").starts_with("Top down, trimmed · 1,000 samples")
+  expect user.counts("") == [
+    "[main (1,000|0)]",
+    "main;a (900|900)",
+    "main;b (75|75)",
+    "main;c (10|10)",
+    "main;2 small rows (15|)",
+  ]
+  rows = reader.read(user.press("")).rows
+  expect rows[4].total.percent == "1.5%" and rows[4].own == reader.Gauge {}
+  expect rows.map(row => row.is_dim) == [false, false, false, false, true]
+  expect user.sees("t") == untrimmed
+}
+
+test "the line for small rows can't be selected, and trimming moves me off a small row" {
+  var user = wide_user(uneven)
+  expect user.is_on("t\x1b[F") == "· c" and user.is_on(down) == "· c"
+  expect user.counts("t")[3..] == ["[main;c (10|10)]", "main;d (9|9)", "main;e (6|6)"]
+  expect user.is_on("G") == "· e" and user.is_on("t") == "· c"
+}
+
+test "a row that reads 1.0% may be small" {
+  var user = wide_user("main;a 9901,main;b 99")
+  expect user.rows("")[2] == "main;b 1.0% 1.0%"
+  expect user.counts("t")[1..] == ["main;a (9,901|9,901)", "main;1 small row (99|)"]
+}
+
+test "the lines for small rows hang from their rows" {
+  var user = User("m;a;x 900\nm;a;y 5\nm;b 80\nm;c 4\nm;d 3\nn 8", (70, 16))
+  expect user.sees("t").lines().first_items(9).join("\n") == """
+     Top down, trimmed · 1,000 samples · example
+      Total           Own         Function
+      99.2% ██████   0.0%         ▾ m
+      90.5% █████▍   0.0%         ├─▾ a
+      90.0% █████▍  90.0% █████▍  │ ├─· x
+       0.5% ▏                     │ └─… 1 small row
+       8.0% ▌        8.0% ▌       ├─· b
+       0.7% ▏                     └─… 2 small rows
+       0.8% ▏                     … 1 small row
+    """
+}
+
+test "trimming keeps the folds, and e and c reach the hidden rows" {
+  var user = wide_user("main;a 991,main;b;c 5,main;b;d 4")
+  expect user.sees("").contains("▸ b") and user.sees("tt").contains("▸ b")
+  expect user.counts("te")[1..] == ["main;a (991|991)", "main;1 small row (9|)"]
+  expect user.counts("t")[2..] == ["main;b (9|0)", "main;b;c (5|5)", "main;b;d (4|4)"]
+  expect user.sees("tc t").contains("▸ b")
+}
+
+fn equal_lines(count: Size) -> Text { List.filled_by(count, n => "f{n + 1} 1").join(",") }
+
+test "t changes nothing if every row is small, and hides nothing if none is" {
+  var user = wide_user(equal_lines(200))
+  before = user.counts("jj")
+  expect user.lands("t") == ("f3", "Every row is under 1%.") and user.counts("") == before
+  expect not user.title("").contains("trimmed") and user.is_on("G") == "· f200"
+
+  user = wide_user(equal_lines(100))
+  expect user.title("t").starts_with("Top down, trimmed")
+  for n in 2..=100 { expect user.is_on("j") == "· f{n}" }
+  expect not user.sees("").contains("small")
+}
+
+test "t isn't a command in a search, the help or a whole name" {
+  var user = wide_user(uneven)
+  before = user.sees("")
+  expect user.sees("{each("/", "?", "w")}t\x1b") == before
+}

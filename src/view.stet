@@ -142,6 +142,15 @@ pub fn View.row_times(self, id: NodeId) -> (Samples?, Samples) {
 
 pub fn View.apply(edit self, action: Action) { @outline.apply(action) }
 
+pub fn View.is_trimmed(self) -> Bool { @outline.is_trimmed() }
+
+// Returns false if it would have to trim every row away.
+pub fn View.toggle_trimmed(edit self) -> Bool {
+  if not @is_trimmed() { return @outline.trim() }
+  @outline.set_trimmed(false)
+  true
+}
+
 pub fn View.scroll_to_cursor(edit self, height: Size) {
   // The row that I was on is among those that are drawn.
   claim @outline.selected() == (old self).outline.selected()
