@@ -761,3 +761,69 @@ test "t isn't a command in a search, the help or a whole name" {
   before = user.sees("")
   expect user.sees("{each("/", "?", "w")}t\x1b") == before
 }
+
+const with_io = "main;big 950,main;io;read 44,main;io;seek 5,main;io 1"
+
+test "a zoom stays trimmed, to 1% of the zoom" {
+  var user = wide_user(with_io)
+  before = user.counts("tjj")
+  expect before[2..] == ["[main;io (50|1)]", "main;io;read (44|44)", "main;io;1 small row (5|)"]
+  expect user.title("z").starts_with("Top down, trimmed · 50 samples")
+  expect user.counts("") == ["[io (50|1)]", "io;read (44|44)", "io;seek (5|5)"]
+  expect user.rows("")[2] == "io;seek 10.0% 10.0%"
+  expect user.counts("u") == before
+}
+
+test "inverted, a row is small by its Own, and the line for small rows has no Total" {
+  var user = wide_user("main;a;x 600,main;b;x 5,main;c;x 4,main;y 385,main;z 6")
+  expect user.lands("jj").0 == "main;a;x" and user.title("ti").starts_with("Inverted, trimmed")
+  expect user.counts("")
+    == ["[x (609|609)]", "x;a (|600)", "x;2 small rows (|9)", "y (385|385)", "1 small row (|6)"]
+  expect user.lands(down).0 == "x;a" and user.lands(down).0 == "y"
+}
+
+test "trimming is one setting, for the views that I come back to as well" {
+  var user = wide_user("main;big 940,main;io;read 44,main;io;seek 5,main;io 11")
+  (away, back) = each(("i", "i"), ("r", "r"), ("z", "u"), ("izr", "uri"))
+  untrimmed = user.counts("jj")
+  expect user.title("{away}t{back}").starts_with("Top down, trimmed")
+  expect user.counts("").has("main;io;1 small row (5|)")
+  expect user.title("{away}t{back}").starts_with("Top down · ") and user.counts("") == untrimmed
+}
+
+test "inverting keeps me on my function even if its row is small, until I move off it" {
+  var user = wide_user("main;a 990,main;b 6,main 4")
+  expect user.counts("ti") == ["a (990|990)", "[main (1,000|4)]", "1 small row (|6)"]
+  expect user.title("").starts_with("Inverted, trimmed")
+  expect user.lands("ii").0 == "main"
+  expect user.counts("k") == ["[a (990|990)]", "2 small rows (|10)"]
+}
+
+test "a trimmed view in which every row is small still has my row, and can be untrimmed" {
+  var user = wide_user(equal_lines(200).replace("f", "main;f"))
+  rows: List<Text> = ["f1 (1|1)", "[f1;main (|1)]", "199 small rows (|199)"]
+  expect user.counts("ti") == rows and user.counts("j") == rows
+  expect user.title("t").starts_with("Inverted · ") and user.lands("").0 == "f1;main"
+  expect user.lands("t") == ("f1;main", "Every row is under 1%.")
+}
+
+test "zooming out keeps me on a row that's small in the wider view" {
+  var user = wide_user(with_io)
+  expect user.counts("tjjzGu")[3..] == ["main;io;read (44|44)", "[main;io;seek (5|5)]"]
+}
+
+test "unmerging keeps me on my function even if all of its rows are small" {
+  var user = wide_user("main;g 900,main;f;x 6,main;f;f;x 6,main;f;f 88")
+  expect user.lands("rtG").0 == "main;f;x" and user.lands("r").0 == "main;f;f;x"
+  expect user.title("").starts_with("Top down, trimmed")
+}
+
+test "the hot path lands where it would untrimmed, even on a small row" {
+  var user = wide_user("main;a 985,main;b;c 9,main;b;d 2,main;b;e 1,main;b 3")
+  untrimmed = user.lands("GP")
+  expect untrimmed.0 == "main;b;c" and user.lands("tP") == untrimmed
+  expect user.counts("")[3..] == ["[main;b;c (9|9)]", "main;b;2 small rows (3|)"]
+
+  // The line that the row then gives way to doesn't take its mark.
+  expect user.sees("").count("»") == 2 and user.sees("k").count("»") == 1
+}

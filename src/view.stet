@@ -262,13 +262,15 @@ fn View.outline_in(self, form: Form) -> Outline {
   new_outline(@stacks.value, @times.size, form)
 }
 
-// Shows this outline, and keeps the one that it replaces if that's of another tree.
+// Shows this outline, trimmed if the one that it replaces is, and keeps that one if it's of another
+// tree.
 fn View.switch_to(edit self, take other: Outline, led_to: Place?) {
   proved require is_outline_of(other, @stacks.value)
   proved require if led_to is some(place) and place.form.is_merged == @is_merged() {
     place.function == @selected_function()
   }
 
+  other.set_trimmed(@is_trimmed())
   @hidden[@outline.form()] = Hidden { outline: @outline, led_to }
   @hidden.swap_remove(other.form())
   @outline = other
@@ -334,6 +336,7 @@ pub fn View.zoomed(self) -> View {
   prove inner.outline.tree.has_row(path[callers.size..])
   inner.outline.select_path(path[callers.size..])
   inner.outline.set_open(true)
+  inner.outline.set_trimmed(@is_trimmed())
   inner
 }
 
@@ -376,8 +379,8 @@ pub fn View.is_filled_by_branch(self) -> Bool {
   @outline.selected_node().samples == @samples and @callers_outside_branch().is_empty()
 }
 
-// Comes back from the view that `zoomed` returned, and takes over its direction and its function.
-// It's merged if that view is, unless the function would then have no row.
+// Comes back from the view that `zoomed` returned, and takes over its direction, its function and
+// its trimming. It's merged if that view is, unless the function would then have no row.
 pub fn View.return_from(edit self, inner: View) {
   claim @is_on_function_of(inner)
   claim if @is_merged() != inner.is_merged() {
@@ -405,6 +408,7 @@ pub fn View.return_from(edit self, inner: View) {
 
   if inner.outline.is_selected_open() { other.set_open(true) }
   @switch_to(other, none)
+  @outline.set_trimmed(inner.is_trimmed())
 }
 
 // The functions above the selected row, which zooming removes from the start of each stack.
