@@ -170,12 +170,15 @@ pub fn App.cancel_search(edit self) {
 }
 
 pub fn App.go_to_match(edit self, move: Move) {
+  least = @view.outline.least_shown()
   if @search.query.is_empty() {
     @notice = "Press / to search."
-  } else if @search.find(@view.outline.tree.value, move) is some(found) {
+  } else if @search.find(@view.outline.tree.value, move, least) is some(found) {
     @view.apply(:select(found.node))
     @notice = "Match {found.number.with_commas()} of {found.count.with_commas()}"
     if @prompt is none and found.count > 1 { @notice.add(". Press n for the next.") }
+  } else if @view.is_trimmed() and @search.find(@view.outline.tree.value, move) is not none {
+    @notice = "Only small rows match. Press t."
   } else if @search.has_any_of(@view.times.value) {
     @notice = "No match while merged. Press r."
   } else {

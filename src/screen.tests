@@ -827,3 +827,37 @@ test "the hot path lands where it would untrimmed, even on a small row" {
   // The line that the row then gives way to doesn't take its mark.
   expect user.sees("").count("»") == 2 and user.sees("k").count("»") == 1
 }
+
+const only_small = "Only small rows match. Press t."
+
+test "a search says when only small rows match, and finds them once merging has added them up" {
+  var user = wide_user("main;g 900,main;f;x 6,main;f;f;x 6,main;f;f 88")
+  expect user.counts("t")[2..] == [
+    "main;f (100|0)",
+    "main;f;f (94|88)",
+    "main;f;f;1 small row (6|)",
+    "main;f;1 small row (6|)",
+  ]
+  expect user.lands("G").0 == "main;f;f" and user.lands(right).0 == "main;f;f"
+  expect user.sees("/x").contains(only_small)
+  for keys in ["\r", "n", "N"] { expect user.lands(keys) == ("main;f;f", only_small) }
+
+  expect user.lands("/zzz\r").1 == "No match"
+  expect user.title("\x1b[Hr").starts_with("Top down, merged, trimmed")
+  expect user.counts("")[2..] == ["main;f ↻2 (100|88)", "main;f;x (12|12)"]
+  expect user.lands("/x\r") == ("main;f;x", "Match 1 of 1")
+}
+
+test "trimmed, a search counts and visits only the rows that aren't small" {
+  var user = wide_user("m;a;x 900,m;b;x 10,m;b;y 10,m;c;x 9,m;xx 71")
+  expect user.lands("t/x\r") == ("m;a;x", "Match 1 of 3. Press n for the next.")
+  for path in ["m;b;x", "m;xx", "m;a;x"] { expect user.lands("n").0 == path }
+
+  expect user.lands("tnn") == ("m;c;x", "Match 3 of 4. Press n for the next.")
+}
+
+test "a search that's merged and trimmed names the key that would help" {
+  var user = wide_user("main;eval;apply;eval 995,main;eval;print 5")
+  expect user.lands("rt/apply\r").1 == "No match while merged. Press r."
+  expect user.lands("/p\r").1 == only_small
+}

@@ -1,6 +1,6 @@
 // Finds rows by part of their function's name, including rows inside folded branches.
 import unicode
-import ./profile { FunctionId }
+import ./profile { FunctionId, Samples }
 import ./times { Time }
 import ./tree { NodeId, Tree }
 
@@ -38,9 +38,9 @@ pub data Found { node: NodeId, number: Size, count: Size }
 pub type Move = first | next(NodeId) | previous(NodeId)
 
 // Goes through the matching nodes from the heaviest to the lightest, and then round again. From a
-// node that doesn't match, it starts at an end.
-pub fn Search.find(self, shown: Tree, move: Move) -> Found? {
-  ranked = @ranked(shown)
+// node that doesn't match, it starts at an end. Only nodes with at least `least` samples match.
+pub fn Search.find(self, shown: Tree, move: Move, least: Samples = 0) -> Found? {
+  ranked = @ranked(shown, least)
   if ranked.is_empty() { return none }
 
   position = match move {
@@ -53,9 +53,10 @@ pub fn Search.find(self, shown: Tree, move: Move) -> Found? {
   Found { node: ranked[at], number: at + 1, count: ranked.size }
 }
 
-fn Search.ranked(self, shown: Tree) -> List<NodeId> {
+fn Search.ranked(self, shown: Tree, least: Samples) -> List<NodeId> {
   var whole = List<NodeId>(), part = List<NodeId>()
   for id, node in shown.nodes {
+    if node.samples < least { continue }
     match @matches.value.get(node.function) {
       some(:whole) => whole.push(id)
       some(:part) => part.push(id)
