@@ -28,6 +28,20 @@ pub data Screen { title: Text, rows: List<Row>, details: List<Text>, bottom: Tex
 
 pub fn Row.name(self) -> Str { @path[@path.size - 1] }
 
+pub fn Row.is_small_rows(self) -> Bool { @mark == '…' }
+
+// Its count in the column that adds up.
+pub fn Row.samples(self, is_inverted: Bool) -> Int {
+  count = if is_inverted { @own.count } else { @total.count }
+  count.replace(",", "").to_int() else panic("a row has no count")
+}
+
+// The samples of the lines that are directly under this row.
+pub fn Screen.samples_under(self, above: [Text], is_inverted: Bool) -> Int {
+  under = @rows.filter(row => row.path[..row.path.size - 1] == above)
+  under.sum(row => row.samples(is_inverted))
+}
+
 // Which of the rows is selected.
 pub fn Screen.position(self) -> Int {
   expect @rows.count(row => row.is_selected) == 1

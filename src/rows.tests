@@ -22,6 +22,7 @@ table Key  | keys: Str {
   hot_path | "p"
   invert   | "i"
   merge    | "r"
+  trim     | "t"
   zoom_in  | "z"
   zoom_out | "u"
 }
@@ -49,6 +50,7 @@ data Model {
   stacks: List<Sampled>,
   is_inverted: Bool = false,
   is_merged: Bool = false,
+  is_trimmed: Bool = false,
   wider: List<Zoom> = [],
   searched_name: Text? = none,
 }
@@ -60,11 +62,49 @@ test "after any keys, every row and figure on the screen agrees with the file" (
   keys: Keys,
 ) {
   set_time_limit(120s)
+  check_keys(calls, keys + [:invert, :hot_path, :merge, :hot_path, :invert])
+}
+
+// With these, many rows are small, and some have just about 1%.
+type Uneven = List<(Call, Bool)> where 1 <= it.size <= 9
+
+fn calls_of(uneven: [(Call, Bool)]) -> List<Call> {
+  uneven.map(((call, is_light)) => Call {
+    ..call,
+    count: if is_light { call.count % 8 + 1 } else { 300 },
+  })
+}
+
+test "and so do they in a trimmed view that has many small rows" (uneven: Uneven, keys: Keys) {
+  set_time_limit(120s)
+  start: List<Key> = [:expand, :end, :trim]
+  check_keys(calls_of(uneven), start + keys + [:invert, :expand, :search, :merge, :down, :invert])
+}
+
+test "trimming doesn't change where an inversion, a merge, a zoom or the hot path lands" (
+  uneven: Uneven,
+  keys: Keys,
+) {
+  set_time_limit(120s)
+  var terminal = Terminal(calls_of(uneven))
+  _ = terminal.press("t")
+  for key in keys + [:end, :invert, :merge, :zoom_out, :invert] {
+    var untrimmed = Terminal { app: terminal.app, session: ui.Session.new(large) }
+    if untrimmed.app.view.is_trimmed() { _ = untrimmed.press("t") }
+    seen = terminal.press(key.keys)
+    if key is :invert | :merge | :zoom_in | :zoom_out | :hot_path {
+      expected = untrimmed.press(key.keys)
+      expect seen.selected().path == expected.selected().path and seen.bottom == expected.bottom
+    }
+  }
+}
+
+fn check_keys(calls: [Call], keys: [Key]) {
   var terminal = Terminal(calls)
   var expected = Model { stacks: model.stacks_of(model.lines_of(calls)) }
   var seen = terminal.press("")
   expected.check(seen)
-  for key in keys + [:invert, :hot_path, :merge, :hot_path, :invert] {
+  for key in keys {
     before = replace(edit seen, terminal.press(key.keys))
     expected.follow(key, before, seen)
     expected.check(seen)
@@ -134,7 +174,7 @@ test "a name is whole, or fills its row with about as much of its end as of its 
   var terminal = Terminal(calls, suffix)
   terminal.session.resize((columns, large.1))
   for key in keys + [:invert, :expand, :merge, :expand] {
-    for row in terminal.press(key.keys).rows {
+    for row in terminal.press(key.keys).rows.filter(row => not row.is_small_rows()) {
       name = row.name()[..1] + suffix
       (start, some(end)) = row.name().cut_text("…") else {
         expect row.name() == name
@@ -164,7 +204,19 @@ fn Model.follow(edit self, key: Key, before: Screen, after: Screen) {
   match key {
     :invert => @is_inverted = not @is_inverted
     :merge => @is_merged = not @is_merged
-    :search => @searched_name = "b"
+    :trim => @follow_trim(before, after)
+    :down => {
+      next = before.rows[before.position() + 1..].first_where(row => not row.is_small_rows())
+      expect selected == (next else before.selected()).path
+    }
+    :up => {
+      next = before.rows[..before.position()].last_where(row => not row.is_small_rows())
+      expect selected == (next else before.selected()).path
+    }
+    :search => {
+      @searched_name = "b"
+      if @is_trimmed { @check_trimmed_search(after) }
+    }
     :clear => @searched_name = none
     :zoom_in => {
       inner = model.zoomed(@stacks, before.selected().path, @is_inverted, @is_merged)
@@ -186,7 +238,8 @@ fn Model.follow(edit self, key: Key, before: Screen, after: Screen) {
       // The folds are as they were, apart from those on the way to the selected row.
       if outer.was_inverted != @is_inverted or outer.was_merged != @is_merged { return }
       for row in outer.rows {
-        if selected.starts_with(row.path) { continue }
+        if selected.starts_with(row.path) or row.is_small_rows() { continue }
+        if @is_hidden(row.path, selected) { continue }
         expect after.rows.any(now => now.path == row.path and now.mark == row.mark)
       }
     }
@@ -198,12 +251,84 @@ fn Model.follow(edit self, key: Key, before: Screen, after: Screen) {
   }
 }
 
-fn Model.check(self, seen: Screen) {
-  expect seen.rows.map(row => row.path) == model.rows_under(@shown(), [], @is_inverted, path => {
-    seen.rows.any(row => row.path == path and row.mark == '▾')
-  })
+fn Model.follow_trim(edit self, before: Screen, after: Screen) {
+  has_large_row = before.rows.any(row => not @is_small(row.path))
+  if @is_trimmed or not has_large_row {
+    expect after.selected().path == before.selected().path
+    expect (after.bottom == "Every row is under 1%.") == not @is_trimmed
+    @is_trimmed = false
+  } else {
+    nearest = before.rows[..=before.position()].last_where(row => not @is_small(row.path))
+    expect nearest?.path == after.selected().path
+    @is_trimmed = true
+  }
+}
 
-  for row in seen.rows { @check_row(row, seen.bar_width) }
+fn Model.check_trimmed_search(self, seen: Screen) {
+  rows = model.rows_under(@shown(), [], @is_inverted, _ => true).filter(path => path.last() == "b")
+  count = rows.count(path => not @is_small(path))
+  expect (seen.bottom == "Only small rows match. Press t.") == (count == 0 and rows.size > 0)
+  if count > 0 {
+    expect seen.bottom.cut('.').0 == "Match 1 of {count}" and not @is_small(seen.selected().path)
+  }
+}
+
+fn Model.is_small(self, path: [Text]) -> Bool { 100 * @through(path) < @whole() }
+
+fn Model.is_hidden(self, path: [Text], selected: [Text]) -> Bool {
+  @is_trimmed and @is_small(path) and not selected.starts_with(path)
+}
+
+// The rows directly under this one, whether or not they're hidden.
+fn Model.children(self, above: [Text]) -> List<List<Text>> {
+  model.rows_under(@shown(), above, @is_inverted, _ => false)
+}
+
+// The paths of the lines under this row, as the reader gives them.
+fn Model.lines_under(self, above: [Text], seen: Screen) -> List<List<Text>> {
+  var lines = List<List<Text>>(), hidden = 0
+  for path in @children(above) {
+    if @is_hidden(path, seen.selected().path) {
+      hidden += 1
+      continue
+    }
+
+    lines.push(path)
+    if seen.rows.any(row => row.path == path and row.mark == '▾') {
+      lines.append(@lines_under(path, seen))
+    }
+  }
+
+  if hidden > 0 { lines.push(above + ["{hidden}"]) }
+  lines
+}
+
+fn Model.check_small_rows(self, row: Row, seen: Screen) {
+  above = row.path[..row.path.size - 1]
+  hidden = @children(above).filter(path => @is_hidden(path, seen.selected().path))
+  samples = @gauge(hidden.sum(path => @through(path)), seen.bar_width)
+  expect (row.total, row.own)
+    == if @is_inverted { (reader.Gauge {}, samples) } else { (samples, reader.Gauge {}) }
+  expect row.note == if hidden.size == 1 { "small row" } else { "small rows" }
+  expect row.is_dim and not row.is_selected and not row.is_hot and row.green == ""
+}
+
+// The counts that are drawn under each open row add up to it, and so do the top rows to the view.
+fn Model.check_sums(self, seen: Screen) {
+  expect seen.samples_under([], @is_inverted) == @whole()
+  for row in seen.rows.filter(row => row.mark == '▾') {
+    expect seen.samples_under(row.path, @is_inverted) + @ending(row.path)
+      == row.samples(@is_inverted)
+  }
+}
+
+fn Model.check(self, seen: Screen) {
+  expect seen.rows.map(row => row.path) == @lines_under([], seen)
+  for row in seen.rows {
+    if row.is_small_rows() { @check_small_rows(row, seen) } else { @check_row(row, seen.bar_width) }
+  }
+
+  @check_sums(seen)
   @check_title(seen.title)
   @check_details(seen.selected(), seen.details)
 }
@@ -290,13 +415,14 @@ fn Model.check_inverted_stop(self, path: [Text], said: Str) {
 fn Model.check_title(self, title: Str) {
   direction = if @is_inverted { "Inverted" } else { "Top down" }
   merged = if @is_merged { ", merged" } else { "" }
+  trimmed = if @is_trimmed { ", trimmed" } else { "" }
   samples = "{@whole().with_commas()} sample{if @whole() == 1 { "" } else { "s" }}"
   of_all = match @wider.first() {
     some(widest) => " ({percent(@whole(), samples_of(widest.stacks, _ => true))} of all)"
     none => ""
   }
 
-  expect title.starts_with("{direction}{merged} · {samples}{of_all} · ")
+  expect title.starts_with("{direction}{merged}{trimmed} · {samples}{of_all} · ")
 }
 
 fn Model.check_details(self, row: Row, details: [Text]) {
