@@ -10,6 +10,7 @@ const keys: List<(Text, Text)> = [
   ("z  u", "zoom into this branch; zoom back out"),
   ("i", "invert, to start from where samples landed"),
   ("r", "merge each recursion into one row; undo that"),
+  ("t", "trim the small rows away; bring them back"),
   ("p  P", "hot path from the top; from this row"),
   ("/  n  N", "search by name; next and previous match"),
   ("w", "show this function's whole name"),
@@ -23,6 +24,8 @@ const columns = "Total is the time in a function and all that it calls. Own is t
 
 const merged =
   "Merged, ↻3 means that up to 3 of a sample's calls of that function are in that one row."
+
+const trimmed = "Small rows have under 1% of the view's samples."
 
 // Returns true when the user closes it.
 pub fn show() -> Bool {
@@ -40,6 +43,7 @@ pub fn show() -> Bool {
     ui.separator()
     ui.text(columns)
     ui.text(merged)
+    ui.text(trimmed)
     ui.label("Esc closes this.", style: Style { dim: true })
     if ui.is_pressed(:escape) or ui.is_pressed(:char('?')) or ui.is_pressed(:char('q')) {
       is_closed = true

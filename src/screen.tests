@@ -395,7 +395,7 @@ test "? lists the keys, and closing it changes nothing" {
   expect user.sees("jz{each("\x1b", "?", "q")}") == before and not user.session.has_quit()
 }
 
-test "the help explains r and its mark, and all of it fits 80 by 24" {
+test "the help explains r, its mark and t, and all of it fits 80 by 24" {
   var user = user_of(mutual)
   text = user.sees("?")
   for words in [
@@ -404,6 +404,8 @@ test "the help explains r and its mark, and all of it fits 80 by 24" {
     "r          merge each recursion into one row; undo that",
     "↻3 means",
     "one row.",
+    "t          trim the small rows away; bring them back",
+    "Small rows have under 1% of the view's samples.",
     "Esc closes this.",
     "╰",
   ] {
