@@ -65,20 +65,23 @@ test "after any keys, every row and figure on the screen agrees with the file" (
   check_keys(calls, keys + [:invert, :hot_path, :merge, :hot_path, :invert])
 }
 
-// With these, many rows are small, and some have just about 1%.
+// With these, many rows are small, and some have exactly 1%.
 type Uneven = List<(Call, Bool)> where 1 <= it.size <= 9
 
 fn calls_of(uneven: [(Call, Bool)]) -> List<Call> {
   uneven.map(((call, is_light)) => Call {
     ..call,
-    count: if is_light { call.count % 8 + 1 } else { 300 },
+    count: if is_light { call.count % 8 + 1 } else { 297 },
   })
 }
 
 test "and so do they in a trimmed view that has many small rows" (uneven: Uneven, keys: Keys) {
   set_time_limit(120s)
-  start: List<Key> = [:expand, :end, :trim]
-  check_keys(calls_of(uneven), start + keys + [:invert, :expand, :search, :merge, :down, :invert])
+  last: List<Key> = [:invert, :expand, :search, :merge, :down, :invert]
+
+  // The last row is often small. Trimming moves off it, unless that's done in a zoom.
+  check_keys(calls_of(uneven), [Key.expand, :end, :trim] + keys + last)
+  check_keys(calls_of(uneven), [Key.expand, :end, :zoom_in, :trim, :zoom_out] + keys + last)
 }
 
 test "trimming doesn't change where an inversion, a merge, a zoom or the hot path lands" (
