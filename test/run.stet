@@ -105,6 +105,27 @@ fn merge_wide() {
   ])
 }
 
+fn trim_wide_and_deep() {
+  browse("main;big 5000\n{List.filled_by(200_000, n => "main;f{n} 1\n").join("")}", [
+    ("Gt", "… 200,000 small rows"),
+    ("/f1\r", "Only small rows match"),
+    ("i", "Inverted, trimmed"),
+    ("tG", "▸ f199999"),
+  ])
+
+  browse("main;{"recurse;".repeat(200_000)}leaf 999\nmain;other 1\n", [
+    ("tG", "… 1 small row"),
+    ("r", "Top down, merged, trimmed"),
+  ])
+
+  // Zooming out lands at the end of 200,000 small rows, which all have to be shown.
+  browse("main;big 999\nmain;{"recurse;".repeat(200_000)}leaf 1\n", [
+    ("Gztpu", "Top down, trimmed · 1,000 samples"),
+    ("k", "… 1 small row"),
+    ("gj", "big ← main"),
+  ])
+}
+
 fn browse_wide() {
   browse(List.filled_by(200_000, n => "main;f{n} 1\n").join(""), [
     ("p", "the time spreads out"),
@@ -141,6 +162,8 @@ fn browse_large() {
     ("ui", "Top down · 100,000 samples"),
     ("r", "Top down, merged"),
     ("i", "Inverted, merged"),
+    ("t", "Every row is under 1%."),
+    ("it", "Top down, merged, trimmed"),
   ])
 }
 
@@ -152,6 +175,7 @@ fn main() {
   merge_deep()
   browse_wide()
   merge_wide()
+  trim_wide_and_deep()
   read_long_name()
   browse_large()
 }
