@@ -20,6 +20,10 @@ pub type Outline {
   pub readonly first_shown: Size = 0,
 } where cursor < rows.size
   claim @is_open.size == @tree.nodes.size and every id in @rows.value { id < @tree.nodes.size }
+
+  // **The selected row is never trimmed away.**
+  claim if @trimmed is some(cut) { cut.at(@tree.value, @rows[@cursor]) is none }
+
   claim every method {
     identical(@tree, old @tree) and identical(@merged, old @merged)
   }
@@ -128,7 +132,7 @@ pub fn Outline.apply(edit self, action: Action) {
 
 // Selects a node, and opens the branches that hide it.
 pub fn Outline.select(edit self, id: NodeId) {
-  claim @selected() == id
+  claim @selected() == id and @is_trimmed() == (old self).is_trimmed()
 
   @is_open.edit_value(is_open => {
     var at = id
@@ -142,6 +146,11 @@ pub fn Outline.select(edit self, id: NodeId) {
 }
 
 fn Outline.lay_out(edit self, selected: NodeId, trims: Bool) {
+  claim @selected() == selected and @is_trimmed() == trims and identical(@is_open, old @is_open)
+  claim if @trimmed is some(cut) {
+    trim.loses_nothing(@tree.value, @is_open.value, @rows.value, cut.value)
+  }
+
   rows = if trims {
     (lines, trimmed) = trim.rows(@tree.value, @is_open.value, selected)
     @trimmed = Frozen.of(trimmed)
@@ -157,12 +166,26 @@ fn Outline.lay_out(edit self, selected: NodeId, trims: Bool) {
 
 // Trims or untrims it, and stays on the selected row even if that's small.
 pub fn Outline.set_trimmed(edit self, trims: Bool) {
+  claim @selected() == (old self).selected() and @is_trimmed() == trims
+
   if trims != @is_trimmed() { @lay_out(@selected(), trims) }
 }
 
 // Trims it, from the nearest row at or above the selected one that isn't small. If every row is
 // small, it changes nothing and returns false.
 pub fn Outline.trim(edit self) -> Bool {
+  spec before = old self
+  claim result == any id in 0..@tree.nodes.size { not trim.is_small(@tree.value, id) }
+  claim identical(@is_open, before.is_open) and if not result { identical(self, before) }
+  claim if result {
+    @is_trimmed() and not trim.is_small(@tree.value, @selected()) and any at in 0..=before.cursor {
+      before.rows[at] == @selected() and every passed in at + 1..=before.cursor {
+        trim.is_small(@tree.value, before.rows[passed])
+      }
+    }
+  }
+
+  proof tree.first_is_heaviest(@tree.value, @tree.nodes.size)
   least = trim.least_samples(@tree.value)
   if @tree.nodes[0].samples < least { return false }
 

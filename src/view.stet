@@ -185,6 +185,7 @@ pub fn View.invert(edit self) {
   // **Inverting keeps me on my function.**
   claim @selected_function() == (old self).selected_function()
   claim @direction() != (old self).direction() and @is_merged() == (old self).is_merged()
+  claim @is_trimmed() == (old self).is_trimmed()
   claim @can_undo(old self)
 
   form = Form { ..@outline.form(), direction: @direction().opposite() }
@@ -213,6 +214,7 @@ pub fn View.toggle_merged(edit self) {
   }
 
   claim @direction() == (old self).direction() and @is_merged() != (old self).is_merged()
+  claim @is_trimmed() == (old self).is_trimmed()
   claim @can_undo(old self)
 
   form = Form { ..@outline.form(), is_merged: not @is_merged() }
@@ -320,6 +322,7 @@ pub fn View.zoomed(self) -> View {
   // **A zoom keeps the right samples,** and keeps me on my function.
   claim @has_in_branch(result.stacks.value)
   claim result.is_on_function_of(self) and result.is_merged() == @is_merged()
+  claim result.is_trimmed() == @is_trimmed()
 
   // The row that I was on has as many samples as it had, and they're now all that there are.
   claim result.outline.selected_node().samples == result.samples == @outline.selected_node().samples
@@ -382,7 +385,7 @@ pub fn View.is_filled_by_branch(self) -> Bool {
 // Comes back from the view that `zoomed` returned, and takes over its direction, its function and
 // its trimming. It's merged if that view is, unless the function would then have no row.
 pub fn View.return_from(edit self, inner: View) {
-  claim @is_on_function_of(inner)
+  claim @is_on_function_of(inner) and @is_trimmed() == inner.is_trimmed()
   claim if @is_merged() != inner.is_merged() {
     inner.is_merged() and every stack in @stacks.value {
       not merge.merged(stack.frames.value).has(inner.selected_function())

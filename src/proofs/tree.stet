@@ -142,3 +142,25 @@ proof fn has_row_at(tree: Tree, stack: Stack, depth: Int) {
 
   if depth > 0 { has_row_at(tree, stack, depth - 1) }
 }
+
+// None of the first `count` rows has more samples than the very first.
+pub proof fn first_is_heaviest(tree: Tree, count: Int) {
+  require 0 <= count <= tree.nodes.size
+  decreases count
+
+  claim every id in 0..count { tree.nodes[id].samples <= tree.nodes[0].samples }
+
+  if count == 0 { return }
+  first_is_heaviest(tree, count - 1)
+  if count - 1 >= tree.bounds[0] { is_a_child(tree, count - 1, count - 1) }
+}
+
+// A row that comes before the children of `before` is under an earlier row, and is no heavier.
+proof fn is_a_child(tree: Tree, id: Int, before: Int) {
+  require 0 <= before <= tree.nodes.size and tree.bounds[0] <= id < tree.bounds[before]
+  decreases before
+
+  claim any parent in 0..before { tree.nodes[id].samples <= tree.nodes[parent].samples }
+
+  if id < tree.bounds[before - 1] { is_a_child(tree, id, before - 1) }
+}
