@@ -378,6 +378,8 @@ pub fn View.is_filled_by_branch(self) -> Bool {
 
   spec path = @outline.selected_node().path
   proof rows_have_all_samples(self)
+
+  // A row that has all of the samples has all of the stacks.
   proof tree.only_all_stacks_have_all_samples(@outline.tree.stacks, @direction(), path)
   @outline.selected_node().samples == @samples and @callers_outside_branch().is_empty()
 }
