@@ -863,3 +863,16 @@ test "a search that's merged and trimmed names the key that would help" {
   expect user.lands("rt/apply\r").1 == "No match while merged. Press r."
   expect user.lands("/p\r").1 == only_small
 }
+
+test "a resize keeps my row of a trimmed view on the screen, even a small one" {
+  var user = wide_user(with_io)
+  (keys, row) = each(("tG", "· read"), ("tjjzGu", "· seek"))
+  _ = user.press(keys)
+  user.session.resize((each(16, 32, 200), each(1, 2, 3, 5, 12)))
+  expect user.is_on("") == row
+}
+
+test "in a deep stack, a line for small rows gives its depth as a row would" {
+  var user = user_of("m;a;x 1,m;a;{"f;".repeat(39)}g 999")
+  expect user.sees("tG").contains("‹2 … 1 small row")
+}
