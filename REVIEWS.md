@@ -51,3 +51,60 @@ README.md or NOTES.md allows each of these, but they could mislead a user.
    are two rows that both read `caf�`.
 
 The open question in NOTES.md, on landing on a small row, works as it says there.
+
+## 2027-01-06, at eb7f742
+One new bug, in where an inversion lands, and no wrong figure or lost sample. The code is the same as
+in the review above, so its bug is still open.
+
+### What I tried
+All of it was in the built program, on a terminal, and mostly where the review above didn't look.
+- Keys typed ahead, pastes, function keys and other terminals' Home and End. Keys and resizes with the
+  help open, commands with `w` open, and editing and canceling a search.
+- Ctrl-Z and a resize before `fg`, a closed terminal, SIGINT, SIGQUIT and SIGHUP, `NO_COLOR`,
+  `TERM=dumb`, and terminals that give their size as 0 or as 2,000 by 1,000.
+- Odd arguments and file names, redirected output, a slow `<(COMMAND)` and gzipped input. Names with
+  line separators, direction marks, joined emoji, tabs and 5,000 combining marks.
+- The rules in NOTES.md for where `i` and `r` land, worked out from their words, and a real profile of
+  recursive Python.
+- A file of 4.4 GB, which opened in 5 s with the right total and inverted in 5 more. Also 200,000 long
+  C++ names, 100 nested names of 200,000 characters, and 20,000 random recursions up to 400 deep. On
+  those, a key took about a second at most.
+
+### Bugs
+1. **Inverting on a recursive function can go to a row that has few of the samples I was on.**
+   - Input: `main;a;f 40, main;b;f;f 30, main;b;f;f;f 30`. Press `i g`, which selects the inverted top
+     row `f`, with all 100 samples. Then press `i`.
+   - Right answer: `main;b;f`. NOTES.md says that inverting "goes to the function's row that shares
+     the most samples with the selected one", and that row has 60 of them.
+   - What it did: it selected `main;a;f`, which has 40. So I'm shown the lesser of `f`'s two callers.
+   - A deeper recursion makes it worse. With `main;a;f 2`, and 98 lines of one sample from `main;b;f`
+     to `f` 98 deep, the same keys land on the row with 2%, and not the one with 98%. In the real
+     profile, `fib` went to a row deep in its recursion, with 230 of its 473 samples, though its
+     outermost row had 459.
+   - It happens in the other direction too. With `main;f;f;x 30, main;f;f;f;x 30, main;f;y 40`, `j i`
+     selects the `f` under `y`, which shares 40 samples. The `f` under `x` shares 60.
+   - The generated test of this rule in src/view.tests passes, since it counts a shared sample for
+     only one level of a recursion. NOTES.md doesn't say that, and has the same words for `r`.
+
+### For the owner to decide
+The documents allow each of these, or leave it to the builder.
+1. **The hot path can land on a row with no time of its own, past the costliest function.** It needs
+   no recursion. With `main 45, main;a;b 30, main;a;c 25`, `p` lands on `a`, which owns nothing, and
+   says "much of the time has branched off above". That time is `main`'s own code, which costs more
+   than `b` or `c`.
+2. **Inverted, `p` never says that the time spreads out among the top rows.** With `main;log;g 2` and
+   199 lines from `main;work;f0 1` to `main;work;f198 1`, `i p` marks `g` (1.0%) as the hot path, and
+   says only that its samples have the same callers. `work` has 99%.
+3. **`r` can take me off my function long after I merged, and say nothing.** With `main;f;g;f;x 60,
+   main;f 40`, press `j j r`, which goes from `g` to `f`. Move about, zoom in and out, and search for
+   `f`. `r` then selects `g`, though `f` has rows. Should a move end the way back?
+4. **In a deep trimmed view, the last lines can't be scrolled to.** Take `main` and 30 levels of `f`
+   with 10,000 samples, and a call of `s` with 90 from each row but the last. At 80 by 24, `t G` shows
+   16 of the 30 lines for small rows, and ↓ and PgDn go no further. The other 14 have 9.9% of the
+   samples, and nothing says that they're there.
+5. **On a narrow screen, a search's message hides what I'm typing.** With `main;a 999, main;zip 1` at
+   40 columns, `t` and `/zip` show "Search:  Only small rows match. Press …", with none of `zip`.
+6. **A `;` before the count takes away a function's own time.** With `main;a; 5, main;b; 3`, all of it
+   goes to `(unnamed)`, with no warning.
+7. **Zooming down a level at a time adds up in memory.** On a 117 MB profile with stacks 153 deep, 50
+   presses of `j z` took it from 60 MB to 1.4 GB.
