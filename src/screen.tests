@@ -876,3 +876,30 @@ test "in a deep stack, a line for small rows gives its depth as a row would" {
   var user = user_of("m;a;x 1,m;a;{"f;".repeat(39)}g 999")
   expect user.sees("tG").contains("‹2 … 1 small row")
 }
+
+// The selected row's path, and the counts of its Total and Own.
+fn User.selects(edit self, keys: Str) -> Text {
+  row = reader.read(@press(keys)).selected()
+  "{row.path.join(";")} ({row.total.count}|{row.own.count})"
+}
+
+const home = "\x1b[H"
+
+test "inverting counts the samples that a row shares at every level of a recursion" {
+  var user = wide_user("main;a;f 40,main;b;f;f 30,main;b;f;f;f 30")
+  expect user.selects("i{home}i") == "main;b;f (60|0)" and user.selects("i") == "f (100|100)"
+
+  levels = List.filled_by(98, n => "main;b{";f".repeat(n + 1)} 1").join(",")
+  user = wide_user("main;a;f 2,{levels}")
+  expect user.selects("i{home}i") == "main;b;f (98|1)"
+}
+
+test "and so does inverting from the top down, which takes the higher of two equal rows" {
+  var user = wide_user("main;f;f;x 30,main;f;f;f;x 30,main;f;y 40")
+  expect user.selects("{down}i") == "x;f (|60)" and user.selects("i") == "main;f (100|0)"
+}
+
+test "inverting takes the lighter of two rows that share as many samples" {
+  var user = wide_user("main;f;f 10,main;f;x 5")
+  expect user.selects("i{home}i") == "main;f;f (10|10)"
+}
