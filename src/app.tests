@@ -1,4 +1,5 @@
 import ./model { Line, Sampled, has_path, samples_of }
+import ./tree { Direction }
 
 type Step = select(u8) | invert | zoom_in | zoom_out
 
@@ -250,5 +251,39 @@ test "from every row of a zoom, r and then u land where the rules say" (
       tried.notice.clear()
       expected.zoom_out(edit tried)
     }
+  }
+}
+
+test "from every row of any tree, i lands where the rules say, and i again comes back" (
+  smalls: Smalls,
+  zoomed_into: u8?,
+  is_merged: Bool,
+  direction: Direction,
+) {
+  set_time_limit(120s)
+  var app = app_of(smalls), zooms = Zooms.new(smalls)
+  app.view = View.new(app.view.stacks.value, app.names.size, direction, is_merged)
+  zooms.shown = Shown { ..zooms.shown, is_inverted: direction is :inverted, is_merged }
+  if zoomed_into is some(choice) {
+    app.view.apply(:select(choice % app.view.outline.tree.nodes.size))
+    zooms.zoom_in(edit app)
+  }
+
+  other = Shown { ..zooms.shown, is_inverted: not zooms.shown.is_inverted }
+  for id in 0..app.view.outline.tree.nodes.size {
+    var tried = copy app
+    tried.view.apply(:select(id))
+    (path, name) = (tried.selected_names(), Text(tried.selected_name()))
+    has_own_time = other.stacks.any(stack => stack.names.last() == name)
+
+    tried.view.invert()
+    if other.is_inverted and has_own_time {
+      expect tried.selected_names() == [name]
+    } else {
+      expect tried.selected_names() == other.landing(name, zooms.shown.lines_in(path))
+    }
+
+    tried.view.invert()
+    expect tried.selected_names() == path
   }
 }

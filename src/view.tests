@@ -62,11 +62,11 @@ test "inverting stays on the function, from any row" (
   }
 }
 
-// The samples that are in this row of one tree, and whose stacks lead to that row of the other.
+// The samples that are both in this row of one tree, and in that row of the other.
 fn samples_in_common(lines: [Line], from: Direction, row: [Text], other_row: [Text]) -> Int {
   model.samples_where(lines, names => {
     in_order = if from is :inverted { names.reversed() } else { copy names }
-    in_order == row + other_row.reversed()[1..]
+    in_order.starts_with(row) and in_order.reversed().starts_with(other_row)
   })
 }
 
