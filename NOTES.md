@@ -26,6 +26,8 @@
 10. **Merging or unmerging keeps me on my function** whenever it has a row, unless I'm going back.
 11. **Trimming changes no row's figures,** and never hides a row that has at least 1%.
 12. **What's shown under an open row still adds up to it** when trimmed, with the samples that end there.
+13. **Inverting follows my samples.** Unless it goes to my function's top row or returns, no row of that
+    function shares more of my samples than the one I land on.
 
 ## Other rules
 - The count is what follows a line's last space or tab, so names may have spaces. Spaces around a
@@ -38,8 +40,9 @@
 - Rows of equal weight keep the order in which the file first has them.
 - From the top down, branches with at least 5% of the view start open. An inverted tree starts folded.
 - Inverting goes to the function's top row if it has any time of its own. Otherwise, and in the other
-  direction, it goes to the function's row that shares the most samples with the selected one.
-  Inverting again from there returns to the very same row.
+  direction, it goes to the function's row that shares the most samples with the selected one, and
+  settles ties as `r` does. Two rows share every sample that both have, at whatever level of a
+  recursion. Inverting again from there returns to the very same row.
 - `r` keeps the direction and the zoom. It goes to the function's row that shares the most samples
   with the selected one, then to the lighter, then to the higher with everything open. If none shares
   any, it goes to the heaviest, then the higher.

@@ -1,4 +1,4 @@
-// Chooses the row to land on, when I go between a merged tree and an unmerged one.
+// Chooses the row to land on, when I go from one tree of some samples to another.
 import ./outline
 import ./profile { FunctionId, Samples, Stack }
 import ./route { Router }

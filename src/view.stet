@@ -191,7 +191,13 @@ pub fn View.invert(edit self) {
   form = Form { ..@outline.form(), direction: @direction().opposite() }
   var other = @outline_in(form)
   if @way_back(form) is none {
-    other.select(@counterpart(other.tree.value))
+    // A top row of an inverted tree has all of the function's own time, and leads to its callers.
+    if form.direction is :inverted and other.tree.find([@selected_function()]) is some(top) {
+      other.select(top)
+    } else {
+      @land(edit other, @selected_function(), @selected_stacks())
+    }
+
     if form.direction is :inverted { other.set_open(true) }
   }
 
@@ -276,43 +282,6 @@ fn View.switch_to(edit self, take other: Outline, led_to: Place?) {
   @hidden[@outline.form()] = Hidden { outline: @outline, led_to }
   @hidden.swap_remove(other.form())
   @outline = other
-}
-
-// Chooses one of the selected function's nodes in the tree of the other direction.
-fn View.counterpart(self, other: Tree) -> NodeId {
-  proved require identical(other.stacks, @outline.tree.stacks) and other.direction != @direction()
-
-  claim result < other.nodes.size and other.nodes[result].function == @selected_function()
-
-  // A top row of an inverted tree has all of the function's own time, and leads to its callers.
-  if other.direction is :inverted and other.find([@selected_function()]) is some(top) { return top }
-
-  // Otherwise, it's the node that has the most samples in common with the selected one.
-  path = @outline.selected_path()
-  stacks = @stacks_of(@outline)
-  var in_common = Map<List<FunctionId>, Samples>()
-  for at, stack in stacks {
-    invariant every found, _ in in_common {
-      other.has_row(found) and found[found.size - 1] == @selected_function()
-    }
-
-    invariant if any done in stacks[..at] { @direction().is_in(done, path) } { in_common.size > 0 }
-
-    if not @direction().begins_with(stack, path) { continue }
-    size = stack.frames.size - path.size + 1
-    other_path = List.filled_by(size, depth => other.direction.frame(stack, depth))
-    prove other.direction.is_in(stack, other_path)
-    prove other_path[size - 1] == @selected_function()
-    in_common.get_or_insert(other_path, 0) += stack.samples
-  }
-
-  paths = in_common.entry_list()
-
-  // Neither of these lookups can fail.
-  prove paths.size > 0 by { tree.rows_have_stacks(@outline.tree.value) }
-  prove every entry in paths { other.has_row(entry.key) }
-  best = paths.max_by(entry => entry.value) else panic("every node has a stack")
-  other.find(best.key) else panic("both trees have the same stacks")
 }
 
 // Returns a view of just the selected branch's samples, on the same function. From the top down,
