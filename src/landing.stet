@@ -1,5 +1,4 @@
 // Chooses the row to land on, when I go from one tree of some samples to another.
-import ./outline
 import ./profile { FunctionId, Samples, Stack }
 import ./route { Router }
 import ./tree { NodeId, Tree }
@@ -45,11 +44,37 @@ pub fn row(shown: Tree, stacks: [Stack], function: FunctionId, left: [Size]) -> 
   if rows.size <= 1 { return rows.first() }
 
   shared = samples_by_row(shown, stacks, function, left)
-  heights = outline.positions_when_open(shown)
-  rows.min_by(id => {
+  ranks = rows.map(id => {
     samples = shown.nodes[id].samples
-    (-shared[id], if shared[id] > 0 { samples } else { -samples }, heights[id])
+    (shared[id], if shared[id] > 0 { -samples } else { samples })
   })
+
+  best = ranks.max()
+  var tied = List<NodeId>()
+  for at, id in rows {
+    if ranks[at] == best { tied.push(id) }
+  }
+
+  highest(shown, tied)
+}
+
+// Returns the one of these rows that's highest with everything open. They're in the tree's order,
+// which goes a level at a time, and within a level is that of the screen.
+fn highest(shown: Tree, rows: [NodeId]) -> NodeId? {
+  claim if result is some(id) { rows.has(id) }
+
+  // `above` is the best row so far, or the one that it hangs from at the level that's been reached.
+  var best = try rows.last(), above = best
+  for id in reverse rows {
+    while shown.nodes[above].depth > shown.nodes[id].depth
+        and shown.nodes[above].parent is some(parent) {
+      above = parent
+    }
+
+    if id <= above { (best, above) = (id, id) }
+  }
+
+  best
 }
 
 // For each of the function's rows, returns its samples that are in the chosen stacks.

@@ -1,3 +1,4 @@
+import ./model
 import ./profile { Profile }
 
 fn Profile.function_named(self, name: Str) -> FunctionId {
@@ -39,4 +40,21 @@ test "a function that has no row gives way to the nearest that has one" {
   expect row(shown, parsed.stacks[..1], c, [0]) is none
   expect nearest_function(shown, [a, b, c, d], 4) == b
   expect nearest_function(shown, [b, c, a], 4) == a
+}
+
+type Calls = List<model.Call> where 1 <= it.size <= 12
+
+test "the highest of some rows is the first of them on the screen" (
+  calls: Calls,
+  direction: tree.Direction,
+  choices: List<u8>,
+) {
+  lines = model.lines_of(calls)
+  parsed = profile.parse(model.text_of(lines))
+  shown = Tree.new(parsed.stacks, direction)
+  rows = Set.of(choices.map(choice => NodeId(choice % shown.nodes.size))).keys().sorted()
+  paths = rows.map(id => shown.path(id).map(function => parsed.names[function]))
+  on_screen = model.rows_under(model.stacks_of(lines), [], direction is :inverted, _ => true)
+  expect highest(shown, rows).map(id => shown.path(id).map(function => parsed.names[function]))
+    == on_screen.first_where(path => paths.has(path))
 }

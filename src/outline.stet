@@ -59,18 +59,6 @@ fn visible_rows(shown: Tree, is_open: [Bool]) -> List<NodeId> {
   rows
 }
 
-// Returns each node's position among the rows, with every branch open.
-pub fn positions_when_open(shown: Tree) -> List<Size> {
-  var positions: List<Size> = List.filled(shown.nodes.size, 0), next: Size = 0
-  walk(shown, shown.tops(), id => {
-    positions[id] = next
-    next += 1
-    true
-  })
-
-  positions
-}
-
 // Visits these siblings in the order of the screen, and the children of each node for which `visit`
 // returns true.
 fn walk(shown: Tree, siblings: Span, visit: fn(NodeId) -> Bool) {
