@@ -903,3 +903,17 @@ test "inverting takes the lighter of two rows that share as many samples" {
   var user = wide_user("main;f;f 10,main;f;x 5")
   expect user.selects("i{home}i") == "main;f;f (10|10)"
 }
+
+const spreads_out = "Hot path: the time spreads out here. To go on, pick a call and press P."
+const own_code = "Hot path: this function's own code is its largest cost."
+
+test "the hot path doesn't blame own code that's under a third of its row" {
+  for (lines, reason) in [
+    ("main 1,{List.filled_by(99, n => "main;f{n} 1").join(",")}", spreads_out),
+    ("main 29,main;a 20,main;b 20,main;c 20", spreads_out),
+    ("main 30,main;a 20,main;b 20,main;c 20", own_code),
+  ] {
+    var user = wide_user(lines)
+    expect user.lands(each("p", "P")) == ("main", reason)
+  }
+}
