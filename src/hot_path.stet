@@ -88,6 +88,13 @@ pub fn find(shown: Tree, start: NodeId) -> HotPath {
     }
   }
 
+  // **From the top down, it never blames own code that's under a third of the row.**
+  claim if shown.direction is :top_down and result.stop is :own_time {
+    landing = shown.nodes[result.landing()].path
+    3 * tree.samples_ending_in(shown.stacks, :top_down, landing)
+      >= tree.samples_in(shown.stacks, :top_down, landing)
+  }
+
   // It never says that a function recurses when it doesn't.
   claim if result.stop is :recursion(function) {
     any stack in shown.stacks { is_twice_on(stack, function) }
