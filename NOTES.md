@@ -28,6 +28,8 @@
 12. **What's shown under an open row still adds up to it** when trimmed, with the samples that end there.
 13. **Inverting follows my samples.** Unless it goes to my function's top row or returns, no row of that
     function shares more of my samples than the one I land on.
+14. **Own code is blamed only if it matters.** From the top down, it's called a row's largest cost only
+    if it's at least a third of the row.
 
 ## Other rules
 - The count is what follows a line's last space or tab, so names may have spaces. Spaces around a
@@ -72,7 +74,8 @@
 - A recursion is the hot path's reason to stop when a function's own time stops it, and some of that
   is below the function's first row on the path. Of several reasons, it gives the first of these: the
   own time of the furthest row reached, the time spreading out, the tenth, and the costliest function
-  passed.
+  passed. From the top down, if it's that row's own time with no recursion, but the row's Own is under
+  a third of its Total, it says that the time spreads out.
 - Samples that have no caller in the view count as having the same chain of callers, so with `x 95`
   and `main;x 5`, the inverted hot path says "nearly all".
 - A search ignores case and looks inside folded branches. It visits whole-name matches first, and

@@ -227,7 +227,8 @@ fn follow(shown: Tree, start: NodeId) -> HotPath {
     if costs[step] > costs[costliest] { costliest = step }
 
     stop: Stop = if heaviest <= node.ending {
-      recursion_of(shown, chain, costs, step) else :own_time
+      is_slight = shown.direction is :top_down and node.ending < node.samples.ceil_div(3)
+      recursion_of(shown, chain, costs, step) else if is_slight { :spreads } else { :own_time }
     } else if not stands_out(heaviest, runner_up, node.samples) {
       :spreads
     } else if heaviest < least {
@@ -312,12 +313,15 @@ spec fn is_worth_it(shown: Tree, start: NodeId, passed: [NodeId], landing: Int) 
 }
 
 // Of several reasons to stop, it gives the first of these: the last row's own time, the time
-// spreading out, the tenth, and the costliest function passed.
+// spreading out, the tenth, and the costliest function passed. From the top down, own time that's
+// under a third of the row counts as spreading out, unless its function recurses.
 spec fn is_reason(shown: Tree, steps: [NodeId], stop: Stop) -> Bool {
   landing = steps[steps.size - 1]
   calls = shown.children(landing)
   if outweighs_calls(shown, shown.nodes[landing].ending, landing) {
-    blames(shown, steps, landing, stop, :own_time)
+    node = shown.nodes[landing]
+    is_blamed = shown.direction is :inverted or 3 * node.ending >= node.samples
+    blames(shown, steps, landing, stop, if is_blamed { :own_time } else { :spreads })
   } else if every call in calls.start..calls.end { not is_clear_winner(shown, landing, call) } {
     stop is :spreads
   } else if 10 * shown.nodes[calls.start].samples < shown.nodes[steps[0]].samples {

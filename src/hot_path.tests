@@ -37,6 +37,16 @@ test "it doesn't pick a side in a tie" {
   expect hot("m 50,m;x 50") == ("m", :own_time)
 }
 
+test "own time under a third spreads out, but not if it's inverted or a recursion's" {
+  expect hot("m 1,m;a 1,m;b 1,m;c 1") == ("m", :spreads)
+  expect hot("m 1,a;m 1,b;m 1,c;m 1", :inverted) == ("m", :own_time)
+  expect hot("m 1,m;a 1,m;b 1,m;m 1") == ("m", :recursion(0))
+
+  third = 3074457345618258602
+  expect hot("m {third},m;a {third},m;b {third}") == ("m", :own_time)
+  expect hot("m {third},m;a {third},m;b {third},m;c 1") == ("m", :spreads)
+}
+
 test "a top row has to stand out as a call does, unless the tree is inverted" {
   expect hot("a;x 51,b 49") == ("a;x", :own_time)
   expect hot("a;x 50,b 50") == ("a", :tops_spread)
