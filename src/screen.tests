@@ -917,3 +917,38 @@ test "the hot path doesn't blame own code that's under a third of its row" {
     expect user.lands(each("p", "P")) == ("main", reason)
   }
 }
+
+// A stack of `f` 30 deep, with a small row at each level above its last.
+fn small_at_each_level() -> Text {
+  small = List.filled_by(30, depth => "main;{"f;".repeat(depth)}s 90").join(",")
+  "main{";f".repeat(30)} 10000,{small}"
+}
+
+// The words and the Total of the selected line, and of each one after it.
+fn User.sees_from_selected(edit self, keys: Str) -> List<Text> {
+  seen = reader.read(@press(keys))
+  seen.rows[seen.position()..].map(row => "{"{row.name()} {row.note}".trim()} {row.total.percent}")
+}
+
+test "the last line for small rows that fits stands for all the rest" {
+  var user = user_of(small_at_each_level())
+  (deepest, single) = (Text("f 78.7%"), Text("1 small row 0.7%"))
+  expect user.sees_from_selected("t\x1b[F")
+    == [deepest] + List.filled(15, single) + ["15 more small rows 10.6%"]
+  expect user.sees("").contains("… 15 more small rows")
+    and reader.read(user.press("")).position() == 0
+
+  user.session.resize((80, 50))
+  expect user.sees_from_selected("") == [deepest] + List.filled(30, single)
+}
+
+test "one line under the selected row stands for them all, and with none the row stays" {
+  var user = user_of(small_at_each_level())
+  _ = user.press("tG")
+  user.session.resize((80, 3))
+  expect user.is_on("") == "· f" and user.sees("").contains("21.3% ")
+  expect user.sees("").lines()[1].ends_with("… 30 more small rows")
+
+  user.session.resize((80, each(1, 2)))
+  expect user.is_on("") == "· f" and not user.sees("").contains("small")
+}
