@@ -3,6 +3,7 @@ import extra/term_ui as ui
 import ./model { Call, Sampled, has_path, samples_of }
 import ./reader { Row, Screen }
 import ./screen
+import ./tree
 
 // These are few enough for every row to fit on a `large` screen, at its true indentation.
 type Calls = List<Call> where 1 <= it.size <= 9
@@ -142,6 +143,68 @@ test "a resize shows a run of the same rows, with the same figures, around the s
     for (now, then) in [(row.total, was.total), (row.own, was.own)] {
       expect now.percent == then.percent and (now.count == then.count or now.count.is_empty())
       expect now.eighths <= 8 * small.bar_width
+    }
+  }
+}
+
+// A level of a deep stack, and the calls that branch off there.
+data Level { small_calls: SmallCalls, has_large_call: Bool }
+type SmallCalls = Int where 0 <= it <= 3
+type Levels = List<Level> where it.size <= 6
+type LowHeight = Int where 12 <= it <= 18
+
+// The last levels each have small calls alone, so that their lines come one after another.
+fn deep_profile(levels: [Level], last_levels: Size, direction: tree.Direction) -> Text {
+  var stack: List<Text> = ["f"], lines = List<(List<Text>, Int)>()
+  for level in levels + List.filled(last_levels, Level { small_calls: 1, has_large_call: false }) {
+    for call in 0..level.small_calls { lines.push((stack + ["s{call}"], stack.size + call)) }
+    if level.has_large_call { lines.push((stack + ["large"], 500)) }
+    stack.push("f")
+  }
+
+  lines.push((stack, 10_000))
+  lines
+    .map(((names, count)) => {
+      "{(if direction is :inverted { names.reversed() } else { names }).join(";")} {count}\n"
+    })
+    .join("")
+}
+
+// The lines for small rows that directly follow the selected row, as their counts and samples.
+fn small_lines_after(seen: Screen, is_inverted: Bool) -> List<(Int, Int)> {
+  next = seen.rows[seen.position() + 1..]
+  lines = next[..next.find_where(row => not row.is_small_rows()) else next.size]
+  lines.map(row => (row.name().to_int() else panic("no count"), row.samples(is_inverted)))
+}
+
+type LastLevels = Int where 0 <= it <= 8
+
+// No move reaches these lines, so this is the only way to be sure of seeing them.
+test "on a low screen, every small row and sample that follows the selected row is in sight" (
+  levels: Levels,
+  last_levels: LastLevels,
+  direction: tree.Direction,
+  height: LowHeight,
+) {
+  set_time_limit(120s)
+  app = App.new("p", profile.parse(deep_profile(levels, last_levels, direction)))
+  var tall = Terminal { app, session: ui.Session.new(large) }
+  var low = Terminal { app, session: ui.Session.new((large.0, height)) }
+  is_inverted = direction is :inverted
+  for keys in [if is_inverted { "iget" } else { "et" }, "G", "k", "k", "k", "k", "k", "k", "j"] {
+    (whole, seen) = (tall.press(keys), low.press(keys))
+    (wanted, lines) = (small_lines_after(whole, is_inverted), small_lines_after(seen, is_inverted))
+    expect lines.sum(line => line.0) == wanted.sum(line => line.0)
+    expect lines.sum(line => line.1) == wanted.sum(line => line.1)
+
+    // Lines are only put together if they have to be, and then it's the last one that says so.
+    if wanted.size < seen.rows.size {
+      expect lines == wanted and seen.rows.all(row => row.note != "more small rows")
+    } else {
+      last = seen.rows.size - 1
+      expect lines.size == last and lines[..last - 1] == wanted[..last - 1]
+      expect seen.rows.find_where(row => row.note == "more small rows") == last
+      expect seen.rows[last].is_dim
     }
   }
 }
