@@ -89,6 +89,8 @@
 - → stays on an open row that has only small rows under it. PgUp and PgDn count the lines for small
   rows, and go on to the next row if they'd end on one.
 - The lines for small rows that directly follow the selected row are scrolled into sight, as far as
-  they fit, since no move can reach them. Their counts have commas.
+  they fit, since no move can reach them. If they don't all fit under it, the last one that does
+  stands for itself and the rest, at its own depth. If none does, the selected row still keeps its
+  line. Their counts have commas.
 - Percentages are rounded one by one, so they may miss their sum by a little. The counts are exact,
   and are in the rows of a wide screen and at the bottom of any that has room for them.

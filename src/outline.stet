@@ -104,6 +104,27 @@ pub fn Outline.shown_rows(self, height: Size) -> [NodeId] {
   @rows.value[@first_shown..].first_items(height)
 }
 
+// The lines for small rows that directly follow the selected row. No move reaches them.
+fn Outline.lines_after_cursor(self) -> [NodeId] {
+  next = @rows.value[@cursor + 1..]
+  next[..next.find_where(id => @is_selectable(id)) else next.size]
+}
+
+// If some of those lines fit under the selected row, but not all, the last that does stands for
+// itself and the rest. This returns their small rows together.
+pub fn Outline.more_small_rows(self, height: Size) -> SmallRows? {
+  lines = @lines_after_cursor()
+  fitting = @first_shown + height - @cursor - 1
+  if not 0 < fitting < lines.size { return none }
+
+  rest = lines[fitting - 1..].filter_map(id => @small_rows(id))
+  SmallRows {
+    first: lines[fitting - 1],
+    count: rest.sum(small => small.count),
+    samples: rest.sum(small => small.samples),
+  }
+}
+
 // What a key can do to the cursor and the folds.
 pub type Action = move_by(Int) | select(NodeId) | step_in | step_out | toggle | set_all_open(Bool)
 
@@ -256,8 +277,7 @@ pub fn Outline.scroll_to_cursor(edit self, height: Size) {
   margin = min(scroll_margin, (height - 1) / 2)
 
   // No move reaches the lines for small rows that come next, so they're brought into sight.
-  next = @rows.value[@cursor + 1..].first_items(height - 1)
-  below = max(margin, next.find_where(id => @is_selectable(id)) else next.size)
+  below = max(margin, min(@lines_after_cursor().size, height - 1))
   above = min(margin, height - 1 - below)
   nearest = Int(@first_shown).clamp(@cursor + below + 1 - height, @cursor - above)
   @first_shown = nearest.clamp(0, max(@rows.size - height, 0))

@@ -69,10 +69,16 @@ pub fn draw(edit frame: Frame, app: App) {
   if page < frame.rows { draw_headings(edit frame, app, layout) }
 
   whole = app.view.samples
+  more = app.view.outline.more_small_rows(page)
   for index, id in app.view.outline.shown_rows(page) {
     row = frame.rows - page + index
+    if more is some(rest) and rest.first == id {
+      draw_small_rows(edit frame, row, app, layout, rest, "more small row")
+      continue
+    }
+
     if app.view.outline.small_rows(id) is some(small) {
-      draw_small_rows(edit frame, row, app, layout, small)
+      draw_small_rows(edit frame, row, app, layout, small, "small row")
       continue
     }
 
@@ -102,7 +108,14 @@ fn draw_headings(edit frame: Frame, app: App, layout: Layout) {
 }
 
 // Their samples go in the column that adds up.
-fn draw_small_rows(edit frame: Frame, row: Int, app: App, layout: Layout, small: SmallRows) {
+fn draw_small_rows(
+  edit frame: Frame,
+  row: Int,
+  app: App,
+  layout: Layout,
+  small: SmallRows,
+  noun: Str,
+) {
   if layout.gauge is some(gauge) {
     (column, color) = match app.view.direction() {
       :top_down => (0, Color.cyan)
@@ -118,7 +131,7 @@ fn draw_small_rows(edit frame: Frame, row: Int, app: App, layout: Layout, small:
     guides(app.view.outline, small.first, layout.window),
     faint,
   )
-  append_fitted(edit frame, "… {small.count.with_noun("small row")}", faint)
+  append_fitted(edit frame, "… {small.count.with_noun(noun)}", faint)
 }
 
 fn draw_function(edit frame: Frame, row: Int, app: App, layout: Layout, id: NodeId) {

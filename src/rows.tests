@@ -137,7 +137,11 @@ test "a resize shows a run of the same rows, with the same figures, around the s
   // The title, the headings, the details and the bottom line take 7 rows between them.
   expect small.rows.size == min(full.rows.size, height - 7)
   first = full.position() - small.position()
-  for at, row in small.rows {
+
+  // A last line that stands for the rest has no like on the full screen. The test of a low screen
+  // checks that one.
+  has_more = small_lines_after(full).size >= small.rows.size
+  for at, row in small.rows[..small.rows.size - if has_more { 1 } else { 0 }] {
     was = full.rows[first + at]
     expect row.name() == was.name() and row.mark == was.mark
     for (now, then) in [(row.total, was.total), (row.own, was.own)] {
@@ -170,11 +174,17 @@ fn deep_profile(levels: [Level], last_levels: Size, direction: tree.Direction) -
     .join("")
 }
 
-// The lines for small rows that directly follow the selected row, as their counts and samples.
-fn small_lines_after(seen: Screen, is_inverted: Bool) -> List<(Int, Int)> {
+// The lines for small rows that directly follow the selected row.
+fn small_lines_after(seen: Screen) -> [Row] {
   next = seen.rows[seen.position() + 1..]
-  lines = next[..next.find_where(row => not row.is_small_rows()) else next.size]
-  lines.map(row => (row.name().to_int() else panic("no count"), row.samples(is_inverted)))
+  next[..next.find_where(row => not row.is_small_rows()) else next.size]
+}
+
+// The count and the samples of each of those.
+fn small_figures_after(seen: Screen, is_inverted: Bool) -> List<(Int, Int)> {
+  small_lines_after(seen).map(row => {
+    (row.name().to_int() else panic("it has no count"), row.samples(is_inverted))
+  })
 }
 
 type LastLevels = Int where 0 <= it <= 8
@@ -193,7 +203,8 @@ test "on a low screen, every small row and sample that follows the selected row 
   is_inverted = direction is :inverted
   for keys in [if is_inverted { "iget" } else { "et" }, "G", "k", "k", "k", "k", "k", "k", "j"] {
     (whole, seen) = (tall.press(keys), low.press(keys))
-    (wanted, lines) = (small_lines_after(whole, is_inverted), small_lines_after(seen, is_inverted))
+    wanted = small_figures_after(whole, is_inverted)
+    lines = small_figures_after(seen, is_inverted)
     expect lines.sum(line => line.0) == wanted.sum(line => line.0)
     expect lines.sum(line => line.1) == wanted.sum(line => line.1)
 

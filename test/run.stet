@@ -118,6 +118,10 @@ fn trim_wide_and_deep() {
     ("r", "Top down, merged, trimmed"),
   ])
 
+  // Each of 2,000 levels has a small row, and their lines all follow the last row.
+  levels = List.filled_by(2000, depth => "main;{"f;".repeat(depth)}s 1\n").join("")
+  browse("main{";f".repeat(2000)} 8000\n{levels}", [("tG", "… 1,985 more small rows")])
+
   // Zooming out lands at the end of 200,000 small rows, which all have to be shown.
   browse("main;big 999\nmain;{"recurse;".repeat(200_000)}leaf 1\n", [
     ("Gztpu", "Top down, trimmed · 1,000 samples"),
