@@ -952,3 +952,14 @@ test "one line under the selected row stands for them all, and with none the row
   user.session.resize((80, each(1, 2)))
   expect user.is_on("") == "· f" and not user.sees("").contains("small")
 }
+
+test "a cut name has whole flags on both sides" {
+  flags = "🇩🇪".repeat(2000)
+  var user = User(List.filled_by(20, n => "{n + 1}{flags} 1\n").join(""), (120, 30))
+  for number in 1..=20 {
+    (start, some(end)) = user.is_on("").cut_text("…") else panic("it isn't cut")
+    expect start.ends_with("🇩🇪") and start.replace("🇩🇪", "") == "· {number}"
+    expect end.starts_with("🇩🇪") and end.replace("🇩🇪", "") == ""
+    _ = user.press(down)
+  }
+}

@@ -7,20 +7,21 @@ import tasks
 import extra/tui
 
 // Plays the program's output on `screen`, which is a terminal emulator, until that shows `text`.
-fn wait_for(terminal: net.Conn, edit screen: tui.Pane, text: Str) {
+// The program may not be silent for longer than `patience`.
+fn wait_for(terminal: net.Conn, edit screen: tui.Pane, text: Str, patience: Duration = 30s) {
   while not screen.frame(0).text().contains(text) {
-    output = tasks.limit_waits(30s, () => terminal.next()) catch _ { none }
+    output = tasks.limit_waits(patience, () => terminal.next()) catch _ { none }
     _ = screen.push(output else panic("it didn't show {text}, but {screen.frame(0).text()}"))
   }
 }
 
 // Runs a line of bash on a terminal of its own, with the same variables as this script.
-fn start(line: Str) -> exec.Child {
+fn start(line: Str, size: (Int, Int) = (80, 24)) -> exec.Child {
   options = exec.Start {
     input: :terminal,
     output: :terminal,
-    rows: 24,
-    columns: 80,
+    rows: size.1,
+    columns: size.0,
     input_permit: exec.any_input(),
   }
 
@@ -30,15 +31,21 @@ fn start(line: Str) -> exec.Child {
 }
 
 // Each step is some keys, and text that wasn't on the screen before them.
-fn browse(profile: Str, steps: [(Str, Str)], file: Str = "app.folded") {
+fn browse(
+  profile: Str,
+  steps: [(Str, Str)],
+  file: Str = "app.folded",
+  size: (Int, Int) = (80, 24),
+  patience: Duration = 30s,
+) {
   io.save("app.folded", profile)
-  child = start("exec \"$PROGRAM\" {file}")
+  child = start("exec \"$PROGRAM\" {file}", size)
   terminal = Exec.stream(child, :input) else panic("it has no terminal")
-  var screen = tui.Pane.new(80, 24, 0)
-  wait_for(terminal, edit screen, "q quit")
+  var screen = tui.Pane.new(size.0, size.1, 0)
+  wait_for(terminal, edit screen, "q quit", patience)
   for (keys, expected) in steps {
     terminal.add(keys.bytes)
-    wait_for(terminal, edit screen, expected)
+    wait_for(terminal, edit screen, expected, patience)
   }
 
   terminal.add("q".bytes)
@@ -147,6 +154,17 @@ fn read_long_name() {
   ])
 }
 
+// Twenty names, each of which is a number and then the piece 200,000 times.
+fn long_names(piece: Str) -> List<Text> {
+  List.filled_by(20, n => "{n + 1}{piece.repeat(200_000)}")
+}
+
+fn move_over_flags() {
+  profile = long_names("🇩🇪").map(name => "{name} 1\n").join("")
+  steps = [("\x1b[B", "\n 2🇩🇪"), ("\x1b[B", "\n 3🇩🇪"), ("", "🇩🇪…🇩🇪")]
+  browse(profile, steps, size: (120, 30), patience: 1s)
+}
+
 // About 50 MB, whose inverted tree has 2 million nodes.
 fn browse_large() {
   var text = ""
@@ -181,5 +199,6 @@ fn main() {
   merge_wide()
   trim_wide_and_deep()
   read_long_name()
+  move_over_flags()
   browse_large()
 }
