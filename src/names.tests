@@ -33,6 +33,39 @@ test "a shortened name always fits, and one that fits is left alone" (
   expect if tui.display_width(name) <= columns { short == name } else { short.contains("…") }
 }
 
+type Repeats = Int where 1 <= it <= 300
+type Runs = List<(Piece, Repeats)> where it.size <= 5
+type WideColumns = Int where 2 <= it <= 400
+
+fn name_of(runs: [(Piece, Repeats)]) -> Text {
+  runs.map(((piece, repeats)) => piece.spelling.repeat(repeats)).join("")
+}
+
+// As many of these graphemes as fit, from the first on.
+fn fitting(graphemes: [Text], columns: Int) -> List<Text> {
+  var kept = List<Text>(), used = 0
+  for grapheme in graphemes {
+    used += tui.display_width(grapheme)
+    if used <= columns { kept.push(grapheme) }
+  }
+
+  kept
+}
+
+test "a cut name has the graphemes that it would if it were all read from its start" (
+  runs: Runs,
+  columns: WideColumns,
+) {
+  set_time_limit(120s)
+  name = name_of(runs)
+  if tui.display_width(name) <= columns { return }
+
+  graphemes = unicode.graphemes(name).map(grapheme => grapheme.replace("\t", " "))
+  start = fitting(graphemes, columns / 2).join("")
+  end = fitting(graphemes.reversed(), columns - 1 - tui.display_width(start)).reversed().join("")
+  expect shortened(name, columns) == "{start}…{end}"
+}
+
 expect wrapped("ab  c界d", 3) == ["ab ", " c", "界d"]
 expect wrapped("ab🇫🇷", 3) == ["ab", "🇫🇷"]
 

@@ -165,6 +165,29 @@ fn move_over_flags() {
   browse(profile, steps, size: (120, 30), patience: 1s)
 }
 
+// A name is drawn in its row, beside a note, among the selected row's ancestors, in the details,
+// in the title and by `w`. In none of those may its length hold up a key, whatever it's made of.
+// The profile has up to 130 MB, so each key gets two seconds.
+fn show_long_names_everywhere(piece: Str) {
+  names = long_names(piece)
+  profile = names.map(name => "{name} 1\n").join("") + "{names.join(";")} 30\n"
+  browse(
+    profile + names.map(name => "main;{name} 1\n").join(""),
+    [
+      ("P", "Hot path"),
+      ("w", "Whole name"),
+      ("w", "q quit"),
+      ("z", "30 samples (42.9% of all)"),
+      ("u", "Top down · 70 samples"),
+      ("i", "(+1)"),
+      ("j", "came this way"),
+      ("z", "30 samples (42.9% of all)"),
+    ],
+    size: (120, 30),
+    patience: 2s,
+  )
+}
+
 // About 50 MB, whose inverted tree has 2 million nodes.
 fn browse_large() {
   var text = ""
@@ -199,6 +222,10 @@ fn main() {
   merge_wide()
   trim_wide_and_deep()
   read_long_name()
+  for piece in ["x", "漢", "e\u{301}", "👩‍👧", "\u{1f1e9}", "🇩🇪"] {
+    show_long_names_everywhere(piece)
+  }
+
   move_over_flags()
   browse_large()
 }
