@@ -15,7 +15,7 @@ pub fn shortened(name: Str, columns: Size) -> Text {
 fn start_of(name: Str, columns: Int) -> Text {
   var end = 0, room = columns
   for grapheme in unicode.graphemes(name) {
-    room -= tui.display_width(without_tabs(grapheme))
+    room -= width_of(grapheme)
     if room < 0 { break }
     end += grapheme.size
   }
@@ -26,17 +26,68 @@ fn start_of(name: Str, columns: Int) -> Text {
 fn end_of(name: Str, columns: Int) -> Text {
   var start = name.size, room = columns
   while start > 0 {
-    before = unicode.grapheme_start(name, start - 1)
-    room -= tui.display_width(without_tabs(name[before..start]))
-    if room < 0 { break }
-    start = before
+    for grapheme in reverse unicode.graphemes(last_stretch(name[..start])).list() {
+      room -= width_of(grapheme)
+      if room < 0 { return without_tabs(name[start..]) }
+      start -= grapheme.size
+    }
   }
 
-  without_tabs(name[start..])
+  without_tabs(name)
+}
+
+// The end of a name is read in stretches of about this many bytes.
+const stretch_bytes = 512
+
+const half_flag_bytes = 4
+
+// Returns the whole graphemes at the end of the text.
+fn last_stretch(text: Str) -> Str {
+  at = text.size - text.last_bytes(stretch_bytes).size
+
+  // The halves of flags pair up from the start of their run. `grapheme_start` would count them too,
+  // but it's far slower.
+  var first = at
+  while is_half_flag(text, first - half_flag_bytes) { first -= half_flag_bytes }
+  halves = (at - first) / half_flag_bytes
+  if halves <= 2 { return text[unicode.grapheme_start(text, at)..] }
+  text[first + (halves - 1) / 2 * 2 * half_flag_bytes..]
+}
+
+// Whether one of U+1F1E6 to U+1F1FF starts at this byte.
+fn is_half_flag(text: [u8], at: Int) -> Bool { text.be32(at) is some(0xf09f87a6..=0xf09f87bf) }
+
+// Returns enough of a name's start to overflow these columns, or else all of it. A widget measures
+// all that it's given, and it cuts this just as it would the whole name.
+pub fn enough_of_start(name: Str, columns: Size) -> Str {
+  var end = 0, room: Int = columns
+  for grapheme in unicode.graphemes(name) {
+    if room < 0 { break }
+    room -= width_of(grapheme)
+    end += grapheme.size
+  }
+
+  name[..end]
+}
+
+// The same for its end, by the widths that `unicode.truncate_start` uses.
+pub fn enough_of_end(name: Str, columns: Size) -> Str {
+  var start = name.size, room: Int = columns
+  while start > 0 and room >= 0 {
+    stretch = last_stretch(name[..start])
+    room -= unicode.display_width(stretch)
+    start -= stretch.size
+  }
+
+  name[start..]
 }
 
 // A tab's width depends on what comes before it, so in a part of a name it's shown as a space.
 fn without_tabs(text: Str) -> Text { text.replace("\t", " ") }
+
+fn width_of(grapheme: Str) -> Size {
+  if grapheme == "\t" { 1 } else { tui.display_width(grapheme) }
+}
 
 // Breaks a name into full lines. Unlike `tui.wrap`, it lets nothing hang past the edge, where it
 // couldn't be read.

@@ -75,3 +75,16 @@ test "wrapping loses nothing, and every line fits" (pieces: List<Piece>, columns
   expect lines.join("") == name.replace("\t", " ")
   expect lines.all(line => tui.display_width(line) <= columns)
 }
+
+test "enough of a name is cut on the screen just as all of it is" (
+  runs: Runs,
+  columns: WideColumns,
+  indent: u8,
+) {
+  set_time_limit(120s)
+  (name, before) = (name_of(runs), "-".repeat(indent % 9) + " ")
+  expect tui.truncate(before + enough_of_start(name, columns), columns)
+    == tui.truncate(before + name, columns)
+  expect unicode.truncate_start(before + enough_of_end(name, columns), columns)
+    == unicode.truncate_start(before + name, columns)
+}

@@ -5,6 +5,7 @@ import extra/tui { Key, Style }
 import ./app { App }
 import ./figures
 import ./help
+import ./names
 import ./profile { Samples }
 import ./rows
 import ./view { View }
@@ -83,7 +84,7 @@ fn title_bar(app: App, width: Size) {
   var start = " {direction}{merged}{trimmed} · {count(app.view.samples)}", place = app.title
   if not app.wider.is_empty() {
     start.add(" ({figures.percent(app.view.samples, app.all_samples())} of all)")
-    for outer in app.wider { place.add(" › {describe_zoom(app, outer)}") }
+    for outer in app.wider { place.add(" › {describe_zoom(app, outer, width)}") }
   }
 
   // The latest zoom matters most, so it's the start that's cut off.
@@ -95,13 +96,13 @@ fn title_bar(app: App, width: Size) {
 }
 
 // Names the branch that's selected in a view that has been zoomed from.
-fn describe_zoom(app: App, outer: View) -> Text {
-  name = app.names[outer.selected_function()]
+fn describe_zoom(app: App, outer: View, width: Size) -> Text {
+  name = names.enough_of_end(app.names[outer.selected_function()], width)
   path = outer.outline.selected_path()
   match outer.direction() {
     :top_down => name
     :inverted if path.size == 1 => "landed in {name}"
-    :inverted => "landed in {app.names[path[0]]} from {name}"
+    :inverted => "landed in {names.enough_of_end(app.names[path[0]], width)} from {name}"
   }
 }
 
@@ -129,12 +130,16 @@ fn details(app: App, width: Size) {
   time = app.view.times[app.view.selected_function()]
   whole = app.view.samples
   ui.separator()
-  name = tui.Run { text: " {app.selected_name()}", style: Style { bold: true } }
+  name = tui.Run {
+    text: " {names.enough_of_start(app.selected_name(), width)}",
+    style: Style { bold: true },
+  }
+
   ui.styled_text(
     [name, tui.Run { text: ancestors(app, width), style: Style { dim: true } }],
     wraps: false,
   )
-  ui.label(" This row    {describe_row(app)}")
+  ui.label(" This row    {describe_row(app, width)}")
   scope = if app.wider.is_empty() { "Everywhere" } else { "This zoom " }
   ui.label(" {scope}  total {share(time.total, whole)}, own {share(time.own, whole)}")
 }
@@ -144,18 +149,23 @@ fn details(app: App, width: Size) {
 fn ancestors(app: App, width: Size) -> Text {
   arrow = if app.view.direction() is :inverted { "→" } else { "←" }
   path = app.view.outline.selected_path()
-  nearest = path[..path.size - 1].last_items(width).reversed()
-  nearest.map(function => " {arrow} {app.names[function]}").join("")
+  var text = ""
+  for function in reverse path[..path.size - 1] {
+    if tui.display_width(text) > width { break }
+    text.add(" {arrow} {names.enough_of_start(app.names[function], width)}")
+  }
+
+  text
 }
 
-fn describe_row(app: App) -> Text {
+fn describe_row(app: App, width: Size) -> Text {
   node = app.view.outline.selected_node()
   samples = share(node.samples, app.view.samples)
   match app.view.direction() {
     :top_down => "total {samples}, own {share(node.ending, app.view.samples)}"
     :inverted if node.parent is none => "{samples} landed here"
     :inverted => {
-      landed_in = app.names[app.view.outline.selected_path()[0]]
+      landed_in = names.enough_of_start(app.names[app.view.outline.selected_path()[0]], width)
       "{samples} came this way and landed in {landed_in}"
     }
   }
