@@ -25,6 +25,16 @@ test "q quits, and the terminal is put back" {
   expect Stdout.out.contains("parse")
 }
 
+test "quitting after a search on a screen of one line reports no bug" {
+  run_as_written()
+  Fs.files["app.folded"] = copy "main;big 999\nmain;a;b;c 1\n".bytes
+  Terminal.rows = 1
+  Stdin.after(1s, "Gztpu/b")
+  Stdin.after(2s, "\rq")
+  expect main() == 0 and Log.lines.is_empty()
+  expect Stdout.out.contains("Match 1 of 1") and not Stdout.out.contains("bug")
+}
+
 test "Ctrl-C isn't a success" {
   run_as_written()
   Stdin.after(1s, "\x03")

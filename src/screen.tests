@@ -963,3 +963,22 @@ test "a cut name has whole flags on both sides" {
     _ = user.press(down)
   }
 }
+
+const small_chain = "main;big 999,main;a;b;c 1"
+
+test "a search from a small row can take the screen's only line" {
+  var user = User(small_chain.replace(",", "\n"), (80, 1))
+  expect user.is_on("Gztpu") == "· c"
+  (typed, found) = each(("b", "Match 1 of 1"), ("i", "Match 1 of 2"))
+  line = user.sees("/{typed}")
+  expect line.contains("Search: {typed}") and line.contains(found)
+  expect user.is_on("\r") == if typed == "b" { "· big" } else { "▾ main" }
+}
+
+test "a trimmed view that lands on a small row stays trimmed, and shows it until I move off" {
+  var user = wide_user(small_chain)
+  expect user.title("Gztpu").starts_with("Top down, trimmed")
+  expect user.counts("")[1..]
+    == ["main;big (999|999)", "main;a (1|0)", "main;a;b (1|0)", "[main;a;b;c (1|1)]"]
+  expect user.counts(home)[1..] == ["main;big (999|999)", "main;1 small row (1|)"]
+}
