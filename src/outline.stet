@@ -21,6 +21,9 @@ pub type Outline {
 } where cursor < rows.size
   claim @is_open.size == @tree.nodes.size and every id in @rows.value { id < @tree.nodes.size }
 
+  // It's never scrolled past its last row, so it can be drawn at any time and in any height.
+  claim @first_shown < @rows.size
+
   // **The selected row is never trimmed away.**
   claim if @trimmed is some(cut) { cut.at(@tree.value, @rows[@cursor]) is none }
 
@@ -101,6 +104,8 @@ pub fn Outline.selected_path(self) -> List<FunctionId> { @tree.path(@selected())
 pub fn Outline.is_selected_open(self) -> Bool { @is_open[@selected()] }
 
 pub fn Outline.shown_rows(self, height: Size) -> [NodeId] {
+  claim never panics
+
   @rows.value[@first_shown..].first_items(height)
 }
 

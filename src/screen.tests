@@ -982,3 +982,79 @@ test "a trimmed view that lands on a small row stays trimmed, and shows it until
     == ["main;big (999|999)", "main;a (1|0)", "main;a;b (1|0)", "[main;a;b;c (1|1)]"]
   expect user.counts(home)[1..] == ["main;big (999|999)", "main;1 small row (1|)"]
 }
+
+// Each is some keys that belong together, such as those that reach a small row.
+table Typing  | keys: Str {
+  down        | "j"
+  up          | "k"
+  end         | "G"
+  start       | "g"
+  page_down   | "\x1b[6~"
+  page_up     | "\x1b[5~"
+  step_in     | "l"
+  step_out    | "h"
+  toggle      | " "
+  expand      | "e"
+  collapse    | "c"
+  zoom_in     | "z"
+  zoom_out    | "u"
+  invert      | "i"
+  merge       | "r"
+  trim        | "t"
+  hot_path    | "p"
+  from_here   | "P"
+  small_row   | "eGztpu"
+  search      | "/"
+  search_b    | "/b"
+  search_wide | "/界"
+  next        | "n"
+  previous    | "N"
+  backspace   | "\x7f"
+  enter       | "\r"
+  escape      | "\x1b"
+  whole_name  | "w"
+  help        | "?"
+}
+
+// The layout changes at a few rows and columns, so most sizes are drawn from those.
+type FewColumns = Int where 0 <= it <= 8
+type FewRows = Int where 0 <= it <= 5
+type ScreenSize = tiny(FewColumns, FewRows) | low(u8, FewRows) | other(u8, u8)
+
+fn ScreenSize.pair(self) -> (Int, Int) {
+  match self {
+    :tiny(columns, rows) => (columns, rows)
+    :low(columns, rows) => (columns, rows)
+    :other(columns, rows) => (columns, rows / 8)
+  }
+}
+
+type Happening = typed(Typing) | resized(ScreenSize)
+type Happenings = List<Happening> where it.size <= 12
+
+test "no key stops with a bug, on a screen of any size" (first: ScreenSize, then: Happenings) {
+  set_time_limit(120s)
+  lines = "main;big;f;f;x 999,{"界".repeat(50)};x 20,main;big;s 1,main;big;f;s 1,z;a;z;b;c 1"
+  openings: List<List<Happening>> = [[], [:typed(:small_row)]]
+  for opening in openings {
+    var user = User(lines.replace(",", "\n"), first.pair())
+    for happening in opening + then {
+      match happening {
+        :typed(typing) => user.session.send_keys(typing.keys, uses_alt: false)
+        :resized(size) => user.session.resize(size.pair())
+      }
+
+      _ = user.press("")
+    }
+  }
+}
+
+test "a move off a small row needs no line to draw on" {
+  var user = wide_user(small_chain)
+  user.session.resize((80, 1))
+  _ = user.press("Gztpu")
+  user.session.resize((0, 0))
+  _ = user.press("g")
+  user.session.resize((80, 1))
+  expect user.is_on("") == "▾ main"
+}
