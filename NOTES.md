@@ -1,10 +1,7 @@
 # Notes
 
 ## Open questions
-- **What should a trimmed view do when `i`, `r`, `u`, `p` or `P` lands on a small row?** Hiding that
-  row would break rule 4, 5 or 10. So for now the view stays trimmed, and shows that row and those that
-  it hangs from until I move off them. It could untrim instead, but then most inversions from `main`
-  would undo `t`.
+None.
 
 ## Rules that must always hold
 1. **The numbers add up.** In every view, each sample is in exactly one top row, and a row's samples
@@ -30,6 +27,7 @@
     function shares more of my samples than the one I land on.
 14. **Own code is blamed only if it matters.** From the top down, it's called a row's largest cost only
     if it's at least a third of the row.
+15. **No key stops with a bug,** on a screen of any size.
 
 ## Other rules
 - The count is what follows a line's last space or tab, so names may have spaces. Spaces around a

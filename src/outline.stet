@@ -175,6 +175,9 @@ fn Outline.lay_out(edit self, selected: NodeId, trims: Bool) {
   }
 
   @cursor = rows.find(selected) else panic("a node has a row if its ancestors are open")
+
+  // The rows that it was scrolled to may be gone.
+  if @first_shown >= rows.size { @first_shown = rows.size - 1 }
   @rows = Frozen.of(rows)
 }
 
