@@ -52,6 +52,8 @@ pub fn row(shown: Tree, stacks: [Stack], function: FunctionId, left: [Size]) -> 
   best = ranks.max()
   var tied = List<NodeId>()
   for at, id in rows {
+    invariant every kept in tied { rows.has(kept) }
+
     if ranks[at] == best { tied.push(id) }
   }
 
