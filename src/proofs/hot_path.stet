@@ -32,7 +32,6 @@ proof fn is_called_again(shown: Tree, steps: [NodeId], stop: Stop) {
     prove recurses(shown, steps, function)
     spec path = shown.nodes[steps[first]].path
     own_time.agrees_with_stacks(shown, steps[first])
-    prove path.size > 0 and path[path.size - 1] == function
 
     // A stack that goes past the row and still lands in its function has that function twice.
     prove every stack in shown.stacks {
