@@ -62,9 +62,12 @@ fn is_half_flag(text: [u8], at: Int) -> Bool { text.be32(at) is some(0xf09f87a6.
 pub fn enough_of_start(name: Str, columns: Size) -> Str {
   var end = 0, room: Int = columns
   for grapheme in unicode.graphemes(name) {
-    if room < 0 { break }
-    room -= width_of(grapheme)
+    width = width_of(grapheme)
+    room -= width
     end += grapheme.size
+
+    // A label doesn't count blanks at its end as cut off.
+    if room < 0 and width > 0 and not unicode.trim(grapheme).is_empty() { break }
   }
 
   name[..end]

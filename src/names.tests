@@ -1,3 +1,5 @@
+import extra/term_ui as ui
+
 expect shortened("abcdef", 6) == "abcdef" and shortened("abcdef", 5) == "ab…ef"
 expect shortened("abcdef", 2) == "a…" and shortened("abcdef", 1) == "…" and shortened("a", 0) == ""
 expect shortened("一二三四五", 7) == "一…四五"
@@ -76,6 +78,13 @@ test "wrapping loses nothing, and every line fits" (pieces: List<Piece>, columns
   expect lines.all(line => tui.display_width(line) <= columns)
 }
 
+fn as_label(text: Str, columns: Size) -> Text {
+  var session = ui.Session.new((columns, 1))
+  session.render((edit provider) => with ui.View = edit provider { ui.label(text) }).text()
+}
+
+expect enough_of_start("abcdef", 3) == "abcd" and enough_of_start("ab    cd", 3) == "ab    c"
+
 test "enough of a name is cut on the screen just as all of it is" (
   runs: Runs,
   columns: WideColumns,
@@ -85,6 +94,8 @@ test "enough of a name is cut on the screen just as all of it is" (
   (name, before) = (name_of(runs), "-".repeat(indent % 9) + " ")
   expect tui.truncate(before + enough_of_start(name, columns), columns)
     == tui.truncate(before + name, columns)
+  expect as_label(before + enough_of_start(name, columns), columns)
+    == as_label(before + name, columns)
   expect unicode.truncate_start(before + enough_of_end(name, columns), columns)
     == unicode.truncate_start(before + name, columns)
 }
