@@ -5,7 +5,8 @@ None.
 
 ## Rules that must always hold
 1. **The numbers add up.** In every view, each sample is in exactly one top row, and a row's samples
-   are those that end there plus those of the rows under it.
+   are those that end there plus those of the lines under it, including a line for small rows.
+   Merging changes no function's total or own time, and trimming changes no row's figures.
 2. **No sample is counted twice** in a function's total, however the function recurses.
 3. **The heaviest branch comes first,** at every level.
 4. **The hot path lands on something worth fixing.** It takes only the heaviest call, and stops where
@@ -14,20 +15,18 @@ None.
    that function recurses. When a recursion stops it, I land on that function. Inverted, it never goes
    past a row where at least 95% of the samples have the same chain of callers. Only for those two
    reasons does it end before a step that its rules allow.
-5. **I stay on the function I was studying** when I invert, zoom or resize, and it's on the screen,
-   unless the help or `w` covers it or a search takes the screen's only line.
-6. **A file is read whole or refused.** No line is dropped in silence.
-7. **I can read all of the selected function's name,** however long it is.
-8. **Merging loses no sample** and changes no function's total or own time, and the rows still add up.
-9. **In a merged tree, no function is ever under itself,** and every call shown really happened.
-10. **Merging or unmerging keeps me on my function** whenever it has a row, unless I'm going back.
-11. **Trimming changes no row's figures,** and never hides a row that has at least 1%.
-12. **What's shown under an open row still adds up to it** when trimmed, with the samples that end there.
-13. **Inverting follows my samples.** Unless it goes to my function's top row or returns, no row of that
-    function shares more of my samples than the one I land on.
-14. **Own code is blamed only if it matters.** From the top down, it's called a row's largest cost only
-    if it's at least a third of the row.
-15. **No key stops with a bug,** on a screen of any size.
+5. **Own code is blamed only if it matters.** From the top down, it's called a row's largest cost only
+   if it's at least a third of the row.
+6. **I stay on the function I was studying** when I invert, zoom or resize. So I do when I merge or
+   unmerge, if it has a row and I'm not going back. It's on the screen, unless the help or `w` covers
+   it or a search takes the screen's only line.
+7. **Inverting follows my samples.** Unless it goes to my function's top row or returns, no row of that
+   function shares more of my samples than the one I land on.
+8. **In a merged tree, no function is ever under itself,** and every call shown really happened.
+9. **Trimming never hides a row that has at least 1%.**
+10. **A file is read whole or refused.** No line is dropped in silence.
+11. **I can read all of the selected function's name,** however long it is.
+12. **No key stops with a bug,** on a screen of any size.
 
 ## Other rules
 - The count is what follows a line's last space or tab, so names may have spaces. Spaces around a
