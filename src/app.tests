@@ -1,10 +1,11 @@
+import ./fixtures { names_of, path_to }
 import ./model { Line, Sampled, has_path, samples_of }
 import ./tree { Direction }
 
 type Step = select(u8) | invert | zoom_in | zoom_out
 
 fn App.path_names(self, id: Size) -> List<Text> {
-  @view.outline.tree.path(id).map(function => @names[function])
+  path_to(id, @view.outline.tree.value, @names.value)
 }
 
 test "any mix of zooms and inversions keeps my function, and shows the right numbers" (
@@ -221,7 +222,7 @@ test "r and zooming out land on the row that the rules pick, after any zooms and
     trips.retain((tree, _) => tree.0 <= zooms.wider.size and tree != zooms.tree())
     app.notice.clear()
     expect app.view.is_merged() == zooms.shown.is_merged
-    expect app.view.stacks.value.map(stack => stack.frames.value.map(id => app.names[id]))
+    expect app.view.stacks.value.map(stack => names_of(stack.frames.value, app.names.value))
       == zooms.shown.stacks.map(stack => stack.names)
   }
 }

@@ -1,9 +1,10 @@
+import ./fixtures { path_to, profile_of }
 import ./model { Call, Line }
 import ./tree { Direction }
 
-// The hot path of a whole profile, whose lines are separated by commas.
+// The hot path of a whole profile.
 fn hot(lines: Str, direction: Direction = :top_down) -> (Text, Stop) {
-  parsed = profile.parse(lines.replace(",", "\n"))
+  parsed = profile_of(lines)
   shown = Tree.new(parsed.stacks, direction)
   path = from_top(shown)
   (path.steps.map(step => parsed.names[shown.nodes[step].function]).join(";"), path.stop)
@@ -12,16 +13,16 @@ fn hot(lines: Str, direction: Direction = :top_down) -> (Text, Stop) {
 // The function whose recursion stopped the hot path, if one did.
 fn blamed(lines: Str) -> Text? {
   :recursion(function) = hot(lines).1 else return none
-  profile.parse(lines.replace(",", "\n")).names[function]
+  profile_of(lines).names[function]
 }
 
-test "it goes through wrappers to the function that does the work" {
+test "the hot path goes through wrappers to the function that does the work" {
   expect hot("m;a;b;c 90,m;d 10") == ("m;a;b;c", :own_time)
   expect hot("m;a 60,m;a;b 40") == ("m;a", :own_time)
   expect hot("m 1") == ("m", :own_time)
 }
 
-test "it stops where the time spreads out" {
+test "the hot path stops where the time spreads out" {
   expect hot("m;a;x 40,m;a;y 35,m;a;z 25") == ("m;a", :spreads)
   expect hot("m;x 30,m;a 14,m;b 14,m;c 14,m;d 14,m;e 14") == ("m", :spreads)
 }
@@ -32,7 +33,7 @@ test "a call stands out with most of the time, or a third and twice the next" {
   expect hot("m;x 4,m;a 3,m;b 2,m;c 2,m;d 1") == ("m", :spreads)
 }
 
-test "it doesn't pick a side in a tie" {
+test "the hot path doesn't pick a side in a tie" {
   expect hot("m;x 50,m;y 50") == ("m", :spreads)
   expect hot("m 50,m;x 50") == ("m", :own_time)
 }
@@ -55,7 +56,7 @@ test "a top row has to stand out as a call does, unless the tree is inverted" {
   expect hot("a;x 4,b;x 1,y 5", :inverted) == ("x;a", :one_chain)
 }
 
-test "it doesn't follow a chain of calls down to a trifle" {
+test "the hot path doesn't follow a chain of calls down to a trifle" {
   expect hot("f 40,f;g 24,f;g;h 14,f;g;h;i 22") == ("f;g", :dwindles)
   expect hot("f 40,f;f 24,f;f;f 14,f;f;f;f 22") == ("f", :recursion(0))
 
@@ -64,20 +65,20 @@ test "it doesn't follow a chain of calls down to a trifle" {
   expect hot(long) == ("{"f;".repeat(90)}f", :dwindles)
 }
 
-test "it doesn't walk past a function whose own time is spread over its recursion" {
+test "the hot path doesn't walk past a function whose own time is spread over its recursion" {
   expect hot("m;walk 20,m;walk;walk 20,m;walk;walk;walk 25,m;walk;walk;walk;log 35").0
     == "m;walk;walk"
   expect hot("f 1,f;f 1,f;f;f 1").0 == "f"
   expect hot("f;f 8").0 == "f"
 }
 
-test "a recursion through another function counts" {
+test "a recursion through another function stops the hot path" {
   lines = "m;eval 20,m;eval;apply 5,m;eval;apply;eval 20,m;eval;apply;eval;apply 5,"
     + "m;eval;apply;eval;apply;eval 20,m;eval;apply;eval;apply;eval;alloc 30"
   expect hot(lines).0 == "m;eval;apply;eval" and blamed(lines) == "eval"
 }
 
-test "a recursion beside the path counts" {
+test "a recursion beside the hot path stops it" {
   lines = "m;walk 11,m;walk;hash 45,m;walk;left;walk 22,m;walk;right;walk 22"
   expect hot(lines).0 == "m;walk" and blamed(lines) == "walk"
 }
@@ -87,20 +88,20 @@ test "a call has to outweigh a recursion's own time, and not just equal it" {
   expect hot("m;walk 25,m;walk;walk 25,m;walk;walk;hash 51") == ("m;walk;walk;hash", :own_time)
 }
 
-test "a function's time outside the branch doesn't count" {
+test "a function's time outside the branch doesn't stop the hot path" {
   expect hot("m;a;copy 5,m;a;copy;grow 35,m;a;x 20,m;b;copy 40") == ("m;a;copy;grow", :own_time)
 }
 
-test "the largest counts don't overflow" {
+test "the largest counts don't overflow the hot path's shares" {
   expect hot("m;x 4611686018427387904,m;y 4611686018427387903") == ("m;x", :own_time)
 }
 
-test "it goes back to the recursion that stops it, from another function's row" {
+test "the hot path goes back to the recursion that stops it, from another function's row" {
   lines = "f 20,f;f 20,f;f;x 10,f;f;x;a 35,f;f;x;b 15"
   expect hot(lines).0 == "f;f" and blamed(lines) == "f"
 }
 
-test "it names a recursion when one level would have been enough to stop it" {
+test "the hot path names a recursion when one level would have been enough to stop it" {
   expect blamed("f 60,f;f 40") == "f"
   expect blamed("f 20,f;f 50,f;f;x 30") == "f"
 }
@@ -144,7 +145,7 @@ fn as_far_as_allowed(lines: [Line], passed: [List<Text>]) -> List<List<Text>> {
   rows
 }
 
-test "from any row, it passes nothing costlier, and ends early only to land on a recursion" (
+test "a hot path from any row passes nothing costlier, and ends early only to land on a recursion" (
   calls: List<Call>,
 ) {
   set_time_limit(120s)
@@ -153,7 +154,7 @@ test "from any row, it passes nothing costlier, and ends early only to land on a
   shown = Tree.new(parsed.stacks, :top_down)
   for start in 0..shown.nodes.size {
     path = find(shown, start)
-    rows = path.steps.map(step => shown.path(step).map(function => parsed.names[function]))
+    rows = path.steps.map(step => path_to(step, shown, parsed.names))
     landing = rows[rows.size - 1]
     for at in 1..rows.size {
       expect own_cost_of(lines, rows[at - 1]) < total_of(lines, landing)
@@ -178,7 +179,7 @@ test "from any row, it passes nothing costlier, and ends early only to land on a
   }
 }
 
-test "inverted, it finds the caller to blame and doesn't run on to main" {
+test "the inverted hot path finds the caller to blame and doesn't run on to main" {
   expect hot("m;a;copy;x 5,m;b;copy;x 5", :inverted) == ("x;copy", :spreads)
   expect hot("m;w;a;x 8,m;b;x 2", :inverted) == ("x;a", :one_chain)
   expect hot("m;w;x 8", :inverted) == ("x", :one_chain)
@@ -189,16 +190,16 @@ test "inverted, having the same callers comes before any other reason, even if t
   expect hot("x 94,m;x 6", :inverted) == ("x", :own_time)
 }
 
-test "inverted, 95% is exact for the largest counts" {
+test "the inverted hot path's 95% is exact for the largest counts" {
   expect hot("m;x 8740000000000000000,x 460000000000000000", :inverted) == ("x", :usual_chain)
   expect hot("m;x 8740000000000000000,x 460000000000000001", :inverted) == ("x;m", :one_chain)
 }
 
-test "inverted, a recursion doesn't stop it" {
+test "a recursion doesn't stop the inverted hot path" {
   expect hot("f;f;f 3,g;f;f 1,h;f 1", :inverted) == ("f;f;f", :one_chain)
 }
 
-test "inverted, it never ends on a caller that says nothing new" (
+test "the inverted hot path never ends on a caller that says nothing new" (
   first: Line,
   rest: List<Line>,
   choice: u8,
@@ -229,7 +230,7 @@ table Weight | count: model.Count {
 
 type WeightedCalls = List<(model.Returns, model.Name, Weight)> where it.size <= 12
 
-test "inverted, it ends at the first row where 95% of the samples have the same callers" (
+test "the inverted hot path ends at the first row where 95% of the samples have the same callers" (
   drawn: WeightedCalls,
 ) {
   calls = drawn.map(((returns, name, weight)) => Call { returns, name, count: weight.count })
@@ -240,9 +241,7 @@ test "inverted, it ends at the first row where 95% of the samples have the same 
   shown = Tree.new(parsed.stacks, :inverted)
   for start in 0..shown.nodes.size {
     (path, whole) = (find(shown, start), follow(shown, start))
-    shares = whole.steps.map(step => {
-      commonest_chain(lines, shown.path(step).map(function => parsed.names[function]))
-    })
+    shares = whole.steps.map(step => { commonest_chain(lines, path_to(step, shown, parsed.names)) })
 
     if shares.find_where(((alike, samples)) => 100 * alike >= 95 * samples) is some(end) {
       expect path.steps == whole.steps[..=end]

@@ -48,12 +48,12 @@ test "the terminal is put back after SIGTERM" {
   expect Terminal.mode is :normal and Signals.exit_signal == :term
 }
 
-test "it says so if there's no terminal" {
+test "the program says so if there's no terminal" {
   Terminal.attached = false
   expect main() == 1 and Log.lines.any(line => line.contains("can't use the terminal"))
 }
 
-test "whenever standard input isn't a terminal, it says why that's needed and what to do" {
+test "whenever standard input isn't a terminal, the program says why that's needed and what to do" {
   Env.arguments = [each("app.folded", "--demo")]
   (Terminal.attached, Terminal.has_piped_output) = (each(true, false), each(true, false))
   Terminal.has_piped_input = true
@@ -98,7 +98,7 @@ test "--demo needs no file" {
   expect main() == 0 and Stdout.out.contains("render_page")
 }
 
-test "it asks for a file or the demo, but not both" {
+test "the program asks for a file or the demo, but not both" {
   Env.arguments = if each(true, false) { [] } else { ["--demo", "app.folded"] }
   expect main() == 2 and Log.lines.any(line => line.contains("either a FILE, or --demo"))
 }

@@ -1,10 +1,11 @@
+import ./fixtures { names_of }
 import ./model { Line }
 
 // The merged stacks, as the lines of a profile.
 fn merged_lines(text: Str) -> List<Text> {
   parsed = profile.parse(text)
   stacks(parsed.stacks, parsed.names.size).map(stack => {
-    "{stack.frames.value.map(function => parsed.names[function]).join(";")} {stack.samples}"
+    "{names_of(stack.frames.value, parsed.names).join(";")} {stack.samples}"
   })
 }
 

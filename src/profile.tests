@@ -1,9 +1,10 @@
+import ./fixtures { names_of }
 import ./model { Line }
 
 fn lines_of(text: [u8]) -> List<(Text, Int)> {
   profile = parse(text)
   profile.stacks.map(stack => {
-    (stack.frames.value.map(id => profile.names[id]).join(">"), Int(stack.samples))
+    (names_of(stack.frames.value, profile.names).join(">"), Int(stack.samples))
   })
 }
 
@@ -26,7 +27,7 @@ test "a byte-order mark isn't part of the first name" {
   expect lines_of("\u{feff}\r\nmain 2") == [("main", 2)]
 }
 
-test "nor is the mark of a file that was joined on to another" {
+test "the byte-order mark of a file that was joined on to another isn't part of a name" {
   expect parse("\u{feff}main 1\r\n\u{feff}main 2\r\n").names == ["main"]
   expect lines_of("\u{feff}\u{feff}main 1") == [("main", 1)]
 }

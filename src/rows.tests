@@ -76,7 +76,10 @@ fn calls_of(uneven: [(Call, Bool)]) -> List<Call> {
   })
 }
 
-test "and so do they in a trimmed view that has many small rows" (uneven: Uneven, keys: Keys) {
+test "in a trimmed view that has many small rows, every line and figure agrees with the file" (
+  uneven: Uneven,
+  keys: Keys,
+) {
   set_time_limit(120s)
   last: List<Key> = [:invert, :expand, :search, :merge, :down, :invert]
 

@@ -1,6 +1,6 @@
 // A Session runs the screen with no terminal.
 import ./demo
-import ./profile
+import ./fixtures { profile_of }
 import ./reader
 
 const example = """
@@ -32,7 +32,7 @@ const left = "\x1b[D"
 type User { app: App, session: ui.Session }
 
 fn User.new(text: Str = example, size: (Int, Int) = (70, 20)) -> User {
-  User { app: App.new("example", profile.parse(text)), session: ui.Session.new(size) }
+  User { app: App.new("example", profile_of(text)), session: ui.Session.new(size) }
 }
 
 fn User.press(edit self, keys: Str) -> tui.Frame {
@@ -210,7 +210,7 @@ test "p stops on a costly recursive function, and says why" {
 }
 
 // A user of an 80 by 24 screen, with a profile whose lines are separated by commas.
-fn user_of(lines: Str) -> User { User(lines.replace(",", "\n"), (80, 24)) }
+fn user_of(lines: Str) -> User { User(lines, (80, 24)) }
 
 // The selected row's path and the bottom line after these keys.
 fn User.lands(edit self, keys: Str) -> (Text, Text) {
@@ -257,7 +257,7 @@ test "one stray sample doesn't move the demo's inverted hot path" {
 }
 
 fn says(lines: Str, keys: Str) -> Text {
-  var user = User(lines.replace(",", "\n"), (90, 20))
+  var user = User(lines, (90, 20))
   user.sees(keys).lines().last() else ""
 }
 
@@ -678,7 +678,7 @@ test "r isn't a command in a search, the help or a whole name" {
 }
 
 // The same as `user_of`, on a screen that's wide enough for the counts.
-fn wide_user(lines: Str) -> User { User(lines.replace(",", "\n"), (120, 24)) }
+fn wide_user(lines: Str) -> User { User(lines, (120, 24)) }
 
 // Each line's path and words, and the counts of its Total and Own. The selected one has brackets.
 fn User.counts(edit self, keys: Str) -> List<Text> {
@@ -894,7 +894,7 @@ test "inverting counts the samples that a row shares at every level of a recursi
   expect user.selects("i{home}i") == "main;b;f (98|1)"
 }
 
-test "and so does inverting from the top down, which takes the higher of two equal rows" {
+test "inverting from the top down counts every level of a recursion, and takes the higher of a tie" {
   var user = wide_user("main;f;f;x 30,main;f;f;f;x 30,main;f;y 40")
   expect user.selects("{down}i") == "x;f (|60)" and user.selects("i") == "main;f (100|0)"
 }
@@ -967,7 +967,7 @@ test "a cut name has whole flags on both sides" {
 const small_chain = "main;big 999,main;a;b;c 1"
 
 test "a search from a small row can take the screen's only line" {
-  var user = User(small_chain.replace(",", "\n"), (80, 1))
+  var user = User(small_chain, (80, 1))
   expect user.is_on("Gztpu") == "· c"
   (typed, found) = each(("b", "Match 1 of 1"), ("i", "Match 1 of 2"))
   line = user.sees("/{typed}")
@@ -1037,7 +1037,7 @@ test "no key stops with a bug, on a screen of any size" (first: ScreenSize, then
   lines = "main;big;f;f;x 999,{"界".repeat(50)};x 20,main;big;s 1,main;big;f;s 1,z;a;z;b;c 1"
   openings: List<List<Happening>> = [[], [:typed(:small_row)]]
   for opening in openings {
-    var user = User(lines.replace(",", "\n"), first.pair())
+    var user = User(lines, first.pair())
     for happening in opening + then {
       match happening {
         :typed(typing) => user.session.send_keys(typing.keys, uses_alt: false)

@@ -1,3 +1,4 @@
+import ./fixtures { path_to }
 import ./model { Call }
 import ./tree { Direction }
 
@@ -15,17 +16,19 @@ fn visits(query: Str, goes_back: Bool = false) -> List<Text> {
     seen.push(at)
   }
 
-  seen.map(id => shown.path(id).map(function => parsed.names[function]).join(";"))
+  seen.map(id => path_to(id, shown, parsed.names).join(";"))
 }
 
-test "whole names come first, and then the heaviest rows" {
+test "in a search, whole names come first, and then the heaviest rows" {
   expect visits("read") == ["m;read", "m;read_file;read", "m;read_file", "m;Ärger;READ_ALL"]
   expect visits("read", goes_back: true) == visits("read").reversed()
 }
 
-test "case doesn't matter, in any alphabet" { expect visits("äR") == ["m;Ärger"] }
+test "a search ignores case, in any alphabet" { expect visits("äR") == ["m;Ärger"] }
 
-test "there may be no match" { expect visits(each("", "write")).is_empty() }
+test "a search for nothing, or for a name that isn't there, has no match" {
+  expect visits(each("", "write")).is_empty()
+}
 
 test "n visits every matching row once and in order, and N goes back the same way" (
   calls: List<Call>,

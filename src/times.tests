@@ -10,7 +10,7 @@ test "a function that calls itself counts each sample once" {
     == [Time { own: 6, total: 8 }, Time { own: 2, total: 2 }]
 }
 
-test "so do two functions that call each other" {
+test "two functions that call each other count each sample once" {
   expect times_of("even;odd;even;odd 3\neven;odd;even 4")
     == [Time { own: 4, total: 7 }, Time { own: 3, total: 7 }]
 }

@@ -1,3 +1,4 @@
+import ./fixtures { path_to }
 import ./model { Line }
 
 // Each node as its path, its samples and those that end there.
@@ -5,7 +6,7 @@ fn describe(text: Str, direction: Direction) -> List<Text> {
   parsed = profile.parse(text)
   tree = Tree.new(parsed.stacks, direction)
   List.filled_by(tree.nodes.size, id => {
-    path = tree.path(id).map(function => parsed.names[function]).join(";")
+    path = path_to(id, tree, parsed.names).join(";")
     "{path} {tree.nodes[id].samples} {tree.nodes[id].ending}"
   })
 }
@@ -40,7 +41,7 @@ test "every node has the samples of the lines that begin with its path" (
   expect tree.nodes.sum(node => node.ending) == model.samples_where(lines, _ => true)
 
   for id, node in tree.nodes {
-    path = tree.path(id).map(function => parsed.names[function])
+    path = path_to(id, tree, parsed.names)
     expect node.samples == model.samples_where(lines, names => {
       in_order(names, direction).first_items(path.size) == path
     })

@@ -1,7 +1,9 @@
+import ./fixtures { profile_of }
+
 // The lines of a profile's tree with every branch open, where a line for small rows is given by
-// their count and their samples. A comma separates the profile's lines.
+// their count and their samples.
 fn describe(text: Str, selected: Str = "m") -> Text {
-  parsed = profile.parse(text.replace(",", "\n"))
+  parsed = profile_of(text)
   shown = Tree.new(parsed.stacks, :top_down)
   names = shown.nodes.map(node => parsed.names[node.function])
   id = names.find_where(name => name == selected) else panic("there's no {selected}")
@@ -23,7 +25,7 @@ test "a row is small if it has less than 1%, by exact counts" {
   expect describe("m;a 98,m;b 1") == "m a b"
 }
 
-test "the largest counts don't overflow" {
+test "trimming doesn't overflow with the largest counts" {
   whole = Int.max_value()
   expect describe("m;a {whole - whole / 100},m;b {whole / 100}") == "m a 1:{whole / 100}"
   expect describe("m;a {whole - whole / 100 - 1},m;b {whole / 100 + 1}") == "m a b"

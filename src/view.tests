@@ -1,3 +1,4 @@
+import ./fixtures { function_named, names_of, path_to }
 import ./model { Line }
 import ./profile { Profile }
 
@@ -11,15 +12,11 @@ fn view_at(parsed: Profile, path: Str) -> View {
 }
 
 fn View.go_to(edit self, parsed: Profile, path: Str) {
-  ids = path.split(';').map(name => {
-    FunctionId(parsed.names.find_where(known => known == name) else panic("no {name}"))
-  })
-
-  @outline.select_path(ids)
+  @outline.select_path(path.split(';').map(name => function_named(name, parsed.names)))
 }
 
 fn View.place(self, parsed: Profile) -> Text {
-  @outline.selected_path().map(function => parsed.names[function]).join(";")
+  names_of(@outline.selected_path(), parsed.names).join(";")
 }
 
 test "a function with time of its own inverts to its top row, and back to the same row" {
@@ -31,7 +28,7 @@ test "a function with time of its own inverts to its top row, and back to the sa
   }
 }
 
-test "a function with none inverts to where most of its samples landed" {
+test "a function with no time of its own inverts to where most of its samples landed" {
   parsed = profile.parse(example)
   var view = view_at(parsed, "m;a")
   view.invert()
@@ -71,7 +68,7 @@ fn samples_in_common(lines: [Line], from: Direction, row: [Text], other_row: [Te
 }
 
 fn View.row_names(self, parsed: Profile, id: NodeId) -> List<Text> {
-  @outline.tree.path(id).map(function => parsed.names[function])
+  path_to(id, @outline.tree.value, parsed.names)
 }
 
 test "inverting goes to the function's top row, or else to its row with the most in common" (
@@ -132,7 +129,7 @@ test "a function with no merged row gives way to the nearest that it hangs from"
   }
 }
 
-test "it's my own row's samples that choose among the rows of the function that I hang from" {
+test "if merging drops my function, my own row's samples choose among its ancestor's rows" {
   parsed = profile.parse("m;a;f;g;f;m;b;f 1\nm;a;f 9")
   var view = view_at(parsed, "m;a;f;g")
   view.toggle_merged()
@@ -150,7 +147,7 @@ test "the way back from a merge outlasts two inversions, and the reverse" {
 }
 
 fn View.lines(self, parsed: Profile) -> List<Text> {
-  @stacks.value.map(stack => stack.frames.value.map(function => parsed.names[function]).join(";"))
+  @stacks.value.map(stack => names_of(stack.frames.value, parsed.names).join(";"))
 }
 
 test "a zoom into a merged row cuts each of its real stacks before the call that the row kept" {
