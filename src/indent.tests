@@ -1,8 +1,5 @@
 // Reads each row's depth off the screen, in profiles that are far deeper than it is wide.
-import extra/term_ui as ui
-import ./app { App }
-import ./profile
-import ./screen
+import ./user { User }
 
 // A stack that shares some of its start with the one before it, and then makes calls of its own.
 data Branch { shared: Depth, calls: Depth }
@@ -34,12 +31,11 @@ test "wherever I am in a deep profile, each row shows its true depth and its who
   columns: Columns,
 ) {
   set_time_limit(120s)
-  var app = App.new("", profile.parse(text_of(branches))), session = ui.Session.new((columns, 30))
-  app.view.apply(:select(choice % app.view.outline.tree.nodes.size))
-  frame = session.render((edit provider) => with ui.View = edit provider { screen.show(edit app) })
-  expect ui.highlighted_text(frame).trim().ends_with(app.selected_name())
+  var user = User(text_of(branches), (columns, 30))
+  user.app.view.apply(:select(choice % user.app.view.outline.tree.nodes.size))
+  expect user.is_on("").ends_with(user.app.selected_name())
 
-  text = frame.text()
+  text = user.sees("")
   lines = text.lines()
   column = lines[1].find_bytes("Function") else panic("it has no heading")
   first = lines[1].cut_text("from depth ").1?.to_int() else 0

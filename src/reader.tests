@@ -28,6 +28,19 @@ pub data Screen { title: Text, rows: List<Row>, details: List<Text>, bottom: Tex
 
 pub fn Row.name(self) -> Str { @path[@path.size - 1] }
 
+// Its path and its note, and then its Total and Own, as in `main;f ↻2 (100|88)`.
+pub fn Row.describe(self) -> Text {
+  label = "{@path.join(";")} {@note}"
+  "{label.trim()} ({@total.figure()}|{@own.figure()})"
+}
+
+// The count if the screen has room for one, and otherwise the percentage.
+fn Gauge.figure(self) -> Str {
+  if @count.is_empty() { @percent } else { @count }
+}
+
+pub fn Row.percents(self) -> (Text, Text) { (@total.percent, @own.percent) }
+
 pub fn Row.is_small_rows(self) -> Bool { @mark == '…' }
 
 // Its count in the column that adds up.

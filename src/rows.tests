@@ -1,49 +1,39 @@
 // Presses keys on generated profiles, and compares all that's drawn with the lines of the file.
-import extra/term_ui as ui
 import ./model { Call, Sampled, has_path, samples_of }
 import ./reader { Row, Screen }
-import ./screen
 import ./tree
+import ./user { Typing, User }
 
 // These are few enough for every row to fit on a `large` screen, at its true indentation.
 type Calls = List<Call> where 1 <= it.size <= 9
 const large = (120, 54)
 
-table Key  | keys: Str {
-  down     | "j"
-  far_down | "jjj"
-  up       | "k"
-  end      | "G"
-  step_in  | "l"
-  step_out | "h"
-  expand   | "e"
-  collapse | "c"
-  search   | "/b\r"
-  clear    | "\x1b"
-  hot_path | "p"
-  invert   | "i"
-  merge    | "r"
-  trim     | "t"
-  zoom_in  | "z"
-  zoom_out | "u"
-}
+// The keys that the model can follow. None of them leaves a search or a dialog open.
+const followed: List<Typing> = [
+  :down,
+  :far_down,
+  :up,
+  :end,
+  :step_in,
+  :step_out,
+  :expand,
+  :collapse,
+  :find_b,
+  :escape,
+  :hot_path,
+  :invert,
+  :merge,
+  :trim,
+  :zoom_in,
+  :zoom_out,
+]
 
+type Key = Typing where followed.has(it)
 type Keys = List<Key> where it.size <= 16
 
-type Terminal { app: App, session: ui.Session }
-
 // Each name is a letter and then the suffix.
-fn Terminal.new(calls: [Call], suffix: Str = "") -> Terminal {
-  text = model.text_of(model.lines_of(calls)).replace(";", "{suffix};").replace(" ", "{suffix} ")
-  app = App.new("p", profile.parse(text))
-  Terminal { app, session: ui.Session.new(large) }
-}
-
-fn Terminal.press(edit self, keys: Str) -> Screen {
-  @session.send_keys(keys, uses_alt: false)
-  reader.read(@session.render((edit provider) => with ui.View = edit provider {
-    screen.show(edit @app)
-  }))
+fn text_of(calls: [Call], suffix: Str = "") -> Text {
+  model.text_of(model.lines_of(calls)).replace(";", "{suffix};").replace(" ", "{suffix} ")
 }
 
 // What should be on the screen. `wider` has what each zoom came from, and how it looked then.
@@ -81,11 +71,11 @@ test "in a trimmed view that has many small rows, every line and figure agrees w
   keys: Keys,
 ) {
   set_time_limit(120s)
-  last: List<Key> = [:invert, :expand, :search, :merge, :down, :invert]
+  last: List<Typing> = [:invert, :expand, :find_b, :merge, :down, :invert]
 
   // The last row is often small. Trimming moves off it, unless that's done in a zoom.
-  check_keys(calls_of(uneven), [Key.expand, :end, :trim] + keys + last)
-  check_keys(calls_of(uneven), [Key.expand, :end, :zoom_in, :trim, :zoom_out] + keys + last)
+  check_keys(calls_of(uneven), [Typing.expand, :end, :trim] + keys + last)
+  check_keys(calls_of(uneven), [Typing.expand, :end, :zoom_in, :trim, :zoom_out] + keys + last)
 }
 
 test "trimming doesn't change where an inversion, a merge, a zoom or the hot path lands" (
@@ -93,26 +83,26 @@ test "trimming doesn't change where an inversion, a merge, a zoom or the hot pat
   keys: Keys,
 ) {
   set_time_limit(120s)
-  var terminal = Terminal(calls_of(uneven))
-  _ = terminal.press("t")
+  var user = User(text_of(calls_of(uneven)), large)
+  _ = user.reads("t")
   for key in keys + [:end, :invert, :merge, :zoom_out, :invert] {
-    var untrimmed = Terminal { app: terminal.app, session: ui.Session.new(large) }
-    if untrimmed.app.view.is_trimmed() { _ = untrimmed.press("t") }
-    seen = terminal.press(key.keys)
+    var untrimmed = User.of(user.app, large)
+    if untrimmed.app.view.is_trimmed() { _ = untrimmed.reads("t") }
+    seen = user.reads(key.keys)
     if key is :invert | :merge | :zoom_in | :zoom_out | :hot_path {
-      expected = untrimmed.press(key.keys)
+      expected = untrimmed.reads(key.keys)
       expect seen.selected().path == expected.selected().path and seen.bottom == expected.bottom
     }
   }
 }
 
-fn check_keys(calls: [Call], keys: [Key]) {
-  var terminal = Terminal(calls)
+fn check_keys(calls: [Call], keys: [Typing]) {
+  var user = User(text_of(calls), large)
   var expected = Model { stacks: model.stacks_of(model.lines_of(calls)) }
-  var seen = terminal.press("")
+  var seen = user.reads("")
   expected.check(seen)
   for key in keys {
-    before = replace(edit seen, terminal.press(key.keys))
+    before = replace(edit seen, user.reads(key.keys))
     expected.follow(key, before, seen)
     expected.check(seen)
     if key is :invert | :zoom_in | :zoom_out {
@@ -131,11 +121,11 @@ test "a resize shows a run of the same rows, with the same figures, around the s
   height: Height,
 ) {
   set_time_limit(120s)
-  var terminal = Terminal(calls)
-  for key in keys { _ = terminal.press(key.keys) }
-  full = terminal.press("")
-  terminal.session.resize((columns, height))
-  small = terminal.press("")
+  var user = User(text_of(calls), large)
+  for key in keys { _ = user.reads(key.keys) }
+  full = user.reads("")
+  user.resize((columns, height))
+  small = user.reads("")
 
   // The title, the headings, the details and the bottom line take 7 rows between them.
   expect small.rows.size == min(full.rows.size, height - 7)
@@ -200,12 +190,11 @@ test "on a low screen, every small row and sample that follows the selected row 
   height: LowHeight,
 ) {
   set_time_limit(120s)
-  app = App.new("p", profile.parse(deep_profile(levels, last_levels, direction)))
-  var tall = Terminal { app, session: ui.Session.new(large) }
-  var low = Terminal { app, session: ui.Session.new((large.0, height)) }
+  text = deep_profile(levels, last_levels, direction)
+  var tall = User(text, large), low = User(text, (large.0, height))
   is_inverted = direction is :inverted
   for keys in [if is_inverted { "iget" } else { "et" }, "G", "k", "k", "k", "k", "k", "k", "j"] {
-    (whole, seen) = (tall.press(keys), low.press(keys))
+    (whole, seen) = (tall.reads(keys), low.reads(keys))
     wanted = small_figures_after(whole, is_inverted)
     lines = small_figures_after(seen, is_inverted)
     expect lines.sum(line => line.0) == wanted.sum(line => line.0)
@@ -233,11 +222,11 @@ test "however long the names are, every row has the same figures" (
   columns: UsualColumns,
 ) {
   set_time_limit(120s)
-  var short = Terminal(calls), long = Terminal(calls, "_".repeat(length))
-  short.session.resize((columns, large.1))
-  long.session.resize((columns, large.1))
+  var short = User(text_of(calls), large), long = User(text_of(calls, "_".repeat(length)), large)
+  short.resize((columns, large.1))
+  long.resize((columns, large.1))
   for key in keys + [:invert, :expand, :merge, :expand, :invert, :expand, :merge, :expand] {
-    expect figures_of(long.press(key.keys)) == figures_of(short.press(key.keys))
+    expect figures_of(long.reads(key.keys)) == figures_of(short.reads(key.keys))
   }
 }
 
@@ -251,10 +240,10 @@ test "a name is whole, or fills its row with about as much of its end as of its 
   set_time_limit(120s)
   suffix =
     List.filled_by(length / 2, n => "{if has_wide_characters { "界" } else { "." }}{n}").join("")
-  var terminal = Terminal(calls, suffix)
-  terminal.session.resize((columns, large.1))
+  var user = User(text_of(calls, suffix), large)
+  user.resize((columns, large.1))
   for key in keys + [:invert, :expand, :merge, :expand] {
-    for row in terminal.press(key.keys).rows.filter(row => not row.is_small_rows()) {
+    for row in user.reads(key.keys).rows.filter(row => not row.is_small_rows()) {
       name = row.name()[..1] + suffix
       (start, some(end)) = row.name().cut_text("…") else {
         expect row.name() == name
@@ -279,7 +268,7 @@ fn figures_of(seen: Screen) -> List<(u8, reader.Gauge, reader.Gauge, List<u8>)> 
   )
 }
 
-fn Model.follow(edit self, key: Key, before: Screen, after: Screen) {
+fn Model.follow(edit self, key: Typing, before: Screen, after: Screen) {
   selected = after.selected().path
   match key {
     :invert => @is_inverted = not @is_inverted
@@ -293,11 +282,11 @@ fn Model.follow(edit self, key: Key, before: Screen, after: Screen) {
       next = before.rows[..before.position()].last_where(row => not row.is_small_rows())
       expect selected == (next else before.selected()).path
     }
-    :search => {
+    :find_b => {
       @searched_name = "b"
       if @is_trimmed { @check_trimmed_search(after) }
     }
-    :clear => @searched_name = none
+    :escape => @searched_name = none
     :zoom_in => {
       inner = model.zoomed(@stacks, before.selected().path, @is_inverted, @is_merged)
       if inner == @stacks { return }
