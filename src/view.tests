@@ -1,4 +1,4 @@
-import ./fixtures { function_named, names_of, path_to }
+import ./fixtures { function_named, interpreter, mutual, names_of, path_to, profile_of }
 import ./model { Line }
 import ./profile { Profile }
 
@@ -20,7 +20,7 @@ fn View.place(self, parsed: Profile) -> Text {
 }
 
 test "a function with time of its own inverts to its top row, and back to the same row" {
-  parsed = profile.parse(example)
+  parsed = profile_of(example)
   var view = view_at(parsed, "m;a;x")
   for expected in ["x", "m;a;x", "x"] {
     view.invert()
@@ -29,14 +29,14 @@ test "a function with time of its own inverts to its top row, and back to the sa
 }
 
 test "a function with no time of its own inverts to where most of its samples landed" {
-  parsed = profile.parse(example)
+  parsed = profile_of(example)
   var view = view_at(parsed, "m;a")
   view.invert()
   expect view.place(parsed) == "x;a"
 }
 
 test "after a move, inverting follows the function that's now selected" {
-  parsed = profile.parse(example)
+  parsed = profile_of(example)
   var view = view_at(parsed, "m;a;x")
   view.invert()
   view.go_to(parsed, "y")
@@ -49,7 +49,7 @@ test "inverting stays on the function, from any row" (
   rest: List<Line>,
   choices: List<u8?>,
 ) {
-  parsed = profile.parse(model.text_of([first]) + model.text_of(rest))
+  parsed = profile_of(model.text_of([first]) + model.text_of(rest))
   var view = View.new(parsed.stacks, parsed.names.size, :top_down)
   for choice in choices {
     if choice is some(number) { view.outline.select(number % view.outline.tree.nodes.size) }
@@ -78,7 +78,7 @@ test "inverting goes to the function's top row, or else to its row with the most
   choice: u8,
 ) {
   lines: List<Line> = [first] + rest
-  parsed = profile.parse(model.text_of(lines))
+  parsed = profile_of(model.text_of(lines))
   var view = View.new(parsed.stacks, parsed.names.size, from)
   view.apply(:select(choice % view.outline.tree.nodes.size))
   row = view.row_names(parsed, view.outline.selected())
@@ -97,10 +97,8 @@ test "inverting goes to the function's top row, or else to its row with the most
   }
 }
 
-const mutual = "main;f;g;f;g;x 6\nmain;f;g;f 3\nmain;f;g 1"
-
 test "merging stays on the function, and unmerging goes back to the same row" {
-  parsed = profile.parse(mutual)
+  parsed = profile_of(mutual)
   var view = view_at(parsed, "main;f;g;f")
   for expected in ["main;f", "main;f;g;f", "main;f"] {
     view.toggle_merged()
@@ -109,7 +107,7 @@ test "merging stays on the function, and unmerging goes back to the same row" {
 }
 
 test "after a move, unmerging follows the function that's now selected" {
-  parsed = profile.parse(mutual)
+  parsed = profile_of(mutual)
   var view = view_at(parsed, "main;f;g;f")
   view.toggle_merged()
   view.go_to(parsed, "main;f;g")
@@ -118,7 +116,7 @@ test "after a move, unmerging follows the function that's now selected" {
 }
 
 test "a function with no merged row gives way to the nearest that it hangs from" {
-  parsed = profile.parse("main;f;g;h;f;x 1")
+  parsed = profile_of("main;f;g;h;f;x 1")
   (direction, path, nearest) =
     each((Direction.top_down, "main;f;g;h", "main;f"), (Direction.inverted, "x;f;h;g", "x;f"))
   var view = View.new(parsed.stacks, parsed.names.size, direction)
@@ -130,14 +128,14 @@ test "a function with no merged row gives way to the nearest that it hangs from"
 }
 
 test "if merging drops my function, my own row's samples choose among its ancestor's rows" {
-  parsed = profile.parse("m;a;f;g;f;m;b;f 1\nm;a;f 9")
+  parsed = profile_of("m;a;f;g;f;m;b;f 1\nm;a;f 9")
   var view = view_at(parsed, "m;a;f;g")
   view.toggle_merged()
   expect view.place(parsed) == "m;b;f"
 }
 
 test "the way back from a merge outlasts two inversions, and the reverse" {
-  parsed = profile.parse(mutual)
+  parsed = profile_of(mutual)
   var view = view_at(parsed, "main;f;g;f;g")
   for key in each("riir", "irri").chars {
     if key == 'r' { view.toggle_merged() } else { view.invert() }
@@ -151,7 +149,7 @@ fn View.lines(self, parsed: Profile) -> List<Text> {
 }
 
 test "a zoom into a merged row cuts each of its real stacks before the call that the row kept" {
-  parsed = profile.parse(mutual)
+  parsed = profile_of(mutual)
   var view = View.new(parsed.stacks, parsed.names.size, :top_down, is_merged: true)
   view.go_to(parsed, "main;f")
   expect view.zoomed().lines(parsed) == ["f;g;f;g;x", "f;g;f", "f;g"]
@@ -161,14 +159,14 @@ test "a zoom into a merged row cuts each of its real stacks before the call that
 }
 
 test "a zoom into a merged, inverted row keeps its real stacks whole" {
-  parsed = profile.parse("a;f;b;f 1\nb;f 1\na;f 1")
+  parsed = profile_of("a;f;b;f 1\nb;f 1\na;f 1")
   var view = View.new(parsed.stacks, parsed.names.size, :inverted, is_merged: true)
   view.go_to(parsed, "f;a")
   expect view.zoomed().lines(parsed) == ["a;f;b;f", "a;f"]
 }
 
 test "zooming out unmerged from a merged zoom goes to the row with the same samples" {
-  parsed = profile.parse("other 1\n{mutual}")
+  parsed = profile_of("other 1\n{mutual}")
   var view = view_at(parsed, "main;f")
   view.toggle_merged()
   var inner = view.zoomed()
@@ -179,7 +177,7 @@ test "zooming out unmerged from a merged zoom goes to the row with the same samp
 }
 
 test "zooming out stays merged, unless my function would have no row" {
-  parsed = profile.parse("main;eval;apply;eval 99\nmain;eval;print 1")
+  parsed = profile_of(interpreter)
   (inside, outside, is_merged) =
     each(("apply", "main;eval;apply", false), ("apply;eval", "main;eval", true))
   var view = view_at(parsed, "main;eval;apply")
