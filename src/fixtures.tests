@@ -13,6 +13,8 @@ pub const example = """
   alloc 6
   """
 
+pub const branching = "main;a;b;x 50,main;a;b;y 10,main;a;c 20,main;d 20"
+
 // Two functions that call each other.
 pub const mutual = "main;f;g;f;g;x 6,main;f;g;f 3,main;f;g 1"
 

@@ -2,6 +2,7 @@
 import sockets { FakeSignals }
 import system { FakeDisk, FakeEnv, FakeLog, FakeStdin, FakeStdout }
 import unix { FakeTerminal }
+import ./fixtures { file_of, small_chain }
 
 fn disk_with_profile() -> FakeDisk {
   var disk = FakeDisk.new()
@@ -27,7 +28,7 @@ test "q quits, and the terminal is put back" {
 
 test "quitting after a search on a screen of one line reports no bug" {
   run_as_written()
-  Fs.files["app.folded"] = copy "main;big 999\nmain;a;b;c 1\n".bytes
+  Fs.files["app.folded"] = file_of(small_chain).into_bytes()
   Terminal.rows = 1
   Stdin.after(1s, "Gztpu/b")
   Stdin.after(2s, "\rq")
@@ -79,6 +80,23 @@ test "a bad line is reported by its number" {
   expect main() == 1
   expect Log.lines
     == ["calltree: app.folded, line 2: the count at the end isn't a whole number of 0 or more"]
+}
+
+test "a missing count, a lone CR and too many samples each have their own message" {
+  (lines, message) = each(
+    (
+      "main 1,main;parse",
+      "line 2: expected function names and then a count, as in main;parse;read 12",
+    ),
+    ("a 1\rb 2", "line 1: it has a CR in the middle, but lines have to end in LF or CR LF"),
+    (
+      "a 9223372036854775807,b 1",
+      "line 2: the counts add up to more than 9,223,372,036,854,775,807",
+    ),
+  )
+
+  Fs.files["app.folded"] = file_of(lines).into_bytes()
+  expect main() == 1 and Log.lines == ["calltree: app.folded, {message}"]
 }
 
 test "a file with no samples is reported" {

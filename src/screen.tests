@@ -1,6 +1,6 @@
 // What the screen shows and what the keys do, in general. Each feature has its tests in features/.
 import ./demo
-import ./fixtures { example, mutual }
+import ./fixtures { branching, example, mutual }
 import ./user { Typing, User, down, left, page_down, page_up, right }
 
 // The layout changes at a few rows and columns, so most sizes are drawn from those.
@@ -43,6 +43,34 @@ test "the screen shows the tree, the heaviest branches first" {
 test "a wide screen has counts too" {
   var user = User(example, (110, 20))
   expect user.sees("").contains("94  94.0%")
+}
+
+test "the rows have no figures below 32 columns, and no bars below 40" {
+  var user = User(branching, (31, 24))
+  narrow = user.sees("")
+  expect narrow.lines()[1].trim() == "Function"
+  expect narrow.lines()[2..9].all(row => not row.contains("%") and not row.contains("█"))
+
+  for (columns, has_bars) in [(32, false), (39, false), (40, true)] {
+    user.resize((columns, 24))
+    rows = user.reads("").rows
+    expect rows.size == 7 and rows[0].percents() == ("100.0%", "0.0%")
+    for row in rows {
+      expect row.total.percent.ends_with("%") and row.own.percent.ends_with("%")
+      expect (row.total.eighths > 0) == has_bars
+      expect (row.own.eighths > 0) == (has_bars and row.own.percent != "0.0%")
+    }
+  }
+}
+
+test "each part of the screen comes with a height of its own, and the selected row comes first" {
+  height = each(1..=13)
+  var user = User(branching, (80, height))
+  text = user.sees("")
+  expect user.is_on("") == "▾ main"
+  for (words, least) in [("q quit", 2), ("Function", 4), ("Top down", 5), ("This row", 12)] {
+    expect text.contains(words) == (height >= least)
+  }
 }
 
 test "the indentation follows me down a deep stack" {

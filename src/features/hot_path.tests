@@ -114,3 +114,9 @@ test "one sample in a thousand with no caller isn't called many" {
   expect user.sees("ip").lines().last()
     == " Hot path: no caller outweighs the samples that have none."
 }
+
+test "inverted, p stops where much of the time has branched off, and P goes on" {
+  var user = User("x 40,g;x 24,h;g;x 36", wide)
+  expect user.lands("ip") == ("x;g", branched_off) and user.reads("").selected().own.count == "60"
+  expect user.lands("P") == ("x;g;h", all_alike) and user.selects("") == "x;g;h (|36)"
+}

@@ -36,3 +36,10 @@ test "inverting takes the lighter of two rows that share as many samples" {
   var user = User("main;f;f 10,main;f;x 5", wide)
   expect user.selects("i{home}i") == "main;f;f (10|10)"
 }
+
+test "a function with no name can be found, and inverting stays on it" {
+  var user = User("main;;x 3,main;y 1", wide)
+  expect user.lands("/unnamed\r") == ("main;(unnamed)", "Match 1 of 1")
+  expect user.selects("") == "main;(unnamed) (3|0)"
+  expect user.lands("i").0 == "x;(unnamed)"
+}

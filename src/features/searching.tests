@@ -1,6 +1,6 @@
 // Searching with `/`, `n` and `N`, in plain, zoomed, merged and trimmed views.
-import ../fixtures { example, interpreter, small_chain }
-import ../user { User, home, right, wide }
+import ../fixtures { branching, example, interpreter, small_chain }
+import ../user { User, backspace, home, right, wide }
 import ./messages { merged_away, not_while_merged, only_small }
 
 test "a search jumps as it's typed, and n and N go round its matches" {
@@ -46,6 +46,26 @@ test "the matches for half a word don't leave their branches open" {
   var user = User(example, (70, 20))
   expect user.sees("/w").contains("· write")
   expect user.sees("x").contains("▸ log") and user.is_on("\r") == "▾ main"
+}
+
+test "n and N need a search, which an empty one leaves in place and Esc clears" {
+  var user = User(branching, wide)
+  for key in ["n", "N"] { expect user.lands(key) == ("main", "Press / to search.") }
+
+  expect user.lands("/c\rg/\r").0 == "main"
+  expect user.lands("n") == ("main;a;c", "Match 1 of 1")
+  _ = user.press("\x1b")
+  expect user.lands("n").1 == "Press / to search."
+}
+
+test "Backspace in a search goes to the match for what's left, and then to where I began" {
+  var user = User(branching, wide)
+  (path, line) = user.lands("j/xq")
+  expect path == "main;a" and line.starts_with("Search: xq ") and line.ends_with(" No match")
+
+  (found, shorter) = user.lands(backspace)
+  expect found == "main;a;b;x" and shorter.ends_with(" Match 1 of 1")
+  expect user.lands(backspace) == ("main;a", "Search: part of a name")
 }
 
 test "a search stays inside a zoom" {

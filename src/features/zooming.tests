@@ -1,6 +1,6 @@
 // Zooming in with `z`, and back out.
-import ../fixtures { example }
-import ../user { User }
+import ../fixtures { branching, example }
+import ../user { User, backspace, wide }
 
 test "a zoomed branch is measured against itself, in either direction" {
   var user = User(example, (70, 20))
@@ -53,4 +53,14 @@ test "a zoom doesn't say that samples have no caller when it has only cut their 
 test "a zoom into an inverted row cuts no callers off" {
   var user = User("a;x 6\nm;a;x 4\nb;x 1", (80, 20))
   expect user.is_on("/x\rijz") == "▾ a  (6 with no caller)"
+}
+
+test "Backspace undoes one zoom at a time, and keeps me on my row" {
+  var user = User(branching, wide)
+  expect user.title("jzjz") == "Top down · 60 samples (60.0% of all) · app.folded › a › b"
+  expect user.title(backspace) == "Top down · 80 samples (80.0% of all) · app.folded › a"
+  expect user.selects("") == "a;b (60|0)" and user.reads("").selected().total.percent == "75.0%"
+  expect user.selects(backspace) == "main;a;b (60|0)"
+  expect user.title("") == "Top down · 100 samples · app.folded"
+  expect user.lands(backspace) == ("main;a;b", "This is the whole profile.")
 }
