@@ -1,5 +1,6 @@
 import ./fixtures { names_of, path_to }
-import ./model { Line, Sampled, has_path, samples_of }
+import ./generated { Line, TyingLines }
+import ./model { Sampled, has_path, samples_of }
 import ./tree { Direction }
 
 type Step = select(u8) | invert | zoom_in | zoom_out
@@ -13,9 +14,9 @@ test "any mix of zooms and inversions keeps my function, and shows the right num
   rest: List<Line>,
   steps: List<Step>,
 ) {
-  lines: List<Line> = [first] + rest
-  var app = App.new("", profile.parse(model.text_of(lines))), is_inverted = false
-  var zooms: List<List<Sampled>> = [model.stacks_of(lines)]
+  stacks = generated.from_lines([first] + rest)
+  var app = app_of(stacks), is_inverted = false
+  var zooms: List<List<Sampled>> = [stacks]
 
   // The callers that each zoom has cut off.
   var cut = List<List<Text>>()
@@ -172,32 +173,17 @@ type Presses = Int where 0 <= it <= 2
 type Turn = stay | invert | zoom_in | zoom_out
 type Rounds = List<Round> where it.size <= 10
 
-// With these, stacks are long enough to recurse, and rows often weigh the same.
-data Small { names: Names, count: Few }
-type Names = List<model.Name> where 1 <= it.size <= 8
-type Few = Int where 1 <= it <= 2
-type Smalls = List<Small> where 1 <= it.size <= 8
+fn app_of(stacks: [Sampled]) -> App { App.new("", profile.parse(model.text_of(stacks))) }
 
-fn lines_of(smalls: [Small]) -> List<Line> {
-  smalls.map(small => Line {
-    outermost: small.names[0],
-    rest: copy small.names[1..],
-    count: small.count,
-  })
-}
-
-fn app_of(smalls: [Small]) -> App { App.new("", profile.parse(model.text_of(lines_of(smalls)))) }
-
-fn Zooms.new(smalls: [Small]) -> Zooms {
-  Zooms { shown: Shown { stacks: model.stacks_of(lines_of(smalls)) } }
-}
+fn Zooms.new(stacks: [Sampled]) -> Zooms { Zooms { shown: Shown { stacks: copy stacks } } }
 
 test "r and zooming out land on the row that the rules pick, after any zooms and inversions" (
-  smalls: Smalls,
+  lines: TyingLines,
   rounds: Rounds,
 ) {
   set_time_limit(120s)
-  var app = app_of(smalls), zooms = Zooms.new(smalls)
+  stacks = generated.from_tying_lines(lines)
+  var app = app_of(stacks), zooms = Zooms.new(stacks)
 
   // For each tree that r was the last to leave, the row that it left and the one where it landed.
   var trips = Map<(Int, Bool, Bool), (List<Text>, List<Text>)>()
@@ -232,13 +218,14 @@ fn Zooms.tree(self) -> (Int, Bool, Bool) { (@wider.size, @shown.is_inverted, @sh
 
 // Few rows lead to a tie, so this tries them all.
 test "from every row of a zoom, r and then u land where the rules say" (
-  smalls: Smalls,
+  lines: TyingLines,
   zoomed_into: u8,
   is_inverted: Bool,
 ) {
   set_time_limit(120s)
   for is_merged in [false, true] {
-    var app = app_of(smalls), zooms = Zooms.new(smalls)
+    stacks = generated.from_tying_lines(lines)
+    var app = app_of(stacks), zooms = Zooms.new(stacks)
     app.view = View.new(app.view.stacks.value, app.names.size, :top_down, is_merged)
     zooms.shown.is_merged = is_merged
     app.view.apply(:select(zoomed_into % app.view.outline.tree.nodes.size))
@@ -256,13 +243,14 @@ test "from every row of a zoom, r and then u land where the rules say" (
 }
 
 test "from every row of any tree, i lands where the rules say, and i again comes back" (
-  smalls: Smalls,
+  lines: TyingLines,
   zoomed_into: u8?,
   is_merged: Bool,
   direction: Direction,
 ) {
   set_time_limit(120s)
-  var app = app_of(smalls), zooms = Zooms.new(smalls)
+  stacks = generated.from_tying_lines(lines)
+  var app = app_of(stacks), zooms = Zooms.new(stacks)
   app.view = View.new(app.view.stacks.value, app.names.size, direction, is_merged)
   zooms.shown = Shown { ..zooms.shown, is_inverted: direction is :inverted, is_merged }
   if zoomed_into is some(choice) {

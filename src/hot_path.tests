@@ -1,5 +1,6 @@
 import ./fixtures { path_to, profile_of }
-import ./model { Call, Line }
+import ./generated { Call, Line, Name }
+import ./model { Sampled, has_path, samples_of }
 import ./tree { Direction }
 
 // The hot path of a whole profile.
@@ -112,33 +113,31 @@ test "a recursion doesn't take the place of another reason to stop" {
   expect hot("m 40,m;f 1,m;f;f 28,m;f;f;x 31") == ("m;f;f", :dwindles)
 }
 
-fn total_of(lines: [Line], row: [Text]) -> Int {
-  model.samples_where(lines, names => names.first_items(row.size) == row)
+fn total_of(stacks: [Sampled], row: [Text]) -> Int {
+  samples_of(stacks, stack => has_path(stack, row, false))
 }
 
 // The samples in the row's branch that landed in the row's function.
-fn own_cost_of(lines: [Line], row: [Text]) -> Int {
-  model.samples_where(lines, names => {
-    names.first_items(row.size) == row and names.last() == row.last()
-  })
+fn own_cost_of(stacks: [Sampled], row: [Text]) -> Int {
+  samples_of(stacks, stack => has_path(stack, row, false) and stack.names.last() == row.last())
 }
 
 // Whether README.md's rules let a path that has come down these rows go on to this call.
-fn may_step(lines: [Line], passed: [List<Text>], call: Str) -> Bool {
+fn may_step(stacks: [Sampled], passed: [List<Text>], call: Str) -> Bool {
   caller = passed[passed.size - 1]
-  time = total_of(lines, caller + [call])
-  others = model.Name.all.filter(other => other.name != call)
-  is_twice_any_other = others.all(other => time >= 2 * total_of(lines, caller + [other.name]))
-  (2 * time > total_of(lines, caller)
-      or (3 * time >= total_of(lines, caller) and is_twice_any_other))
-    and 10 * time >= total_of(lines, passed[0])
-    and passed.all(row => time > own_cost_of(lines, row))
+  time = total_of(stacks, caller + [call])
+  others = Name.all.filter(other => other.name != call)
+  is_twice_any_other = others.all(other => time >= 2 * total_of(stacks, caller + [other.name]))
+  (2 * time > total_of(stacks, caller)
+      or (3 * time >= total_of(stacks, caller) and is_twice_any_other))
+    and 10 * time >= total_of(stacks, passed[0])
+    and passed.all(row => time > own_cost_of(stacks, row))
 }
 
 // These rows, and then each step that the rules allow.
-fn as_far_as_allowed(lines: [Line], passed: [List<Text>]) -> List<List<Text>> {
+fn as_far_as_allowed(stacks: [Sampled], passed: [List<Text>]) -> List<List<Text>> {
   var rows = copy passed
-  while model.Name.all.first_where(call => may_step(lines, rows, call.name)) is some(call) {
+  while Name.all.first_where(call => may_step(stacks, rows, call.name)) is some(call) {
     rows.push(rows[rows.size - 1] + [call.name])
   }
 
@@ -149,19 +148,19 @@ test "a hot path from any row passes nothing costlier, and ends early only to la
   calls: List<Call>,
 ) {
   set_time_limit(120s)
-  lines = model.lines_of(calls)
-  parsed = profile.parse(model.text_of(lines))
+  stacks = generated.from_calls(calls)
+  parsed = profile.parse(model.text_of(stacks))
   shown = Tree.new(parsed.stacks, :top_down)
   for start in 0..shown.nodes.size {
     path = find(shown, start)
     rows = path.steps.map(step => path_to(step, shown, parsed.names))
     landing = rows[rows.size - 1]
     for at in 1..rows.size {
-      expect own_cost_of(lines, rows[at - 1]) < total_of(lines, landing)
-      expect may_step(lines, rows[..at], rows[at][rows[at].size - 1])
+      expect own_cost_of(stacks, rows[at - 1]) < total_of(stacks, landing)
+      expect may_step(stacks, rows[..at], rows[at][rows[at].size - 1])
     }
 
-    allowed = as_far_as_allowed(lines, rows)
+    allowed = as_far_as_allowed(stacks, rows)
     :recursion(function) = path.stop else {
       expect rows == allowed
       continue
@@ -172,10 +171,10 @@ test "a hot path from any row passes nothing costlier, and ends early only to la
 
     // The function costs more than its first row shows, and holds back every further call.
     row = rows.first_where(row => row.last() == name) else panic("not passed")
-    cost = own_cost_of(lines, row)
+    cost = own_cost_of(stacks, row)
     furthest = allowed[allowed.size - 1]
-    expect cost > model.samples_where(lines, names => names == row)
-    expect model.Name.all.all(call => total_of(lines, furthest + [call.name]) <= cost)
+    expect cost > samples_of(stacks, stack => stack.names == row)
+    expect Name.all.all(call => total_of(stacks, furthest + [call.name]) <= cost)
   }
 }
 
@@ -204,7 +203,8 @@ test "the inverted hot path never ends on a caller that says nothing new" (
   rest: List<Line>,
   choice: u8,
 ) {
-  shown = Tree.new(profile.parse(model.text_of([first]) + model.text_of(rest)).stacks, :inverted)
+  shown =
+    Tree.new(profile.parse(model.text_of(generated.from_lines([first] + rest))).stacks, :inverted)
   start = choice % shown.nodes.size
   path = find(shown, start)
   expect follow(shown, start).steps.first_items(path.steps.size) == path.steps
@@ -214,21 +214,21 @@ test "the inverted hot path never ends on a caller that says nothing new" (
 }
 
 // How many of an inverted row's samples have its commonest chain of callers, and how many it has.
-fn commonest_chain(lines: [Line], row: [Text]) -> (Int, Int) {
-  in_row = lines.filter(line => line.names().reversed().starts_with(row))
-  chains = in_row.map(line => model.samples_where(in_row, names => names == line.names()))
-  (chains.max() else panic("a row has samples"), in_row.sum(line => line.count))
+fn commonest_chain(stacks: [Sampled], row: [Text]) -> (Int, Int) {
+  in_row = stacks.filter(stack => has_path(stack, row, true))
+  chains = in_row.map(usual => samples_of(in_row, stack => stack.names == usual.names))
+  (chains.max() else panic("a row has samples"), samples_of(in_row, _ => true))
 }
 
 // One line often has nearly all of a row's samples, and sometimes exactly 95%.
-table Weight | count: model.Count {
+table Weight | count: generated.Count {
   stray      | 1
   under      | 18
   exact      | 19
   heavy      | 1000
 }
 
-type WeightedCalls = List<(model.Returns, model.Name, Weight)> where it.size <= 12
+type WeightedCalls = List<(generated.Returns, Name, Weight)> where it.size <= 12
 
 test "the inverted hot path ends at the first row where 95% of the samples have the same callers" (
   drawn: WeightedCalls,
@@ -236,12 +236,14 @@ test "the inverted hot path ends at the first row where 95% of the samples have 
   calls = drawn.map(((returns, name, weight)) => Call { returns, name, count: weight.count })
 
   // Read backward, these lines share their innermost calls, as stacks that were cut short do.
-  lines = model.lines_of(calls).map(line => line.reversed())
-  parsed = profile.parse(model.text_of(lines))
+  stacks =
+    generated.from_calls(calls).map(stack => Sampled { ..stack, names: stack.names.reversed() })
+  parsed = profile.parse(model.text_of(stacks))
   shown = Tree.new(parsed.stacks, :inverted)
   for start in 0..shown.nodes.size {
     (path, whole) = (find(shown, start), follow(shown, start))
-    shares = whole.steps.map(step => { commonest_chain(lines, path_to(step, shown, parsed.names)) })
+    shares =
+      whole.steps.map(step => { commonest_chain(stacks, path_to(step, shown, parsed.names)) })
 
     if shares.find_where(((alike, samples)) => 100 * alike >= 95 * samples) is some(end) {
       expect path.steps == whole.steps[..=end]

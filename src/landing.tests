@@ -1,4 +1,5 @@
 import ./fixtures { function_named, path_to, profile_of }
+import ./generated
 import ./model
 
 // The path of f's row to land on, from a row that had these lines of the profile.
@@ -39,19 +40,19 @@ test "a function that has no row gives way to the nearest that has one" {
   expect nearest_function(shown, [b, c, a], 4) == a
 }
 
-type Calls = List<model.Call> where 1 <= it.size <= 12
+type Calls = List<generated.Call> where 1 <= it.size <= 12
 
 test "the highest of some rows is the first of them on the screen" (
   calls: Calls,
   direction: tree.Direction,
   choices: List<u8>,
 ) {
-  lines = model.lines_of(calls)
-  parsed = profile.parse(model.text_of(lines))
+  stacks = generated.from_calls(calls)
+  parsed = profile.parse(model.text_of(stacks))
   shown = Tree.new(parsed.stacks, direction)
   rows = Set.of(choices.map(choice => NodeId(choice % shown.nodes.size))).keys().sorted()
   paths = rows.map(id => path_to(id, shown, parsed.names))
-  on_screen = model.rows_under(model.stacks_of(lines), [], direction is :inverted, _ => true)
+  on_screen = model.rows_under(stacks, [], direction is :inverted, _ => true)
   expect highest(shown, rows).map(id => path_to(id, shown, parsed.names))
     == on_screen.first_where(path => paths.has(path))
 }

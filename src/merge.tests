@@ -1,5 +1,6 @@
 import ./fixtures { names_of }
-import ./model { Line }
+import ./generated { Line }
+import ./model
 
 // The merged stacks, as the lines of a profile.
 fn merged_lines(text: Str) -> List<Text> {
@@ -19,15 +20,17 @@ test "a call that was dropped isn't gone back to" {
 }
 
 test "stacks are merged as the model merges them" (lines: List<Line>) {
-  expect merged_lines(model.text_of(lines))
-    == model.stacks_of(lines).map(stack => "{stack.merged().names.join(";")} {stack.count}")
+  real = generated.from_lines(lines)
+  expect merged_lines(model.text_of(real))
+    == real.map(stack => "{stack.merged().names.join(";")} {stack.count}")
 }
 
 test "each kept call is found, and counted with those that were merged into it" (line: Line) {
-  parsed = profile.parse(model.text_of([line]))
+  drawn = generated.from_lines([line])
+  parsed = profile.parse(model.text_of(drawn))
   (real, stack) = (parsed.stacks[0], stacks(parsed.stacks, parsed.names.size)[0])
   calls = count_calls(stack, real)
-  for depth, kept in model.stacks_of([line])[0].kept() {
+  for depth, kept in drawn[0].kept() {
     expect calls[depth] == kept.calls
     if depth > 0 {
       expect call_kept_under(real, stack.frames[depth - 1]) == kept.at

@@ -1,65 +1,19 @@
-// Generated profiles, and a plain model that answers questions about them from their lines alone.
+// A plain model of a profile, which answers questions from the file's lines alone.
 
-// With only four names, stacks often share a prefix and often recurse.
-pub type Name = a | b | c | d
-pub type Count = Int where 1 <= it <= 1000
-pub data Line { outermost: Name, rest: List<Name>, count: Count }
-
-pub fn Line.names(self) -> List<Text> {
-  var names: List<Text> = [@outermost.name]
-  for name in @rest { names.push(name.name) }
-  names
-}
-
-pub fn Line.reversed(self) -> Line {
-  names: List<Name> = @rest.reversed() + [@outermost]
-  Line { outermost: names[0], rest: copy names[1..], count: @count }
-}
-
-pub fn text_of(lines: [Line]) -> Text {
-  lines.map(line => "{line.names().join(";")} {line.count}\n").join("")
-}
-
-// The samples of the lines whose names pass the test.
-pub fn samples_where(lines: [Line], is_counted: fn([Text]) -> Bool) -> Int {
-  var samples = 0
-  for line in lines {
-    if is_counted(line.names()) { samples += line.count }
-  }
-
-  samples
-}
-
-// A line that calls one more function than the line before it, after returning from some.
-pub data Call { returns: Returns, name: Name, count: Count }
-pub type Returns = Int where 0 <= it <= 2
-
-// Lines that are drawn one by one seldom share a deep branch, and these do.
-pub fn lines_of(calls: [Call]) -> List<Line> {
-  var lines = List<Line>(), stack = List<Name>()
-  for call in calls {
-    stack.truncate(max(stack.size - call.returns, 0))
-    stack.push(call.name)
-    lines.push(Line { outermost: stack[0], rest: copy stack[1..], count: call.count })
-  }
-
-  lines
-}
-
-// A stack of the model, which zooms by filtering and cutting lists of names.
+// One line of the file. The model zooms by filtering these, and cutting their lists of names.
 pub data Sampled { line: Int, names: List<Text>, count: Int, has_lost_callers: Bool = false }
 
-pub fn stacks_of(lines: [Line]) -> List<Sampled> {
-  List.filled_by(lines.size, line => Sampled {
-    line,
-    names: lines[line].names(),
-    count: lines[line].count,
-  })
+pub fn text_of(stacks: [Sampled]) -> Text {
+  stacks.map(stack => "{stack.names.join(";")} {stack.count}\n").join("")
+}
+
+// Its names, from the end where the tree starts.
+pub fn Sampled.in_order(self, is_inverted: Bool) -> List<Text> {
+  if is_inverted { @names.reversed() } else { @names }
 }
 
 pub fn has_path(stack: Sampled, path: [Text], is_inverted: Bool) -> Bool {
-  in_order = if is_inverted { stack.names.reversed() } else { stack.names }
-  in_order.first_items(path.size) == path
+  stack.in_order(is_inverted).starts_with(path)
 }
 
 pub fn samples_of(stacks: [Sampled], is_counted: fn(Sampled) -> Bool) -> Int {
@@ -117,7 +71,7 @@ pub fn rows_under(
 ) -> List<List<Text>> {
   var paths = List<List<Text>>(), rows = List<List<Text>>()
   for stack in stacks {
-    names = if is_inverted { stack.names.reversed() } else { stack.names }
+    names = stack.in_order(is_inverted)
     if names.size > above.size and names.starts_with(above) {
       paths.push_unique(copy names[..=above.size])
     }

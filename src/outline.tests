@@ -1,4 +1,5 @@
-import ./model { Line }
+import ./generated
+import ./model
 import ./tree { Direction }
 
 const example = "a;b;c 50\na;b;d 30\na;e;f 4\ng 16"
@@ -76,12 +77,12 @@ test "scrolling keeps a margin, and leaves no rows blank after the screen grows"
 type Step = move(i8) | toggle | set_all(Bool) | step_in | step_out | select(u8)
 
 test "the rows are the nodes whose ancestors are open, in order" (
-  first: Line,
-  rest: List<Line>,
+  first: generated.Line,
+  rest: List<generated.Line>,
   direction: Direction,
   steps: List<Step>,
 ) {
-  var outline = outline_of(model.text_of([first]) + model.text_of(rest), direction)
+  var outline = outline_of(model.text_of(generated.from_lines([first] + rest)), direction)
   for step in steps {
     match step {
       :move(rows) => outline.move_by(rows)

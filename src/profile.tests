@@ -1,5 +1,6 @@
 import ./fixtures { names_of }
-import ./model { Line }
+import ./generated { Line }
+import ./model
 
 fn lines_of(text: [u8]) -> List<(Text, Int)> {
   profile = parse(text)
@@ -36,13 +37,14 @@ test "the byte-order mark of a file that was joined on to another isn't part of 
 data Saved { lines: List<Line>, has_mark: Bool, ends_lines_in_cr_lf: Bool }
 
 fn Saved.text(self) -> Text {
-  text = model.text_of(@lines).replace("\n", if @ends_lines_in_cr_lf { "\r\n" } else { "\n" })
+  text = model.text_of(generated.from_lines(@lines))
+    .replace("\n", if @ends_lines_in_cr_lf { "\r\n" } else { "\n" })
   if @has_mark { "\u{feff}{text}" } else { text }
 }
 
 test "files that are joined read as one plain file of all their lines" (files: List<Saved>) {
   joined = files.map(file => file.text()).join("")
-  plain = model.text_of(files.flat_map(file => file.lines))
+  plain = model.text_of(generated.from_lines(files.flat_map(file => file.lines)))
   expect lines_of(joined) == lines_of(plain)
 }
 

@@ -1,5 +1,6 @@
 // Presses keys on generated profiles, and compares all that's drawn with the lines of the file.
-import ./model { Call, Sampled, has_path, samples_of }
+import ./generated { Call }
+import ./model { Sampled, has_path, samples_of }
 import ./reader { Row, Screen }
 import ./tree
 import ./user { Typing, User }
@@ -33,7 +34,7 @@ type Keys = List<Key> where it.size <= 16
 
 // Each name is a letter and then the suffix.
 fn text_of(calls: [Call], suffix: Str = "") -> Text {
-  model.text_of(model.lines_of(calls)).replace(";", "{suffix};").replace(" ", "{suffix} ")
+  model.text_of(generated.from_calls(calls)).replace(";", "{suffix};").replace(" ", "{suffix} ")
 }
 
 // What should be on the screen. `wider` has what each zoom came from, and how it looked then.
@@ -98,7 +99,7 @@ test "trimming doesn't change where an inversion, a merge, a zoom or the hot pat
 
 fn check_keys(calls: [Call], keys: [Typing]) {
   var user = User(text_of(calls), large)
-  var expected = Model { stacks: model.stacks_of(model.lines_of(calls)) }
+  var expected = Model { stacks: generated.from_calls(calls) }
   var seen = user.reads("")
   expected.check(seen)
   for key in keys {
@@ -460,7 +461,7 @@ fn Model.uncalled(self, path: [Text]) -> Int {
 
 // Whatever the bottom line says of the row's callers has to be so.
 fn Model.check_inverted_stop(self, path: [Text], said: Str) {
-  callers = model.Name.all.map(name => @through(path + [name.name]))
+  callers = generated.Name.all.map(name => @through(path + [name.name]))
   (uncalled, ending) = (@uncalled(path), @ending(path))
   stacks = @shown().filter(stack => has_path(stack, path, true))
   expect match said.trim_prefix("Hot path: ") {

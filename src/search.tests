@@ -1,5 +1,6 @@
 import ./fixtures { path_to }
-import ./model { Call }
+import ./generated { Call }
+import ./model
 import ./tree { Direction }
 
 const example = "m;read_file;read 2\nm;read_file;check 9\nm;Ärger;READ_ALL 5\nm;read 3"
@@ -35,7 +36,7 @@ test "n visits every matching row once and in order, and N goes back the same wa
   direction: Direction,
 ) {
   // A search for b finds two whole names and part of a third.
-  text = model.text_of(model.lines_of(calls)).replace("c", "B").replace("d", "abd")
+  text = model.text_of(generated.from_calls(calls)).replace("c", "B").replace("d", "abd")
   parsed = profile.parse(text)
   shown = Tree.new(parsed.stacks, direction)
   search = Search.new("b", parsed.names)

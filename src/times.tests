@@ -1,4 +1,5 @@
-import ./model { Line }
+import ./generated { Line }
+import ./model
 
 fn times_of(text: Str) -> List<Time> {
   parsed = profile.parse(text)
@@ -20,11 +21,12 @@ test "recursion doesn't overflow the largest total" {
 }
 
 test "the times agree with the lines of the file" (lines: List<Line>) {
-  parsed = profile.parse(model.text_of(lines))
+  stacks = generated.from_lines(lines)
+  parsed = profile.parse(model.text_of(stacks))
   times = measure(parsed.stacks, parsed.names.size)
   expect times.sum(time => time.own) == parsed.samples
   for function, name in parsed.names {
-    expect times[function].total == model.samples_where(lines, names => names.has(name))
-    expect times[function].own == model.samples_where(lines, names => names.last() == name)
+    expect times[function].total == model.samples_of(stacks, stack => stack.names.has(name))
+    expect times[function].own == model.samples_of(stacks, stack => stack.names.last() == name)
   }
 }

@@ -1,5 +1,6 @@
 import ./fixtures { path_to }
-import ./model { Line }
+import ./generated { Line }
+import ./model { has_path, samples_of }
 
 // Each node as its path, its samples and those that end there.
 fn describe(text: Str, direction: Direction) -> List<Text> {
@@ -36,21 +37,15 @@ test "every node has the samples of the lines that begin with its path" (
   lines: List<Line>,
   direction: Direction,
 ) {
-  parsed = profile.parse(model.text_of(lines))
+  (stacks, is_inverted) = (generated.from_lines(lines), direction is :inverted)
+  parsed = profile.parse(model.text_of(stacks))
   tree = Tree.new(parsed.stacks, direction)
-  expect tree.nodes.sum(node => node.ending) == model.samples_where(lines, _ => true)
+  expect tree.nodes.sum(node => node.ending) == samples_of(stacks, _ => true)
 
   for id, node in tree.nodes {
     path = path_to(id, tree, parsed.names)
-    expect node.samples == model.samples_where(lines, names => {
-      in_order(names, direction).first_items(path.size) == path
-    })
-
-    expect node.ending == model.samples_where(lines, names => in_order(names, direction) == path)
+    expect node.samples == samples_of(stacks, stack => has_path(stack, path, is_inverted))
+    expect node.ending == samples_of(stacks, stack => stack.in_order(is_inverted) == path)
     expect node.samples > 0 and node.depth == path.size - 1 and tree.find(tree.path(id)) == id
   }
-}
-
-fn in_order(names: [Text], direction: Direction) -> List<Text> {
-  if direction is :inverted { names.reversed() } else { copy names }
 }

@@ -1,5 +1,6 @@
 import ./fixtures { function_named, interpreter, mutual, names_of, path_to, profile_of }
-import ./model { Line }
+import ./generated { Line }
+import ./model
 import ./profile { Profile }
 
 const example = "m;a;x 10\nm;b;x 30\nm;b;y 20\nm;a;y 1\nm;a;z 5"
@@ -49,7 +50,7 @@ test "inverting stays on the function, from any row" (
   rest: List<Line>,
   choices: List<u8?>,
 ) {
-  parsed = profile_of(model.text_of([first]) + model.text_of(rest))
+  parsed = profile_of(model.text_of(generated.from_lines([first] + rest)))
   var view = View.new(parsed.stacks, parsed.names.size, :top_down)
   for choice in choices {
     if choice is some(number) { view.outline.select(number % view.outline.tree.nodes.size) }
@@ -60,9 +61,14 @@ test "inverting stays on the function, from any row" (
 }
 
 // The samples that are both in this row of one tree, and in that row of the other.
-fn samples_in_common(lines: [Line], from: Direction, row: [Text], other_row: [Text]) -> Int {
-  model.samples_where(lines, names => {
-    in_order = if from is :inverted { names.reversed() } else { copy names }
+fn samples_in_common(
+  stacks: [model.Sampled],
+  from: Direction,
+  row: [Text],
+  other_row: [Text],
+) -> Int {
+  model.samples_of(stacks, stack => {
+    in_order = stack.in_order(from is :inverted)
     in_order.starts_with(row) and in_order.reversed().starts_with(other_row)
   })
 }
@@ -77,8 +83,8 @@ test "inverting goes to the function's top row, or else to its row with the most
   from: Direction,
   choice: u8,
 ) {
-  lines: List<Line> = [first] + rest
-  parsed = profile_of(model.text_of(lines))
+  stacks = generated.from_lines([first] + rest)
+  parsed = profile_of(model.text_of(stacks))
   var view = View.new(parsed.stacks, parsed.names.size, from)
   view.apply(:select(choice % view.outline.tree.nodes.size))
   row = view.row_names(parsed, view.outline.selected())
@@ -86,13 +92,13 @@ test "inverting goes to the function's top row, or else to its row with the most
 
   view.invert()
   arrival = view.row_names(parsed, view.outline.selected())
-  if from is :top_down and model.samples_where(lines, names => names.last() == name) > 0 {
+  if from is :top_down and model.samples_of(stacks, stack => stack.names.last() == name) > 0 {
     expect arrival == [name]
   } else {
-    in_common = samples_in_common(lines, from, row, arrival)
+    in_common = samples_in_common(stacks, from, row, arrival)
     for id in 0..view.outline.tree.nodes.size {
       rival = view.row_names(parsed, id)
-      expect rival.last() != name or samples_in_common(lines, from, row, rival) <= in_common
+      expect rival.last() != name or samples_in_common(stacks, from, row, rival) <= in_common
     }
   }
 }
