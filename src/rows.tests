@@ -1,6 +1,6 @@
 // Presses keys on generated profiles, and compares all that's drawn with the lines of the file.
 import ./generated { Call }
-import ./model { Sampled, has_path, samples_of }
+import ./model { Model, has_path, samples_of }
 import ./reader { Row, Screen }
 import ./tree
 import ./user { Typing, User }
@@ -37,17 +37,14 @@ fn text_of(calls: [Call], suffix: Str = "") -> Text {
   model.text_of(generated.from_calls(calls)).replace(";", "{suffix};").replace(" ", "{suffix} ")
 }
 
-// What should be on the screen. `wider` has what each zoom came from, and how it looked then.
-data Model {
-  stacks: List<Sampled>,
-  is_inverted: Bool = false,
-  is_merged: Bool = false,
+// What should be on the screen: the model's view, and what the keys have done to how it's drawn.
+data Expected {
+  model: Model,
   is_trimmed: Bool = false,
-  wider: List<Zoom> = [],
   searched_name: Text? = none,
+  // The rows that were on the screen when `z` was last pressed, by how far it was zoomed in.
+  rows_left: Map<Int, List<Row>> = Map(),
 }
-
-data Zoom { stacks: List<Sampled>, was_inverted: Bool, was_merged: Bool, rows: List<Row> }
 
 test "after any keys, every row and figure on the screen agrees with the file" (
   calls: Calls,
@@ -99,7 +96,7 @@ test "trimming doesn't change where an inversion, a merge, a zoom or the hot pat
 
 fn check_keys(calls: [Call], keys: [Typing]) {
   var user = User(text_of(calls), large)
-  var expected = Model { stacks: generated.from_calls(calls) }
+  var expected = Expected { model: Model { stacks: generated.from_calls(calls) } }
   var seen = user.reads("")
   expected.check(seen)
   for key in keys {
@@ -269,11 +266,11 @@ fn figures_of(seen: Screen) -> List<(u8, reader.Gauge, reader.Gauge, List<u8>)> 
   )
 }
 
-fn Model.follow(edit self, key: Typing, before: Screen, after: Screen) {
+fn Expected.follow(edit self, key: Typing, before: Screen, after: Screen) {
   selected = after.selected().path
   match key {
-    :invert => @is_inverted = not @is_inverted
-    :merge => @is_merged = not @is_merged
+    :invert => @model.invert()
+    :merge => @model.toggle_merged()
     :trim => @follow_trim(before, after)
     :down => {
       next = before.rows[before.position() + 1..].first_where(row => not row.is_small_rows())
@@ -289,39 +286,33 @@ fn Model.follow(edit self, key: Typing, before: Screen, after: Screen) {
     }
     :escape => @searched_name = none
     :zoom_in => {
-      inner = model.zoomed(@stacks, before.selected().path, @is_inverted, @is_merged)
-      if inner == @stacks { return }
-      @wider.push(Zoom {
-        stacks: @stacks,
-        was_inverted: @is_inverted,
-        was_merged: @is_merged,
-        rows: before.rows,
-      })
-
-      @stacks = inner
+      @rows_left[@model.wider.size] = before.rows
+      @model.zoom_in(before.selected().path)
     }
-    :zoom_out => {
-      outer = @wider.pop() else return
-      @stacks = outer.stacks
-      if not @shown().any(stack => stack.names.has(before.selected().name())) { @is_merged = false }
-
-      // The folds are as they were, apart from those on the way to the selected row.
-      if outer.was_inverted != @is_inverted or outer.was_merged != @is_merged { return }
-      for row in outer.rows {
-        if selected.starts_with(row.path) or row.is_small_rows() { continue }
-        if @is_hidden(row.path, selected) { continue }
-        expect after.rows.any(now => now.path == row.path and now.mark == row.mark)
-      }
-    }
+    :zoom_out => @follow_zoom_out(before, after)
     :hot_path => {
       expect after.rows.all(row => row.is_hot == selected.starts_with(row.path))
-      if @is_inverted { @check_inverted_stop(selected, after.bottom) }
+      if @model.is_inverted { @check_inverted_stop(selected, after.bottom) }
     }
     else => {}
   }
 }
 
-fn Model.follow_trim(edit self, before: Screen, after: Screen) {
+fn Expected.follow_zoom_out(edit self, before: Screen, after: Screen) {
+  outer = @model.wider.last() else return
+  selected = @model.zoom_out(before.selected().path)
+  expect after.selected().path == selected
+
+  // The folds are as they were, apart from those on the way to the selected row.
+  if outer.was_inverted != @model.is_inverted or outer.was_merged != @model.is_merged { return }
+  for row in @rows_left.get(@model.wider.size) else panic("z was pressed in this view") {
+    if selected.starts_with(row.path) or row.is_small_rows() { continue }
+    if @is_hidden(row.path, selected) { continue }
+    expect after.rows.any(now => now.path == row.path and now.mark == row.mark)
+  }
+}
+
+fn Expected.follow_trim(edit self, before: Screen, after: Screen) {
   has_large_row = before.rows.any(row => not @is_small(row.path))
   if @is_trimmed or not has_large_row {
     expect after.selected().path == before.selected().path
@@ -334,8 +325,8 @@ fn Model.follow_trim(edit self, before: Screen, after: Screen) {
   }
 }
 
-fn Model.check_trimmed_search(self, seen: Screen) {
-  rows = model.rows_under(@shown(), [], @is_inverted, _ => true).filter(path => path.last() == "b")
+fn Expected.check_trimmed_search(self, seen: Screen) {
+  rows = @model.rows_of("b")
   count = rows.count(path => not @is_small(path))
   expect (seen.bottom == "Only small rows match. Press t.") == (count == 0 and rows.size > 0)
   if count > 0 {
@@ -343,19 +334,19 @@ fn Model.check_trimmed_search(self, seen: Screen) {
   }
 }
 
-fn Model.is_small(self, path: [Text]) -> Bool { 100 * @through(path) < @whole() }
+fn Expected.is_small(self, path: [Text]) -> Bool { 100 * @model.through(path) < @model.whole() }
 
-fn Model.is_hidden(self, path: [Text], selected: [Text]) -> Bool {
+fn Expected.is_hidden(self, path: [Text], selected: [Text]) -> Bool {
   @is_trimmed and @is_small(path) and not selected.starts_with(path)
 }
 
 // The rows directly under this one, whether or not they're hidden.
-fn Model.children(self, above: [Text]) -> List<List<Text>> {
-  model.rows_under(@shown(), above, @is_inverted, _ => false)
+fn Expected.children(self, above: [Text]) -> List<List<Text>> {
+  model.rows_under(@model.shown(), above, @model.is_inverted, _ => false)
 }
 
 // The paths of the lines under this row, as the reader gives them.
-fn Model.lines_under(self, above: [Text], seen: Screen) -> List<List<Text>> {
+fn Expected.lines_under(self, above: [Text], seen: Screen) -> List<List<Text>> {
   var lines = List<List<Text>>(), hidden = 0
   for path in @children(above) {
     if @is_hidden(path, seen.selected().path) {
@@ -373,26 +364,26 @@ fn Model.lines_under(self, above: [Text], seen: Screen) -> List<List<Text>> {
   lines
 }
 
-fn Model.check_small_rows(self, row: Row, seen: Screen) {
+fn Expected.check_small_rows(self, row: Row, seen: Screen) {
   above = row.path[..row.path.size - 1]
   hidden = @children(above).filter(path => @is_hidden(path, seen.selected().path))
-  samples = @gauge(hidden.sum(path => @through(path)), seen.bar_width)
+  samples = @gauge(hidden.sum(path => @model.through(path)), seen.bar_width)
   expect (row.total, row.own)
-    == if @is_inverted { (reader.Gauge {}, samples) } else { (samples, reader.Gauge {}) }
+    == if @model.is_inverted { (reader.Gauge {}, samples) } else { (samples, reader.Gauge {}) }
   expect row.note == if hidden.size == 1 { "small row" } else { "small rows" }
   expect row.is_dim and not row.is_selected and not row.is_hot and row.green == ""
 }
 
 // The counts that are drawn under each open row add up to it, and so do the top rows to the view.
-fn Model.check_sums(self, seen: Screen) {
-  expect seen.samples_under([], @is_inverted) == @whole()
+fn Expected.check_sums(self, seen: Screen) {
+  expect seen.samples_under([], @model.is_inverted) == @model.whole()
   for row in seen.rows.filter(row => row.mark == '▾') {
-    expect seen.samples_under(row.path, @is_inverted) + @ending(row.path)
-      == row.samples(@is_inverted)
+    expect seen.samples_under(row.path, @model.is_inverted) + @model.ending(row.path)
+      == row.samples(@model.is_inverted)
   }
 }
 
-fn Model.check(self, seen: Screen) {
+fn Expected.check(self, seen: Screen) {
   expect seen.rows.map(row => row.path) == @lines_under([], seen)
   for row in seen.rows {
     if row.is_small_rows() { @check_small_rows(row, seen) } else { @check_row(row, seen.bar_width) }
@@ -403,39 +394,15 @@ fn Model.check(self, seen: Screen) {
   @check_details(seen.selected(), seen.details)
 }
 
-// The stacks that the rows are made from. A function's times come from the real ones.
-fn Model.shown(self) -> List<Sampled> { @stacks.map(stack => stack.as_shown(@is_merged)) }
-
-fn Model.whole(self) -> Int { samples_of(@stacks, _ => true) }
-
-fn Model.through(self, path: [Text]) -> Int {
-  samples_of(@shown(), stack => has_path(stack, path, @is_inverted))
-}
-
-fn Model.ending(self, path: [Text]) -> Int {
-  samples_of(
-    @shown(),
-    stack => has_path(stack, path, @is_inverted) and stack.names.size == path.size,
-  )
-}
-
-fn Model.total(self, name: Str) -> Int { samples_of(@stacks, stack => stack.names.has(name)) }
-
-fn Model.check_row(self, row: Row, bar_width: Int) {
-  (through, ending) = (@through(row.path), @ending(row.path))
-  (total, own) = if not @is_inverted {
-    (@gauge(through, bar_width), @gauge(ending, bar_width))
-  } else if row.path.size == 1 {
-    (@gauge(@total(row.name()), bar_width), @gauge(through, bar_width))
-  } else {
-    (reader.Gauge {}, @gauge(through, bar_width))
-  }
-
+fn Expected.check_row(self, row: Row, bar_width: Int) {
+  (through, ending) = (@model.through(row.path), @model.ending(row.path))
+  (total, own) = @model.columns(row.path)
   marked = if @searched_name == row.name() { row.name() } else { "" }
   expect row.green == marked and row.underlined == marked
-  expect row.total == total and row.own == own
+  expect row.total == (total.map(samples => @gauge(samples, bar_width)) else reader.Gauge {})
+  expect row.own == @gauge(own, bar_width)
   expect (row.mark == '·') == (ending == through)
-  callers = if not (@is_inverted and 0 < ending < through) {
+  callers = if not (@model.is_inverted and 0 < ending < through) {
     ""
   } else if @uncalled(row.path) == ending {
     "({ending.with_commas()} with no caller)"
@@ -446,81 +413,83 @@ fn Model.check_row(self, row: Row, bar_width: Int) {
   expect row.note == "{@merge_mark(row.path)}  {callers}".trim()
 }
 
-fn Model.merge_mark(self, path: [Text]) -> Text {
-  if not @is_merged { return "" }
-  inside = @stacks.filter(stack => has_path(stack.merged(), path, @is_inverted))
+fn Expected.merge_mark(self, path: [Text]) -> Text {
+  if not @model.is_merged { return "" }
+  inside = @model.stacks_in(path)
   kept = inside.flat_map(stack => stack.kept().filter(call => call.name == path[path.size - 1]))
   most = kept.map(call => call.calls).max() else panic("a row has no stacks")
   if most > 1 { "↻{most}" } else { "" }
 }
 
 // The samples of an inverted row that have no caller in the file, whatever has been zoomed into.
-fn Model.uncalled(self, path: [Text]) -> Int {
-  samples_of(@shown(), stack => stack.names.reversed() == path and not stack.has_lost_callers)
+fn Expected.uncalled(self, path: [Text]) -> Int {
+  samples_of(@model.shown(), stack => stack.names.reversed() == path and not stack.has_lost_callers)
 }
 
 // Whatever the bottom line says of the row's callers has to be so.
-fn Model.check_inverted_stop(self, path: [Text], said: Str) {
-  callers = generated.Name.all.map(name => @through(path + [name.name]))
-  (uncalled, ending) = (@uncalled(path), @ending(path))
-  stacks = @shown().filter(stack => has_path(stack, path, true))
+fn Expected.check_inverted_stop(self, path: [Text], said: Str) {
+  callers = generated.Name.all.map(name => @model.through(path + [name.name]))
+  (uncalled, ending) = (@uncalled(path), @model.ending(path))
+  stacks = @model.shown().filter(stack => has_path(stack, path, true))
   expect match said.trim_prefix("Hot path: ") {
     "no caller outweighs the samples that have none." => callers.all(caller => caller <= uncalled)
     "no caller outweighs the calls from outside the zoom." =>
       callers.all(caller => caller <= ending - uncalled)
     "the callers spread out here. To go on, pick one and press P." =>
-      callers.all(caller => 2 * caller <= @through(path))
+      callers.all(caller => 2 * caller <= @model.through(path))
     "much of the time has branched off above. P goes on from here." =>
-      4 * @through(path) <= 3 * @through(path[..1])
+      4 * @model.through(path) <= 3 * @model.through(path[..1])
     "from here, all of these samples have the same callers." =>
       stacks.all(stack => stack.names == stacks[0].names)
     "from here, nearly all of these samples have the same callers." => stacks.any(usual => {
       alike = samples_of(stacks, stack => stack.names == usual.names)
-      95 * @through(path) <= 100 * alike < 100 * @through(path)
+      95 * @model.through(path) <= 100 * alike < 100 * @model.through(path)
     })
     else => false
   }
 }
 
-fn Model.check_title(self, title: Str) {
-  direction = if @is_inverted { "Inverted" } else { "Top down" }
-  merged = if @is_merged { ", merged" } else { "" }
+fn Expected.check_title(self, title: Str) {
+  direction = if @model.is_inverted { "Inverted" } else { "Top down" }
+  merged = if @model.is_merged { ", merged" } else { "" }
   trimmed = if @is_trimmed { ", trimmed" } else { "" }
-  samples = "{@whole().with_commas()} sample{if @whole() == 1 { "" } else { "s" }}"
-  of_all = match @wider.first() {
-    some(widest) => " ({percent(@whole(), samples_of(widest.stacks, _ => true))} of all)"
+  samples = "{@model.whole().with_commas()} sample{if @model.whole() == 1 { "" } else { "s" }}"
+  of_all = match @model.wider.first() {
+    some(widest) => " ({percent(@model.whole(), samples_of(widest.stacks, _ => true))} of all)"
     none => ""
   }
 
   expect title.starts_with("{direction}{merged}{trimmed} · {samples}{of_all} · ")
 }
 
-fn Model.check_details(self, row: Row, details: [Text]) {
-  through = @share(@through(row.path))
-  this_row = if not @is_inverted {
-    "total {through}, own {@share(@ending(row.path))}"
+fn Expected.check_details(self, row: Row, details: [Text]) {
+  through = @share(@model.through(row.path))
+  this_row = if not @model.is_inverted {
+    "total {through}, own {@share(@model.ending(row.path))}"
   } else if row.path.size == 1 {
     "{through} landed here"
   } else {
     "{through} came this way and landed in {row.path[0]}"
   }
 
-  scope = if @wider.is_empty() { "Everywhere" } else { "This zoom " }
-  own = samples_of(@stacks, stack => stack.names.last() == row.name())
+  scope = if @model.wider.is_empty() { "Everywhere" } else { "This zoom " }
+  own = @model.own(row.name())
   expect details == [
-    row.path.reversed().join(if @is_inverted { " → " } else { " ← " }),
+    row.path.reversed().join(if @model.is_inverted { " → " } else { " ← " }),
     "This row    {this_row}",
-    "{scope}  total {@share(@total(row.name()))}, own {@share(own)}",
+    "{scope}  total {@share(@model.total(row.name()))}, own {@share(own)}",
   ]
 }
 
-fn Model.share(self, part: Int) -> Text { "{part.with_commas()} ({percent(part, @whole())})" }
+fn Expected.share(self, part: Int) -> Text {
+  "{part.with_commas()} ({percent(part, @model.whole())})"
+}
 
-fn Model.gauge(self, part: Int, bar_width: Int) -> reader.Gauge {
+fn Expected.gauge(self, part: Int, bar_width: Int) -> reader.Gauge {
   reader.Gauge {
     count: part.with_commas(),
-    percent: percent(part, @whole()),
-    eighths: if part == 0 { 0 } else { max(nearest(8 * bar_width * part, @whole()), 1) },
+    percent: percent(part, @model.whole()),
+    eighths: if part == 0 { 0 } else { max(nearest(8 * bar_width * part, @model.whole()), 1) },
   }
 }
 

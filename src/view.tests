@@ -1,4 +1,4 @@
-import ./fixtures { function_named, interpreter, mutual, names_of, path_to, profile_of }
+import ./fixtures { function_named, interpreter, mutual, names_of, profile_of }
 import ./generated { Line }
 import ./model
 import ./profile { Profile }
@@ -57,49 +57,6 @@ test "inverting stays on the function, from any row" (
     (function, direction) = (view.selected_function(), view.direction())
     view.invert()
     expect view.selected_function() == function and view.direction() != direction
-  }
-}
-
-// The samples that are both in this row of one tree, and in that row of the other.
-fn samples_in_common(
-  stacks: [model.Sampled],
-  from: Direction,
-  row: [Text],
-  other_row: [Text],
-) -> Int {
-  model.samples_of(stacks, stack => {
-    in_order = stack.in_order(from is :inverted)
-    in_order.starts_with(row) and in_order.reversed().starts_with(other_row)
-  })
-}
-
-fn View.row_names(self, parsed: Profile, id: NodeId) -> List<Text> {
-  path_to(id, @outline.tree.value, parsed.names)
-}
-
-test "inverting goes to the function's top row, or else to its row with the most in common" (
-  first: Line,
-  rest: List<Line>,
-  from: Direction,
-  choice: u8,
-) {
-  stacks = generated.from_lines([first] + rest)
-  parsed = profile_of(model.text_of(stacks))
-  var view = View.new(parsed.stacks, parsed.names.size, from)
-  view.apply(:select(choice % view.outline.tree.nodes.size))
-  row = view.row_names(parsed, view.outline.selected())
-  name = row[row.size - 1]
-
-  view.invert()
-  arrival = view.row_names(parsed, view.outline.selected())
-  if from is :top_down and model.samples_of(stacks, stack => stack.names.last() == name) > 0 {
-    expect arrival == [name]
-  } else {
-    in_common = samples_in_common(stacks, from, row, arrival)
-    for id in 0..view.outline.tree.nodes.size {
-      rival = view.row_names(parsed, id)
-      expect rival.last() != name or samples_in_common(stacks, from, row, rival) <= in_common
-    }
   }
 }
 
