@@ -1,6 +1,7 @@
 // Inverts, merges and zooms the program and the model side by side.
 import ./fixtures { names_of, path_to, profile_of }
 import ./generated { Line, TyingLines }
+import ./line { unpacked }
 import ./model { Model, Sampled }
 import ./tree { Direction }
 
@@ -83,7 +84,8 @@ fn Pair.check_inverting(self, choice: Size) {
 // Checks both columns of every row that's showing.
 fn Pair.check_numbers(self) {
   expect @app.view.samples == @model.whole()
-  for id in @app.view.outline.rows.value {
+  for line in unpacked(@app.view.outline.lines.value) {
+    :row(id) = line else panic("it isn't trimmed")
     (total, own) = @app.view.row_times(id)
     expected = @model.columns(@app.path_names(id))
     expect total == expected.0 and own == expected.1

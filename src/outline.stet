@@ -1,35 +1,42 @@
-// A tree as rows on a screen: which branches are open, whether it's trimmed, which row is selected,
-// and how far the rows are scrolled.
+// A tree as lines on a screen: which branches are open, whether it's trimmed, which row is
+// selected, and how far the lines are scrolled.
+import ./line { Line, Lines }
 import ./merge { Merged }
 import ./profile { FunctionId, Samples }
 import ./tree { Direction, Node, NodeId, Span, Tree }
-import ./trim { SmallRows, Trimmed }
+import ./trim
 
 // The state is copied for each key, so everything that grows with the profile is Frozen.
 pub type Outline {
   pub readonly tree: Frozen<Tree>,
   pub readonly merged: Frozen<Merged>?,
   pub readonly is_open: Frozen<List<Bool>>,
-  // When it's trimmed, some of these stand for a line of small rows, which can't be selected.
-  pub readonly rows: Frozen<List<NodeId>>,
-  trimmed: Frozen<Trimmed>? = none,
+  pub readonly lines: Frozen<Lines>,
+  // If it's trimmed, the fewest samples that a row needs, not to be small.
+  trimmed_below: Samples? = none,
   // The nodes of the last hot path that was asked for.
   pub hot: Frozen<Set<NodeId>> = Frozen.of(Set()),
-  // These two are positions in `rows`.
+  // These two are positions in `lines`.
   pub readonly cursor: Size = 0,
   pub readonly first_shown: Size = 0,
-} where cursor < rows.size
-  claim @is_open.size == @tree.nodes.size and every id in @rows.value { id < @tree.nodes.size }
+} where cursor < lines.size()
+  claim @is_open.size == @tree.nodes.size and are_of(@lines.list, @tree.nodes.size)
 
-  // It's never scrolled past its last row, so it can be drawn at any time and in any height.
-  claim @first_shown < @rows.size
+  // It's never scrolled past its last line, so it can be drawn at any time and in any height.
+  claim @first_shown < @lines.size()
 
   // **The selected row is never trimmed away.**
-  claim if @trimmed is some(cut) { cut.at(@tree.value, @rows[@cursor]) is none }
+  claim @lines.list[@cursor] is :row(_)
 
   claim every method {
     identical(@tree, old @tree) and identical(@merged, old @merged)
   }
+
+spec fn are_of(lines: [Line], node_count: Int) -> Bool {
+  every line in lines {
+    if line is :row(id) { id < node_count }
+  }
+}
 
 // Which of the four trees of some samples it is.
 pub data Form { direction: Direction, is_merged: Bool }
@@ -37,7 +44,7 @@ pub data Form { direction: Direction, is_merged: Bool }
 // From the top down, a branch starts open if it has at least one in this many of the samples.
 const opening_share = 20
 
-// How many rows to keep in view on each side of the selected one.
+// How many lines to keep in view on each side of the selected row.
 const scroll_margin = 4
 
 // The tree can't be empty. An inverted one starts folded, as a ranking of functions.
@@ -46,20 +53,20 @@ pub fn Outline.new(take shown: Tree, take merged: Frozen<Merged>? = none) -> Out
 
   least = shown.samples().ceil_div(opening_share)
   is_open = shown.nodes.map(node => shown.direction is :top_down and node.samples >= least)
-  rows = visible_rows(shown, is_open)
-  Outline { tree: Frozen.of(shown), merged, is_open: Frozen.of(is_open), rows: Frozen.of(rows) }
+  lines = untrimmed_lines(shown, is_open)
+  Outline { tree: Frozen.of(shown), merged, is_open: Frozen.of(is_open), lines: Frozen.of(lines) }
 }
 
-fn visible_rows(shown: Tree, is_open: [Bool]) -> List<NodeId> {
-  claim every id in result { id < is_open.size }
+fn untrimmed_lines(shown: Tree, is_open: [Bool]) -> Lines {
+  claim every line in result.list { line is :row(id) and id < is_open.size }
 
-  var rows = List<NodeId>()
+  var lines = Lines.new()
   walk(shown, shown.tops(), id => {
-    rows.push(id)
+    lines.push(:row(id))
     is_open[id]
   })
 
-  rows
+  lines
 }
 
 // Visits these siblings in the order of the screen, and the children of each node for which `visit`
@@ -80,22 +87,25 @@ pub fn Outline.form(self) -> Form {
 // The most calls that one sample has merged into the row, if any has more than one.
 pub fn Outline.merged_calls(self, id: NodeId) -> Size? { (try @merged).most_calls.get(id) }
 
-pub fn Outline.is_trimmed(self) -> Bool { @trimmed is not none }
+pub fn Outline.is_trimmed(self) -> Bool { @trimmed_below is not none }
 
 // The fewest samples that a row needs, not to be trimmed away.
-pub fn Outline.least_shown(self) -> Samples { @trimmed?.least else 0 }
-
-// The small rows that this one of `rows` stands for, unless it's a row of its own.
-pub fn Outline.small_rows(self, id: NodeId) -> SmallRows? { (try @trimmed).at(@tree.value, id) }
+pub fn Outline.least_shown(self) -> Samples { @trimmed_below else 0 }
 
 // Whether no line comes after this one directly under the same row.
-pub fn Outline.is_last_under(self, parent: NodeId, id: NodeId) -> Bool {
-  id == (@trimmed?.under(parent)?.first else @tree.children(parent).end - 1)
+pub fn Outline.is_last_under(self, parent: NodeId, line: Line) -> Bool {
+  :row(id) = line else return true
+
+  // A line for small rows would come after the last row. Small rows are the lightest, and only one
+  // of them can be shown, so there's such a line just if the row before the last is small too.
+  calls = @tree.children(parent)
+  id == calls.end - 1 and (id == calls.start or @tree.nodes[id - 1].samples >= @least_shown())
 }
 
-fn Outline.is_selectable(self, id: NodeId) -> Bool { @small_rows(id) is none }
-
-pub fn Outline.selected(self) -> NodeId { @rows[@cursor] }
+pub fn Outline.selected(self) -> NodeId {
+  :row(id) = @lines.at(@cursor) else never
+  id
+}
 
 pub fn Outline.selected_node(self) -> Node { @tree.nodes[@selected()] }
 
@@ -103,39 +113,34 @@ pub fn Outline.selected_path(self) -> List<FunctionId> { @tree.path(@selected())
 
 pub fn Outline.is_selected_open(self) -> Bool { @is_open[@selected()] }
 
-pub fn Outline.shown_rows(self, height: Size) -> [NodeId] {
+// The lines to draw in this height. If some of the lines for small rows that directly follow the
+// selected row fit, but not all, the last that does stands for itself and the rest.
+pub fn Outline.shown_lines(self, height: Size) -> List<Line> {
+  var shown = @lines_in_sight(height)
+  (end, next_row) = (@first_shown + height, @next_row())
+  if height > 0 and @cursor + 1 < end < next_row {
+    shown[height - 1] = @lines.sum_up(end - 1, next_row)
+  }
+
+  shown
+}
+
+fn Outline.lines_in_sight(self, height: Size) -> List<Line> {
   claim never panics
 
-  @rows.value[@first_shown..].first_items(height)
+  List.filled_by(min(height, @lines.size() - @first_shown), at => @lines.at(@first_shown + at))
 }
 
-// The lines for small rows that directly follow the selected row. No move reaches them.
-fn Outline.lines_after_cursor(self) -> [NodeId] {
-  next = @rows.value[@cursor + 1..]
-  next[..next.find_where(id => @is_selectable(id)) else next.size]
-}
-
-// If some of those lines fit under the selected row, but not all, the last that does stands for
-// itself and the rest. This returns their small rows together.
-pub fn Outline.more_small_rows(self, height: Size) -> SmallRows? {
-  lines = @lines_after_cursor()
-  fitting = @first_shown + height - @cursor - 1
-  if not 0 < fitting < lines.size { return none }
-
-  rest = lines[fitting - 1..].filter_map(id => @small_rows(id))
-  SmallRows {
-    first: lines[fitting - 1],
-    count: rest.sum(small => small.count),
-    samples: rest.sum(small => small.samples),
-  }
-}
+// The position of the row after the selected one, or else the end. Any lines between them are for
+// small rows, and no move reaches those.
+fn Outline.next_row(self) -> Size { @lines.find_row(@cursor + 1, _ => true) else @lines.size() }
 
 // What a key can do to the cursor and the folds.
 pub type Action = move_by(Int) | select(NodeId) | step_in | step_out | toggle | set_all_open(Bool)
 
 pub fn Outline.apply(edit self, action: Action) {
   match action {
-    :move_by(rows) => @move_by(rows)
+    :move_by(distance) => @move_by(distance)
     :select(id) => @select(id)
     :step_in => @step_in()
     :step_out => @step_out()
@@ -161,24 +166,20 @@ pub fn Outline.select(edit self, id: NodeId) {
 
 fn Outline.lay_out(edit self, selected: NodeId, trims: Bool) {
   claim @selected() == selected and @is_trimmed() == trims and identical(@is_open, old @is_open)
-  claim if @trimmed is some(cut) {
-    trim.loses_nothing(@tree.value, @is_open.value, @rows.value, cut.value)
+  claim if trims { trim.loses_nothing(@tree.value, @is_open.value, @lines.list) }
+
+  @trimmed_below = if trims { trim.least_samples(@tree.value) } else { none }
+  lines = match @trimmed_below {
+    some(least) => trim.lines(@tree.value, @is_open.value, selected, least)
+    none => untrimmed_lines(@tree.value, @is_open.value)
   }
 
-  rows = if trims {
-    (lines, trimmed) = trim.rows(@tree.value, @is_open.value, selected)
-    @trimmed = Frozen.of(trimmed)
-    lines
-  } else {
-    @trimmed = none
-    visible_rows(@tree.value, @is_open.value)
-  }
+  @cursor =
+    lines.find_row(0, id => id == selected) else panic("a node has a row if its ancestors are open")
 
-  @cursor = rows.find(selected) else panic("a node has a row if its ancestors are open")
-
-  // The rows that it was scrolled to may be gone.
-  if @first_shown >= rows.size { @first_shown = rows.size - 1 }
-  @rows = Frozen.of(rows)
+  // The lines that it was scrolled to may be gone.
+  if @first_shown >= lines.size() { @first_shown = lines.size() - 1 }
+  @lines = Frozen.of(lines)
 }
 
 // Trims or untrims it, and stays on the selected row even if that's small.
@@ -196,8 +197,8 @@ pub fn Outline.trim(edit self) -> Bool {
   claim identical(@is_open, before.is_open) and if not result { identical(self, before) }
   claim if result {
     @is_trimmed() and not trim.is_small(@tree.value, @selected()) and any at in 0..=before.cursor {
-      before.rows[at] == @selected() and every passed in at + 1..=before.cursor {
-        trim.is_small(@tree.value, before.rows[passed])
+      before.lines.list[at] == :row(@selected()) and every passed in at + 1..=before.cursor {
+        if before.lines.list[passed] is :row(id) { trim.is_small(@tree.value, id) }
       }
     }
   }
@@ -206,8 +207,9 @@ pub fn Outline.trim(edit self) -> Bool {
   least = trim.least_samples(@tree.value)
   if @tree.nodes[0].samples < least { return false }
 
-  nearest = @rows.value[..=@cursor].last_where(id => @tree.nodes[id].samples >= least)
-  @lay_out(nearest else panic("the first row is the heaviest"), true)
+  @cursor = @lines.find_last_row(@cursor, id => @tree.nodes[id].samples >= least)
+    else panic("the first row is the heaviest")
+  @lay_out(@selected(), true)
   true
 }
 
@@ -217,17 +219,14 @@ pub fn Outline.select_path(edit self, path: [FunctionId]) {
   @select(@tree.find(path) else panic("the path is from one of the tree's stacks"))
 }
 
-// Moves down, or up if `rows` is negative. It goes on past any lines for small rows, and stops at
-// the first row or the last.
-fn Outline.move_by(edit self, rows: Int) {
+// Moves down this many lines, or up if it's negative. It goes on past any lines for small rows, and
+// stops at the first row or the last.
+fn Outline.move_by(edit self, distance: Int) {
   leaves_small_row = @selected_node().samples < @least_shown()
-  target = (@cursor + rows).clamp(0, @rows.size - 1)
-  lines = @rows.value
-  @cursor = if rows > 0 and lines[target..].find_where(id => @is_selectable(id)) is some(skipped) {
-    target + skipped
-  } else {
-    lines[..=target].find_last_where(id => @is_selectable(id)) else panic("the first line is a row")
-  }
+  target = (@cursor + distance).clamp(0, @lines.size() - 1)
+  further = if distance > 0 { @lines.find_row(target, _ => true) } else { none }
+  @cursor =
+    further else @lines.find_last_row(target, _ => true) else panic("the first line is a row")
 
   // A small row is only shown while I'm on it or under it.
   if leaves_small_row { @lay_out(@selected(), true) }
@@ -261,7 +260,7 @@ fn Outline.step_in(edit self) {
   if not @tree.has_children(@selected()) { return }
   if not @is_open[@selected()] {
     @set_open(true)
-  } else if @is_selectable(@rows[@cursor + 1]) {
+  } else if @lines.at(@cursor + 1) is :row(_) {
     @move_by(1)
   }
 }
@@ -275,7 +274,7 @@ fn Outline.step_out(edit self) {
   }
 }
 
-// Scrolls as little as it can to show the selected row and its neighbors in this many rows.
+// Scrolls as little as it can to show the selected row and its neighbors in this many lines.
 pub fn Outline.scroll_to_cursor(edit self, height: Size) {
   // **A resize keeps me on my row,** and that row is on the screen.
   claim @selected() == (old self).selected()
@@ -285,8 +284,8 @@ pub fn Outline.scroll_to_cursor(edit self, height: Size) {
   margin = min(scroll_margin, (height - 1) / 2)
 
   // No move reaches the lines for small rows that come next, so they're brought into sight.
-  below = max(margin, min(@lines_after_cursor().size, height - 1))
+  below = max(margin, min(@next_row() - @cursor - 1, height - 1))
   above = min(margin, height - 1 - below)
   nearest = Int(@first_shown).clamp(@cursor + below + 1 - height, @cursor - above)
-  @first_shown = nearest.clamp(0, max(@rows.size - height, 0))
+  @first_shown = nearest.clamp(0, max(@lines.size() - height, 0))
 }

@@ -1,22 +1,24 @@
+import ./fixtures { profile_of }
 import ./generated
+import ./line { unpacked }
 import ./model
 import ./tree { Direction }
 
 const example = "a;b;c 50\na;b;d 30\na;e;f 4\ng 16"
 
 fn outline_of(text: Str, direction: Direction = :top_down) -> Outline {
-  Outline.new(Tree.new(profile.parse(text).stacks, direction))
+  Outline.new(Tree.new(profile_of(text).stacks, direction))
 }
 
-// The rows of this profile, with the selected one in brackets. A line for small rows is their
+// The lines of this profile, with the selected row in brackets. A line for small rows is their
 // count.
 fn Outline.describe(self, text: Str = example) -> Text {
-  names = profile.parse(text).names
-  @rows.value
-    .map(id => {
-      if @small_rows(id) is some(small) { return "{small.count}" }
-      name = names[@tree.nodes[id].function]
-      if id == @selected() { "[{name}]" } else { name }
+  names = profile_of(text).names
+  unpacked(@lines.value)
+    .map(line => match line {
+      :small_rows(small) => "{small.count}"
+      :row(id) if id == @selected() => "[{names[@tree.nodes[id].function]}]"
+      :row(id) => names[@tree.nodes[id].function]
     })
     .join(" ")
 }
@@ -27,8 +29,8 @@ test "heavy branches start open, unless the tree is inverted" {
 }
 
 test "a branch starts open with 5% of the samples, and not with less" {
-  expect outline_of("a;b 50\nc 950").rows.size == 3
-  expect outline_of("a;b 50\nc 951").rows.size == 2
+  expect outline_of("a;b 50\nc 950").lines.size() == 3
+  expect outline_of("a;b 50\nc 951").lines.size() == 2
 }
 
 test "a branch reopens as it was" {
@@ -94,14 +96,14 @@ test "the rows are the nodes whose ancestors are open, in order" (
     }
   }
 
-  expect outline.rows.value == rows_under(outline, none)
+  expect unpacked(outline.lines.value) == rows_under(outline, none)
 }
 
-fn rows_under(outline: Outline, parent: NodeId?) -> List<NodeId> {
-  var rows = List<NodeId>()
+fn rows_under(outline: Outline, parent: NodeId?) -> List<Line> {
+  var rows = List<Line>()
   for id, node in outline.tree.nodes {
     if node.parent != parent { continue }
-    rows.push(id)
+    rows.push(:row(id))
     if outline.is_open[id] { rows.append(rows_under(outline, id)) }
   }
 
@@ -164,9 +166,22 @@ test "the lines for small rows after the last row are scrolled into sight, as fa
   small = List.filled_by(30, depth => "{"f;".repeat(depth + 1)}x 1\n").join("")
   var outline = trimmed_outline("{small}{"f;".repeat(30)}g 1000")
   outline.move_by(99)
-  expect outline.cursor == 30 and outline.rows.size == 61
+  expect outline.cursor == 30 and outline.lines.size() == 61
   outline.scroll_to_cursor(40)
   expect outline.first_shown == 21
   outline.scroll_to_cursor(10)
   expect outline.first_shown == 30
+}
+
+test "a line is the last under its row just if no later line hangs from that row" {
+  var outline = trimmed_outline("a;b;c 900,a;b;d 5,a;e;f 4,a;e;g 3,a;h 2,i;j 80,i;k 6")
+  outline.set_all_open(true)
+  outline.select(each(0..outline.tree.nodes.size))
+  outline.set_trimmed(each(true, false))
+  (lines, shown) = (unpacked(outline.lines.value), outline.tree.value)
+  for at, line in lines {
+    parent = line.parent(shown) else continue
+    expect outline.is_last_under(parent, line)
+      == lines[at + 1..].all(later => later.parent(shown) != parent)
+  }
 }

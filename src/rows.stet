@@ -1,13 +1,14 @@
-// Draws the tree: a line of headings, and for each row its two gauges and its function.
+// Draws the tree: a line of headings, each row with its two gauges and its function, and the lines
+// for small rows.
 import extra/tui { Color, Frame, Style }
 import ./app { App }
 import ./figures { percent_width }
 import ./indent { Window }
+import ./line { Line, SmallRows }
 import ./names
 import ./outline { Outline }
 import ./profile { Samples }
 import ./tree { NodeId }
-import ./trim { SmallRows }
 
 const faint = Style { dim: true }
 const hot = Style { color: :red, bold: true }
@@ -48,12 +49,12 @@ type Layout { gauge: Gauge?, tree_column: Size, window: Window }
 // The marks for the hot path and for folding each take two columns.
 const marks_width = 4
 
-fn Layout.new(app: App, columns: Size, page: Size) -> Layout {
+fn Layout.new(app: App, columns: Size, lines: [Line]) -> Layout {
   outline = app.view.outline
   gauge = Gauge.fitting(columns, app.view.samples)
   tree_column = 2 * (gauge?.width() else 0)
   selected = outline.selected_node().depth
-  deepest = outline.shown_rows(page).map(id => outline.tree.nodes[id].depth).max() else selected
+  deepest = lines.map(line => line.depth(outline.tree.value)).max() else selected
   window = Window.around(selected, deepest, max(columns - tree_column - marks_width, 0))
   Layout { gauge, tree_column, window }
 }
@@ -65,30 +66,19 @@ pub fn page_size(height: Size) -> Size {
 
 pub fn draw(edit frame: Frame, app: App) {
   page = page_size(frame.rows)
-  layout = Layout.new(app, frame.columns, page)
+  lines = app.view.outline.shown_lines(page)
+  layout = Layout.new(app, frame.columns, lines)
   if page < frame.rows { draw_headings(edit frame, app, layout) }
 
-  whole = app.view.samples
-  more = app.view.outline.more_small_rows(page)
-  for index, id in app.view.outline.shown_rows(page) {
+  for index, line in lines {
     row = frame.rows - page + index
-    if more is some(rest) and rest.first == id {
-      draw_small_rows(edit frame, row, app, layout, rest, "more small row")
-      continue
+    match line {
+      :row(id) => {
+        draw_times(edit frame, row, app, layout, id)
+        draw_function(edit frame, row, app, layout, id)
+      }
+      :small_rows(small) => draw_small_rows(edit frame, row, app, layout, small)
     }
-
-    if app.view.outline.small_rows(id) is some(small) {
-      draw_small_rows(edit frame, row, app, layout, small, "small row")
-      continue
-    }
-
-    if layout.gauge is some(gauge) {
-      (total, own) = app.view.row_times(id)
-      if total is some(samples) { gauge.draw(edit frame, (0, row), samples, whole, :cyan) }
-      gauge.draw(edit frame, (gauge.width(), row), own, whole, :yellow)
-    }
-
-    draw_function(edit frame, row, app, layout, id)
   }
 }
 
@@ -108,14 +98,7 @@ fn draw_headings(edit frame: Frame, app: App, layout: Layout) {
 }
 
 // Their samples go in the column that adds up.
-fn draw_small_rows(
-  edit frame: Frame,
-  row: Int,
-  app: App,
-  layout: Layout,
-  small: SmallRows,
-  noun: Str,
-) {
+fn draw_small_rows(edit frame: Frame, row: Int, app: App, layout: Layout, small: SmallRows) {
   if layout.gauge is some(gauge) {
     (column, color) = match app.view.direction() {
       :top_down => (0, Color.cyan)
@@ -125,13 +108,22 @@ fn draw_small_rows(
     gauge.draw(edit frame, (column, row), small.samples, app.view.samples, color, is_dim: true)
   }
 
+  noun = if small.has_more { "more small row" } else { "small row" }
   frame.put(
     layout.tree_column + 2,
     row,
-    guides(app.view.outline, small.first, layout.window),
+    guides(app.view.outline, :small_rows(small), layout.window),
     faint,
   )
   append_fitted(edit frame, "… {small.count.with_noun(noun)}", faint)
+}
+
+fn draw_times(edit frame: Frame, row: Int, app: App, layout: Layout, id: NodeId) {
+  gauge = layout.gauge else return
+  whole = app.view.samples
+  (total, own) = app.view.row_times(id)
+  if total is some(samples) { gauge.draw(edit frame, (0, row), samples, whole, :cyan) }
+  gauge.draw(edit frame, (gauge.width(), row), own, whole, :yellow)
 }
 
 fn draw_function(edit frame: Frame, row: Int, app: App, layout: Layout, id: NodeId) {
@@ -139,7 +131,7 @@ fn draw_function(edit frame: Frame, row: Int, app: App, layout: Layout, id: Node
   node = outline.tree.nodes[id]
   is_hot = outline.hot.value.has(id)
   frame.put(layout.tree_column, row, if is_hot { "» " } else { "  " }, hot)
-  frame.append(guides(outline, id, layout.window), faint)
+  frame.append(guides(outline, :row(id), layout.window), faint)
 
   is_selected = id == outline.selected()
   style = if is_hot {
@@ -187,26 +179,26 @@ fn name_and_note(app: App, id: NodeId, columns: Size) -> (Text, Text) {
   (names.shortened(name, width), note)
 }
 
-// The lines that join a row to its ancestors. A row outside the window gives its depth instead.
-fn guides(outline: Outline, id: NodeId, window: Window) -> Text {
+// The strokes that join a line to its ancestors. One outside the window gives its depth instead.
+fn guides(outline: Outline, line: Line, window: Window) -> Text {
   shown = outline.tree.value
-  depth = shown.nodes[id].depth
+  depth = line.depth(shown)
   if depth < window.first { return "‹{depth} " }
   if depth > window.last {
     return "{depth}› ".pad_start(2 * (window.last - window.first) + 2)
   }
 
-  var pieces = List<Str>(), at = id
-  while shown.nodes[at].depth > window.first and shown.nodes[at].parent is some(parent) {
-    pieces.push(guide(at == id, outline.is_last_under(parent, at)))
-    at = parent
+  var pieces = List<Str>(), at = line
+  while pieces.size < depth - window.first and at.parent(shown) is some(parent) {
+    pieces.push(guide(pieces.is_empty(), outline.is_last_under(parent, at)))
+    at = :row(parent)
   }
 
   pieces.reverse()
   pieces.join("")
 }
 
-table guide(is_own_row: Bool, is_last_child: Bool) -> Str {
+table guide(is_own_line: Bool, is_last_child: Bool) -> Str {
   true  | true  => "└─"
   true  | false => "├─"
   false | true  => "  "

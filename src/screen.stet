@@ -66,8 +66,8 @@ fn is_either(key: Key, char: Char) -> Bool { ui.is_pressed(key) or is_typed(char
 fn handle_moves(edit view: View, page: Size) {
   if is_either(:up, 'k') { view.apply(:move_by(-1)) }
   if is_either(:down, 'j') { view.apply(:move_by(1)) }
-  if is_either(:home, 'g') { view.apply(:move_by(-view.outline.rows.size)) }
-  if is_either(:end, 'G') { view.apply(:move_by(view.outline.rows.size)) }
+  if is_either(:home, 'g') { view.apply(:move_by(-view.outline.lines.size())) }
+  if is_either(:end, 'G') { view.apply(:move_by(view.outline.lines.size())) }
   if ui.is_pressed(:page_up) { view.apply(:move_by(-page)) }
   if ui.is_pressed(:page_down) { view.apply(:move_by(page)) }
   if is_either(:left, 'h') { view.apply(:step_out) }

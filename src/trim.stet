@@ -1,6 +1,7 @@
 // Trims away the small rows, which have less than 1% of a view's samples.
 part proofs/trim
 
+import ./line { Line, Lines, SmallRows }
 import ./profile { Samples }
 import ./tree { NodeId, Span, Tree }
 
@@ -8,111 +9,101 @@ pub spec fn is_small(shown: Tree, id: Int) -> Bool {
   100 * shown.nodes[id].samples < shown.stacks.sum(stack => stack.samples)
 }
 
+pub spec fn is_least(shown: Tree, least: Int) -> Bool {
+  every id, node in shown.nodes { (node.samples < least) == is_small(shown, id) }
+}
+
 // The fewest samples that a row of this tree can have without being small.
 pub fn least_samples(shown: Tree) -> Samples {
-  claim every id, node in shown.nodes { (node.samples < result) == is_small(shown, id) }
+  claim is_least(shown, result)
 
   shown.samples().ceil_div(100)
 }
 
-// The siblings that have given way to one line. Among the rows, `first` stands for them all.
-pub data SmallRows { first: NodeId, count: Size, samples: Samples }
-
-// What has been trimmed from a tree, by the row that it was under.
-pub type Trimmed { pub readonly least: Samples, small: Map<NodeId?, SmallRows> = Map() }
-
-pub fn Trimmed.under(self, parent: NodeId?) -> SmallRows? { @small.get(parent) }
-
-// The small rows that this node stands for, unless it has a row of its own.
-pub fn Trimmed.at(self, shown: Tree, id: NodeId) -> SmallRows? {
-  small = try @under(shown.nodes[id].parent)
-  if small.first == id { small } else { none }
-}
-
-// Returns the rows in the order of the screen, with one for each line of small rows. The selected
-// row and those that it hangs from are never trimmed away, since it has to be on the screen.
-pub fn rows(shown: Tree, is_open: [Bool], selected: NodeId) -> (List<NodeId>, Trimmed) {
+// Returns the lines in the order of the screen. The selected row and those that it hangs from are
+// never trimmed away, since it has to be on the screen.
+pub fn lines(shown: Tree, is_open: [Bool], selected: NodeId, least: Samples) -> Lines {
   require is_open.size == shown.nodes.size and selected < shown.nodes.size
+  proved require is_least(shown, least)
 
-  claim every id in result.0 { id < shown.nodes.size }
-  claim result.1.at(shown, selected) is none
-  claim loses_nothing(shown, is_open, result.0, result.1)
-
-  var trimmed = Trimmed { least: least_samples(shown) }
-  kept = small_ancestry(shown, selected, trimmed.least)
-  spec least = trimmed.least
-  var lines = List<NodeId>(), pending = trimmed.cut(shown, none, kept).reversed()
-  while pending.pop() is some(id) {
-    invariant trimmed.least == least and trimmed.is_right(shown, kept)
-    invariant every line in lines { trimmed.is_line(shown, line, kept) }
-    invariant every line in pending { trimmed.is_line(shown, line, kept) }
-    invariant trimmed.has_cut(shown, none, kept, lines, pending)
-    invariant every line in lines {
-      if is_open[line] and stays(shown, line, least, kept) {
-        trimmed.has_cut(shown, line, kept, lines, pending)
-      }
-    }
-
-    spec before = trimmed
-    spec done = lines
-    spec waiting = pending + [id]
-    lines.push(id)
-    if is_open[id] and trimmed.at(shown, id) is none {
-      pending.append(trimmed.cut(shown, id, kept).reversed())
-    }
-
-    prove every line in done {
-      if before.has_cut(shown, line, kept, done, waiting) {
-        trimmed.has_cut(shown, line, kept, lines, pending)
-      }
-    }
+  claim every line in result.list {
+    if line is :row(id) { id < shown.nodes.size }
   }
 
-  prove every line in lines {
-    if is_open[line] and trimmed.at(shown, line) is none {
-      accounts_for(shown, lines, trimmed, line)
+  claim loses_nothing(shown, is_open, result.list)
+
+  kept = small_ancestry(shown, selected, least)
+  var listed = Lines.new(), pending = lines_under(shown, none, least, kept).reversed()
+  while pending.pop() is some(next) {
+    invariant every line in listed.list { is_right(line, shown, least, kept) }
+    invariant every line in pending { is_right(line, shown, least, kept) }
+    invariant has_lines_under(shown, none, least, kept, listed.list, pending)
+    invariant every line in listed.list {
+      if line is :row(id) and is_open[id] {
+        has_lines_under(shown, id, least, kept, listed.list, pending)
+      }
     }
+
+    spec done = listed.list
+    spec waiting = pending + [next]
+    listed.push(next)
+    if next is :row(id) and is_open[id] {
+      var under = lines_under(shown, id, least, kept)
+      under.reverse()
+      pending.append(under)
+    }
+
+    proof none_is_lost(shown, least, kept, done, waiting, listed.list, pending)
+  }
+
+  prove every line in listed.list {
+    if line is :row(id) and is_open[id] { accounts_for(shown, listed.list, id) }
   } by {
-    if is_open[line] and trimmed.at(shown, line) is none {
-      finished(shown, lines, trimmed, line, kept)
-    }
+    if line is :row(id) and is_open[id] { finished(shown, listed.list, id, least, kept) }
   }
 
-  proof finished(shown, lines, trimmed, none, kept)
-  (lines, trimmed)
+  proof finished(shown, listed.list, none, least, kept)
+  listed
 }
 
 // **No row that has 1% is hidden, and what's shown adds up,** at the top and under each open row.
-pub spec fn loses_nothing(shown: Tree, is_open: [Bool], lines: [NodeId], trimmed: Trimmed) -> Bool {
-  accounts_for(shown, lines, trimmed, none) and every id in lines {
-    if is_open[id] and trimmed.at(shown, id) is none { accounts_for(shown, lines, trimmed, id) }
+pub spec fn loses_nothing(shown: Tree, is_open: [Bool], lines: [Line]) -> Bool {
+  accounts_for(shown, lines, none) and every line in lines {
+    if line is :row(id) and is_open[id] { accounts_for(shown, lines, id) }
   }
 }
 
-// Each row directly under the parent is shown unless it's small. One line has the count and the
-// samples of those that aren't shown, and with it they add up to the parent or the whole view.
-spec fn accounts_for(shown: Tree, lines: [NodeId], trimmed: Trimmed, parent: NodeId?) -> Bool {
+// Each row directly under the parent is shown unless it's small. A line for small rows has the
+// count and the samples of those that aren't shown, and with it they add up to the parent or the
+// whole view.
+spec fn accounts_for(shown: Tree, lines: [Line], parent: NodeId?) -> Bool {
   under = siblings(shown, parent)
   ids = range_list(under.start, under.end)
-  rest = trimmed.under(parent)
+  hidden_count = ids.count(id => not has_row(lines, id))
+  shown_samples = ids.sum(id => if has_row(lines, id) { samples_at(shown, id) } else { 0 })
   whole = match parent {
     some(id) => shown.nodes[id].samples - shown.nodes[id].ending
     none => shown.stacks.sum(stack => stack.samples)
   }
 
-  (every id in under.start..under.end { has_row(shown, lines, trimmed, id) or is_small(shown, id) })
-    and (if rest is some(small) {
-      lines.has(small.first) and trimmed.at(shown, small.first) == small
-    })
-    and ids.count(id => not has_row(shown, lines, trimmed, id)) == (rest?.count else 0)
-    and ids.sum(id => if has_row(shown, lines, trimmed, id) { shown.nodes[id].samples } else { 0 })
-        + (rest?.samples else 0)
-      == whole
+  (every id in under.start..under.end { has_row(lines, id) or is_small(shown, id) })
+    and (has_small_rows(lines, parent) or (hidden_count == 0 and shown_samples == whole))
+    and every line in lines {
+      if line is :small_rows(small) and small.parent == parent {
+        small.count == hidden_count and shown_samples + small.samples == whole
+      }
+    }
 }
 
-spec fn has_row(shown: Tree, lines: [NodeId], trimmed: Trimmed, id: Int) -> Bool {
-  0 <= id < shown.nodes.size and lines.has(id) and trimmed.at(shown, id) is none
+spec fn has_row(lines: [Line], id: Int) -> Bool {
+  any line in lines { line is :row(row) and row == id }
 }
+
+spec fn has_small_rows(lines: [Line], parent: NodeId?) -> Bool {
+  any line in lines { line is :small_rows(small) and small.parent == parent }
+}
+
+spec fn samples_at(shown: Tree, id: Int) -> Int { shown.nodes.get(id)?.samples else 0 }
 
 // Those that are small, of this row and the rows that it hangs from.
 fn small_ancestry(shown: Tree, id: NodeId, least: Samples) -> Set<NodeId> {
@@ -134,44 +125,32 @@ fn siblings(shown: Tree, parent: NodeId?) -> Span {
   if parent is some(id) { shown.children(id) } else { shown.tops() }
 }
 
-// Trims the rows directly under a parent, or else the top rows, and returns their lines.
-fn Trimmed.cut(edit self, shown: Tree, parent: NodeId?, kept: Set<NodeId>) -> List<NodeId> {
-  proved require @is_right(shown, kept) and if parent is some(id) { id < shown.nodes.size }
+// The lines directly under a parent, or else the top lines. Any for small rows comes last.
+fn lines_under(shown: Tree, parent: NodeId?, least: Samples, kept: Set<NodeId>) -> List<Line> {
+  proved require if parent is some(id) { id < shown.nodes.size }
 
-  claim @least == old @least and @is_right(shown, kept)
-  claim @has_cut(shown, parent, kept, result, [])
-  claim every id in result { @is_line(shown, id, kept) }
-  claim every other: NodeId? {
-    if other != parent or (old self).is_cut(shown, other, kept) {
-      @under(other) == (old self).under(other)
-    }
-  }
+  claim every line in result { is_right(line, shown, least, kept) }
+  claim has_lines_under(shown, parent, least, kept, result, [])
 
   under = siblings(shown, parent)
-  var lines = List<NodeId>(), small: SmallRows? = none
+  var listed = List<Line>(), small = SmallRows { parent, count: 0, samples: 0 }
   for id in under.start..under.end {
-    invariant sums_up(small, shown, under.start, id, @least, kept)
+    invariant small.parent == parent and sums_up(small, shown, under.start, id, least, kept)
     invariant every done in under.start..id {
-      if stays(shown, done, @least, kept) { lines.has(done) }
+      if stays(shown, done, least, kept) { has_row(listed, done) } else { small.count > 0 }
     }
 
-    invariant every line in lines { stays(shown, line, @least, kept) }
+    invariant every line in listed { line is :row(row) and stays(shown, row, least, kept) }
 
     samples = shown.nodes[id].samples
-    if samples >= @least or kept.has(id) {
-      lines.push(id)
-    } else if edit small is some(others) {
-      others.count += 1
-      others.samples += samples
+    if samples >= least or kept.has(id) {
+      listed.push(:row(id))
     } else {
-      small = SmallRows { first: id, count: 1, samples }
+      small.count += 1
+      small.samples += samples
     }
   }
 
-  if small is some(hidden) {
-    @small[parent] = hidden
-    lines.push(hidden.first)
-  }
-
-  lines
+  if small.count > 0 { listed.push(:small_rows(small)) }
+  listed
 }

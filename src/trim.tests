@@ -1,4 +1,5 @@
 import ./fixtures { profile_of }
+import ./line { unpacked }
 
 // The lines of a profile's tree with every branch open, where a line for small rows is given by
 // their count and their samples.
@@ -7,11 +8,11 @@ fn describe(text: Str, selected: Str = "m") -> Text {
   shown = Tree.new(parsed.stacks, :top_down)
   names = shown.nodes.map(node => parsed.names[node.function])
   id = names.find_where(name => name == selected) else panic("there's no {selected}")
-  (lines, trimmed) = rows(shown, List.filled(names.size, true), id)
-  lines
-    .map(
-      line => trimmed.at(shown, line).map(small => "{small.count}:{small.samples}") else names[line]
-    )
+  unpacked(lines(shown, List.filled(names.size, true), id, least_samples(shown)))
+    .map(line => match line {
+      :row(row) => names[row]
+      :small_rows(small) => "{small.count}:{small.samples}"
+    })
     .join(" ")
 }
 

@@ -154,7 +154,9 @@ pub fn View.toggle_trimmed(edit self) -> Bool {
 pub fn View.scroll_to_cursor(edit self, height: Size) {
   // The row that I was on is among those that are drawn.
   claim @outline.selected() == (old self).outline.selected()
-  claim if height > 0 { @outline.shown_rows(height).has(@outline.selected()) }
+  claim if height > 0 and @outline.shown_lines(height) returns drawn {
+    drawn.has(:row(@outline.selected()))
+  }
 
   @outline.scroll_to_cursor(height)
 }
