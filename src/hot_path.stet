@@ -3,7 +3,22 @@ part proofs/hot_path
 
 import ./own_time
 import ./profile { FunctionId, Samples, Stack }
-import ./tree { Direction, NodeId, Span, Tree }
+import ./tree { Direction, Node, NodeId, Span, Tree }
+
+// Each of these shares is one in so many. The claims spell out their own numbers, so that a slip
+// here can't change them too.
+
+// A call that has twice any other's time stands out, if it has this share of its caller's.
+const standing_out_share = 3
+
+// The path keeps at least this share of the time that it started with.
+const kept_share = 10
+
+// From the top down, own code is blamed only if it has this share of its row.
+const blamed_share = 3
+
+// Inverted, a row has a usual chain of callers if at most this share differs, so 95% don't.
+const stray_share = 20
 
 // Why a path ends where it does.
 pub type Stop =
@@ -36,9 +51,7 @@ pub fn from_top(shown: Tree) -> HotPath {
     30 * shown.nodes[result.landing()].samples >= whole
   }
 
-  runner_up = if shown.tops().end > 1 { shown.nodes[1].samples } else { 0 }
-  if shown.direction is :top_down
-      and not stands_out(shown.nodes[0].samples, runner_up, shown.samples()) {
+  if shown.direction is :top_down and not first_stands_out(shown, shown.tops(), shown.samples()) {
     return HotPath { steps: [0], stop: :tops_spread }
   }
 
@@ -148,7 +161,7 @@ fn end_on_usual_chain(shown: Tree, path: HotPath) -> HotPath {
     proof majority_decides(shown, row, alike[step])
     samples = shown.nodes[row].samples
     strays = samples - alike[step]
-    if strays <= samples / 20 {
+    if strays <= samples / stray_share {
       stop: Stop = if strays == 0 { :one_chain } else { :usual_chain }
       return HotPath { steps: copy path.steps[..=step], stop }
     }
@@ -180,6 +193,7 @@ fn most_alike(shown: Tree, chain: [NodeId]) -> List<Samples> {
   alike
 }
 
+// Goes down the heaviest calls for as long as each is worth taking.
 fn follow(shown: Tree, start: NodeId) -> HotPath {
   require start < shown.nodes.size
 
@@ -205,91 +219,107 @@ fn follow(shown: Tree, start: NodeId) -> HotPath {
   claim terminates
 
   chain = shown.heaviest_chain(start)
-  costs = match shown.direction {
+  costs = costs_along(shown, chain)
+
+  // These are positions in the chain: its last row so far, and the costliest up to there.
+  var last: Size = 0, costliest: Size = 0
+  while is_worth_going_on(shown, start, chain[last], costs[costliest]) {
+    invariant costliest <= last < chain.size
+    invariant every step in 0..=last { costs[step] <= costs[costliest] }
+    invariant every step in 0..last { costs[step] < shown.nodes[chain[last]].samples }
+    invariant not is_trifle(shown, start, chain[last])
+    invariant every step in 1..=last { is_clear_winner(shown, chain[step - 1], chain[step]) }
+    decreases chain.size - last
+
+    last += 1
+    if costs[last] > costs[costliest] { costliest = last }
+  }
+
+  steps = copy chain[..=last]
+  HotPath { steps, stop: reason_to_stop(shown, steps, costs[..=last], costliest) }
+}
+
+// What each row's function costs by itself.
+fn costs_along(shown: Tree, chain: [NodeId]) -> List<Samples> {
+  proved require shown.is_heaviest_chain(chain) and not shown.has_children(chain[chain.size - 1])
+
+  claim are_costs_of(result, shown, chain)
+
+  match shown.direction {
     :top_down => own_time.along(shown, chain)
     :inverted => chain.map(row => shown.nodes[row].ending)
   }
-
-  least = shown.nodes[start].samples.ceil_div(10)
-  var costliest: Size = 0
-  prove every i, row in chain { costs[i] == cost_of(shown, row) }
-  for step in 0..chain.size - 1 {
-    // The path's end outweighs the costliest row that it has passed.
-    invariant costliest <= step and every passed in 0..step { costs[passed] <= costs[costliest] }
-    invariant step == 0 or costs[costliest] < shown.nodes[chain[step]].samples
-    invariant least <= shown.nodes[chain[step]].samples
-    invariant every i in 1..=step { is_clear_winner(shown, chain[i - 1], chain[i]) }
-
-    node = shown.nodes[chain[step]]
-    calls = shown.children(chain[step])
-    heaviest = shown.nodes[calls.start].samples
-    runner_up = if calls.start + 1 < calls.end { shown.nodes[calls.start + 1].samples } else { 0 }
-    if costs[step] > costs[costliest] { costliest = step }
-
-    stop: Stop = if heaviest <= node.ending {
-      is_slight = shown.direction is :top_down and node.ending < node.samples.ceil_div(3)
-      recursion_of(shown, chain, costs, step) else if is_slight { :spreads } else { :own_time }
-    } else if not stands_out(heaviest, runner_up, node.samples) {
-      :spreads
-    } else if heaviest < least {
-      :dwindles
-    } else if heaviest <= costs[costliest] {
-      recursion_of(shown, chain, costs, costliest) else :dwindles
-    } else {
-      continue
-    }
-
-    steps = copy chain[..=step]
-    prove node.ending <= cost_of(shown, steps[step])
-    prove costs[costliest] == cost_of(shown, steps[costliest])
-    prove every call in calls.start..calls.end { shown.nodes[call].samples <= heaviest }
-    prove (heaviest <= node.ending) == outweighs_calls(shown, node.ending, chain[step])
-    prove stands_out(heaviest, runner_up, node.samples)
-      == is_clear_winner(shown, chain[step], calls.start)
-    prove if not stands_out(heaviest, runner_up, node.samples) {
-      every call in calls.start..calls.end { not is_clear_winner(shown, chain[step], call) }
-    }
-
-    prove every row in steps { cost_of(shown, row) <= costs[costliest] }
-    return HotPath { steps, stop }
-  }
-
-  // A function that recursed on the way here would have stopped the path before this row.
-  prove every step in 0..chain.size - 1 {
-    shown.direction is :inverted
-      or shown.nodes[chain[step]].function != shown.nodes[chain[chain.size - 1]].function
-  } by {
-    if shown.direction is :top_down
-        and shown.nodes[chain[step]].function == shown.nodes[chain[chain.size - 1]].function {
-      first_row_costs_most(shown, chain, step, chain.size - 1)
-    }
-  }
-
-  HotPath { steps: chain, stop: :own_time }
 }
 
-// Blames this step's function, if some of its own time is below its first row on the chain.
-fn recursion_of(shown: Tree, chain: [NodeId], costs: [Samples], step: Size) -> Stop? {
-  proved require step < chain.size == costs.size and shown.is_heaviest_chain(chain)
-  proved require every i, row in chain { costs[i] == cost_of(shown, row) }
-
-  spec blamed = shown.nodes[chain[step]].function
-  claim every end in step + 1..=chain.size {
-    if recurses(shown, chain[..end], blamed) {
-      result == :recursion(blamed)
-    } else {
-      result is none
-    }
-  }
-
-  function = shown.nodes[chain[step]].function
-  first = chain[..step].find_where(row => shown.nodes[row].function == function) else step
-  if costs[first] > shown.nodes[chain[first]].ending { :recursion(function) } else { none }
+// **The rule for a step.** The row's heaviest call has to stand out, not be a trifle, and outweigh
+// what any function on the way has cost by itself.
+fn is_worth_going_on(shown: Tree, start: NodeId, row: NodeId, greatest_cost: Samples) -> Bool {
+  calls = shown.children(row)
+  shown.has_children(row)
+    and first_stands_out(shown, calls, shown.nodes[row].samples)
+    and not is_trifle(shown, start, calls.start)
+    and shown.nodes[calls.start].samples > greatest_cost
 }
 
-// This divides, since multiplying could overflow.
-fn stands_out(heaviest: Samples, runner_up: Samples, caller: Samples) -> Bool {
-  heaviest > caller / 2 or (heaviest >= caller.ceil_div(3) and heaviest / 2 >= runner_up)
+// Whether the heaviest of these siblings stands out from the others, given the samples that they're
+// part of. This divides, since multiplying could overflow.
+fn first_stands_out(shown: Tree, siblings: Span, whole: Samples) -> Bool {
+  heaviest = shown.nodes[siblings.start].samples
+  runner_up = if siblings.start + 1 < siblings.end {
+    shown.nodes[siblings.start + 1].samples
+  } else {
+    0
+  }
+
+  heaviest > whole / 2
+    or (heaviest >= whole.ceil_div(standing_out_share) and heaviest / 2 >= runner_up)
+}
+
+fn is_trifle(shown: Tree, start: NodeId, row: NodeId) -> Bool {
+  shown.nodes[row].samples < shown.nodes[start].samples.ceil_div(kept_share)
+}
+
+// **The reason for a stop** is the first of these that applies. `costliest` is one of the steps.
+fn reason_to_stop(shown: Tree, steps: [NodeId], costs: [Samples], costliest: Size) -> Stop {
+  proved require shown.is_heaviest_chain(steps) and are_costs_of(costs, shown, steps)
+  proved require costliest < steps.size and every cost in costs { cost <= costs[costliest] }
+  proved require not is_worth_going_on(shown, steps[0], steps[steps.size - 1], costs[costliest])
+
+  claim is_reason(shown, steps, result)
+
+  last = steps.size - 1
+  (node, calls) = (shown.nodes[steps[last]], shown.children(steps[last]))
+  if not shown.has_children(steps[last]) or shown.nodes[calls.start].samples <= node.ending {
+    recursion_of(shown, steps, costs, last)
+      else if may_blame_own_code(shown, node) { :own_time } else { :spreads }
+  } else if not first_stands_out(shown, calls, node.samples) {
+    :spreads
+  } else if is_trifle(shown, steps[0], calls.start) {
+    :dwindles
+  } else {
+    prove is_clear_winner(shown, steps[last], calls.start)
+    prove every row in steps { cost_of(shown, row) <= cost_of(shown, steps[costliest]) }
+    prove outweighs_calls(shown, cost_of(shown, steps[costliest]), steps[last])
+    recursion_of(shown, steps, costs, costliest) else :dwindles
+  }
+}
+
+fn may_blame_own_code(shown: Tree, node: Node) -> Bool {
+  shown.direction is :inverted or node.ending >= node.samples.ceil_div(blamed_share)
+}
+
+// Blames this step's function, if some of its own time is below its first row on the path.
+fn recursion_of(shown: Tree, steps: [NodeId], costs: [Samples], step: Size) -> Stop? {
+  proved require step < steps.size
+    and shown.is_heaviest_chain(steps)
+    and are_costs_of(costs, shown, steps)
+
+  spec blamed = shown.nodes[steps[step]].function
+  claim if recurses(shown, steps, blamed) { result == :recursion(blamed) } else { result is none }
+
+  function = shown.nodes[steps[step]].function
+  first = steps[..step].find_where(row => shown.nodes[row].function == function) else step
+  if costs[first] > shown.nodes[steps[first]].ending { :recursion(function) } else { none }
 }
 
 spec fn is_clear_winner(shown: Tree, caller: NodeId, call: Int) -> Bool {
@@ -406,4 +436,8 @@ spec fn cost_of(shown: Tree, row: NodeId) -> Int {
     :top_down => own_time.landed_in(shown, shown.nodes[row].function, row, row + 1)
     :inverted => shown.nodes[row].ending
   }
+}
+
+spec fn are_costs_of(costs: [Samples], shown: Tree, rows: [NodeId]) -> Bool {
+  costs.size == rows.size and every i, row in rows { costs[i] == cost_of(shown, row) }
 }

@@ -1,24 +1,6 @@
 // Lemmas about the rows along a hot path.
 part of hot_path
 
-// A function costs no more in a branch than it does in a branch around that one.
-proof fn first_row_costs_most(shown: Tree, chain: [NodeId], first: Int, later: Int) {
-  require shown.is_heaviest_chain(chain) and 0 <= first <= later < chain.size
-  require shown.direction is :top_down
-  require shown.nodes[chain[first]].function == shown.nodes[chain[later]].function
-
-  claim cost_of(shown, chain[first]) >= cost_of(shown, chain[later])
-
-  tree.chain_descends(shown, chain)
-  own_time.agrees_with_stacks(shown, chain[first])
-  own_time.agrees_with_stacks(shown, chain[later])
-  spec outer = shown.nodes[chain[first]].path
-  spec inner = shown.nodes[chain[later]].path
-  prove every stack in shown.stacks {
-    if inner.is_prefix_of(stack.frames.value) { outer.is_prefix_of(stack.frames.value) }
-  }
-}
-
 // If a function costs more in its branch than its row shows, some stack has it again further down.
 proof fn is_called_again(shown: Tree, steps: [NodeId], stop: Stop) {
   require shown.is_heaviest_chain(steps) and is_reason(shown, steps, stop)

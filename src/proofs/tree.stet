@@ -88,24 +88,6 @@ pub proof fn ends_or_goes_on(tree: Tree, id: NodeId) {
   }
 }
 
-// Each row of a chain has a path that goes on from those before it.
-pub proof fn chain_descends(tree: Tree, chain: [NodeId]) {
-  require tree.is_heaviest_chain(chain)
-  decreases chain.size
-
-  claim every j in 0..chain.size {
-    every i in 0..=j {
-      tree.nodes[chain[i]].path.is_prefix_of(tree.nodes[chain[j]].path)
-    }
-  }
-
-  if chain.size > 1 {
-    chain_descends(tree, chain[..chain.size - 1])
-    last = tree.nodes[chain[chain.size - 1]]
-    prove last.path == tree.nodes[chain[chain.size - 2]].path + [last.function]
-  }
-}
-
 // Only the first row under another can have most of its samples.
 pub proof fn later_child_has_half_at_most(tree: Tree, id: NodeId, child: Int) {
   require id < tree.nodes.size and tree.children(id).start < child < tree.children(id).end
