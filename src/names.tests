@@ -6,6 +6,14 @@ expect shortened("一二三四五", 7) == "一…四五"
 expect shortened("🇫🇷🇩🇪🇮🇹", 5) == "🇫🇷…🇮🇹"
 expect shortened("e\u{301}".repeat(4), 3) == "e\u{301}…e\u{301}"
 
+// U+0600 joins on to the flag after it, and one of these lengths starts a stretch inside that flag.
+test "a name isn't cut between a flag and a character that's joined on to it" {
+  flags = "🇩🇪".repeat(each(62..=66))
+  name = "{"a".repeat(999)}\u{600}{flags}{"b".repeat(each(0..8))}"
+  expect unicode.grapheme_start(name, name.size - last_stretch(name).size)
+    == name.size - last_stretch(name).size
+}
+
 // Some of these join up with their neighbors, and a run of jamo is one grapheme of any width.
 table Piece | spelling: Str {
   letter    | "a"
@@ -83,7 +91,7 @@ fn as_label(text: Str, columns: Size) -> Text {
   session.render((edit provider) => with ui.View = edit provider { ui.label(text) }).text()
 }
 
-expect enough_of_start("abcdef", 3) == "abcd" and enough_of_start("ab    cd", 3) == "ab    c"
+expect for_label("abcdef", 3) == "abcd" and for_label("ab    cd", 3) == "ab    c"
 
 test "enough of a name is cut on the screen just as all of it is" (
   runs: Runs,
@@ -92,10 +100,9 @@ test "enough of a name is cut on the screen just as all of it is" (
 ) {
   set_time_limit(120s)
   (name, before) = (name_of(runs), "-".repeat(indent % 9) + " ")
-  expect tui.truncate(before + enough_of_start(name, columns), columns)
+  expect tui.truncate(before + for_label(name, columns), columns)
     == tui.truncate(before + name, columns)
-  expect as_label(before + enough_of_start(name, columns), columns)
-    == as_label(before + name, columns)
-  expect unicode.truncate_start(before + enough_of_end(name, columns), columns)
+  expect as_label(before + for_label(name, columns), columns) == as_label(before + name, columns)
+  expect unicode.truncate_start(before + for_title(name, columns), columns)
     == unicode.truncate_start(before + name, columns)
 }

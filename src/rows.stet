@@ -170,7 +170,7 @@ fn name_and_note(app: App, id: NodeId, columns: Size) -> (Text, Text) {
     count = node.ending.with_commas()
     whence = if app.hides_callers() { "from outside the zoom" } else { "with no caller" }
     in_words = "{note}  ({count} {whence})"
-    name_width = tui.display_width(names.enough_of_start(name, columns))
+    name_width = tui.display_width(names.for_label(name, columns))
     if name_width + tui.display_width(in_words) <= columns { return (name, in_words) }
     note.add("  (+{count})")
   }

@@ -97,12 +97,12 @@ fn title_bar(app: App, width: Size) {
 
 // Names the branch that's selected in a view that has been zoomed from.
 fn describe_zoom(app: App, outer: View, width: Size) -> Text {
-  name = names.enough_of_end(app.names[outer.selected_function()], width)
+  name = names.for_title(app.names[outer.selected_function()], width)
   path = outer.outline.selected_path()
   match outer.direction() {
     :top_down => name
     :inverted if path.size == 1 => "landed in {name}"
-    :inverted => "landed in {names.enough_of_end(app.names[path[0]], width)} from {name}"
+    :inverted => "landed in {names.for_title(app.names[path[0]], width)} from {name}"
   }
 }
 
@@ -131,7 +131,7 @@ fn details(app: App, width: Size) {
   whole = app.view.samples
   ui.separator()
   name = tui.Run {
-    text: " {names.enough_of_start(app.selected_name(), width)}",
+    text: " {names.for_label(app.selected_name(), width)}",
     style: Style { bold: true },
   }
 
@@ -152,7 +152,7 @@ fn ancestors(app: App, width: Size) -> Text {
   var text = ""
   for function in reverse path[..path.size - 1] {
     if tui.display_width(text) > width { break }
-    text.add(" {arrow} {names.enough_of_start(app.names[function], width)}")
+    text.add(" {arrow} {names.for_label(app.names[function], width)}")
   }
 
   text
@@ -165,7 +165,7 @@ fn describe_row(app: App, width: Size) -> Text {
     :top_down => "total {samples}, own {share(node.ending, app.view.samples)}"
     :inverted if node.parent is none => "{samples} landed here"
     :inverted => {
-      landed_in = names.enough_of_start(app.names[app.view.outline.selected_path()[0]], width)
+      landed_in = names.for_label(app.names[app.view.outline.selected_path()[0]], width)
       "{samples} came this way and landed in {landed_in}"
     }
   }
