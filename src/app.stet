@@ -1,5 +1,6 @@
 // The program's state, and what the user can do to it. This module draws nothing.
 import ./hot_path { HotPath, Stop }
+import ./outline { Form }
 import ./profile { Profile, Samples }
 import ./search { Move, Search }
 import ./view { View }
@@ -29,7 +30,7 @@ pub fn App.new(title: Str, loaded: Profile) -> App {
   App {
     title,
     names: Frozen.of(loaded.names),
-    view: View.new(loaded.stacks, loaded.names.size, :top_down),
+    view: View.new(loaded.stacks, loaded.names.size, Form { direction: :top_down }),
     search: Search.new("", loaded.names),
   }
 }
@@ -43,9 +44,7 @@ pub fn App.selected_name(self) -> Str { @names[@view.selected_function()] }
 pub fn App.all_samples(self) -> Samples { @wider.first()?.samples else @view.samples }
 
 // Whether a zoom has cut callers off the start of every stack.
-pub fn App.hides_callers(self) -> Bool {
-  @wider.any(outer => outer.direction() is :top_down and outer.outline.selected_node().depth > 0)
-}
+pub fn App.hides_callers(self) -> Bool { @wider.any(outer => outer.zoom_cuts_callers()) }
 
 pub fn App.zoom_in(edit self) {
   claim @view.is_on_function_of(old @view) and @view.is_merged() == (old @view).is_merged()

@@ -8,10 +8,17 @@ import ./tree { Direction }
 // Each of its steps is taken by both, and checks where the program lands.
 data Pair { app: App, model: Model }
 
-fn Pair.new(stacks: [Sampled], direction: Direction = :top_down, is_merged: Bool = false) -> Pair {
+fn Pair.new(stacks: [Sampled], form: Form = Form { direction: :top_down }) -> Pair {
   var app = App.new("", profile_of(model.text_of(stacks)))
-  app.view = View.new(app.view.stacks.value, app.names.size, direction, is_merged)
-  Pair { app, model: Model { stacks: copy stacks, is_inverted: direction is :inverted, is_merged } }
+  app.view = View.new(app.view.stacks.value, app.names.size, form)
+  Pair {
+    app,
+    model: Model {
+      stacks: copy stacks,
+      is_inverted: form.direction is :inverted,
+      is_merged: form.is_merged,
+    },
+  }
 }
 
 fn App.path_names(self, id: Size) -> List<Text> {
@@ -178,7 +185,7 @@ test "from every row of a zoom, r and then u land where the rules say" (
 ) {
   set_time_limit(120s)
   for is_merged in [false, true] {
-    var pair = Pair(generated.from_tying_lines(lines), :top_down, is_merged)
+    var pair = Pair(generated.from_tying_lines(lines), Form { direction: :top_down, is_merged })
     pair.select(zoomed_into)
     pair.zoom_in()
     if is_inverted { pair.invert() }
@@ -194,11 +201,10 @@ test "from every row of a zoom, r and then u land where the rules say" (
 test "from every row of any tree, i lands where the rules say, and i again comes back" (
   lines: TyingLines,
   zoomed_into: u8?,
-  is_merged: Bool,
-  direction: Direction,
+  form: Form,
 ) {
   set_time_limit(120s)
-  var pair = Pair(generated.from_tying_lines(lines), direction, is_merged)
+  var pair = Pair(generated.from_tying_lines(lines), form)
   if zoomed_into is some(choice) {
     pair.select(choice)
     pair.zoom_in()
@@ -214,5 +220,5 @@ test "with more lines and uneven counts too, i lands where the rules say" (
   choice: u8,
 ) {
   set_time_limit(120s)
-  Pair(generated.from_lines([first] + rest), direction).check_inverting(choice)
+  Pair(generated.from_lines([first] + rest), Form { direction }).check_inverting(choice)
 }

@@ -39,7 +39,7 @@ spec fn are_of(lines: [Line], node_count: Int) -> Bool {
 }
 
 // Which of the four trees of some samples it is.
-pub data Form { direction: Direction, is_merged: Bool }
+pub data Form { direction: Direction, is_merged: Bool = false }
 
 // From the top down, a branch starts open if it has at least one in this many of the samples.
 const opening_share = 20

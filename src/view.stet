@@ -54,19 +54,14 @@ spec fn is_outline_of(shown: Outline, stacks: [Stack]) -> Bool {
 }
 
 // There has to be at least one stack.
-pub fn View.new(
-  take stacks: List<Stack>,
-  function_count: Size,
-  direction: Direction,
-  is_merged: Bool = false,
-) -> View {
+pub fn View.new(take stacks: List<Stack>, function_count: Size, form: Form) -> View {
   claim identical(result.stacks.value, old stacks)
-  claim result.direction() == direction and result.is_merged() == is_merged
+  claim result.outline.form() == form
 
   View {
     samples: profile.count_samples(stacks),
     times: Frozen.of(times.measure(stacks, function_count)),
-    outline: new_outline(stacks, function_count, Form { direction, is_merged }),
+    outline: new_outline(stacks, function_count, form),
     stacks: Frozen.of(stacks),
   }
 }
@@ -184,20 +179,7 @@ pub fn View.invert(edit self) {
   claim @is_trimmed() == (old self).is_trimmed()
   claim @can_undo(old self)
 
-  form = Form { ..@outline.form(), direction: @direction().opposite() }
-  var other = @outline_in(form)
-  if @way_back(form) is none {
-    // A top row of an inverted tree has all of the function's own time, and leads to its callers.
-    if form.direction is :inverted and other.tree.find([@selected_function()]) is some(top) {
-      other.select(top)
-    } else {
-      @land(edit other, @selected_function(), @selected_stacks())
-    }
-
-    if form.direction is :inverted { other.set_open(true) }
-  }
-
-  @switch_to(other, place_in(other))
+  @change_form(Form { ..@outline.form(), direction: @direction().opposite() })
 }
 
 // Merges recursion, or undoes that. Doing it twice comes back to the same row.
@@ -219,20 +201,47 @@ pub fn View.toggle_merged(edit self) {
   claim @is_trimmed() == (old self).is_trimmed()
   claim @can_undo(old self)
 
-  form = Form { ..@outline.form(), is_merged: not @is_merged() }
+  @change_form(Form { ..@outline.form(), is_merged: not @is_merged() })
+}
+
+// Shows a tree that differs from this one in its direction or in its merging. I go back to the row
+// that I left there if that's how I came here, and otherwise land on a new one.
+fn View.change_form(edit self, form: Form) {
+  proved require (form.direction == @direction()) != (form.is_merged == @is_merged())
+
   var other = @outline_in(form)
   if @way_back(form) is none {
-    function = landing.nearest_function(other.tree.value, @outline.selected_path(), @times.size)
-      else panic("merging keeps the functions at both ends of a stack")
-    @land(edit other, function, @selected_stacks())
-
-    // A new inverted tree is all folded, and would hide the callers that I was reading.
-    if form.direction is :inverted and not @hidden.has(form) {
-      other.set_open(@outline.is_selected_open())
+    if form.direction == @direction() {
+      @land_merging(edit other)
+    } else {
+      @land_inverting(edit other)
     }
   }
 
   @switch_to(other, place_in(other))
+}
+
+fn View.land_inverting(self, edit other: Outline) {
+  // A top row of an inverted tree has all of the function's own time, and leads to its callers.
+  is_inverted = other.tree.direction is :inverted
+  if is_inverted and other.tree.find([@selected_function()]) is some(top) {
+    other.select(top)
+  } else {
+    @land(edit other, @selected_function(), @selected_stacks())
+  }
+
+  if is_inverted { other.set_open(true) }
+}
+
+fn View.land_merging(self, edit other: Outline) {
+  function = landing.nearest_function(other.tree.value, @outline.selected_path(), @times.size)
+    else panic("merging keeps the functions at both ends of a stack")
+  @land(edit other, function, @selected_stacks())
+
+  // A new inverted tree is all folded, and would hide the callers that I was reading.
+  if @direction() is :inverted and not @hidden.has(other.form()) {
+    other.set_open(@outline.is_selected_open())
+  }
 }
 
 // Selects one of the function's rows, given the positions of the stacks in the row that I left.

@@ -7,7 +7,7 @@ const example = "m;a;x 10\nm;b;x 30\nm;b;y 20\nm;a;y 1\nm;a;z 5"
 
 // A view of the profile from the top down, with the node at this path selected.
 fn view_at(parsed: Profile, path: Str) -> View {
-  var view = View.new(parsed.stacks, parsed.names.size, :top_down)
+  var view = View.new(parsed.stacks, parsed.names.size, Form { direction: :top_down })
   view.go_to(parsed, path)
   view
 }
@@ -51,7 +51,7 @@ test "inverting stays on the function, from any row" (
   choices: List<u8?>,
 ) {
   parsed = profile_of(model.text_of(generated.from_lines([first] + rest)))
-  var view = View.new(parsed.stacks, parsed.names.size, :top_down)
+  var view = View.new(parsed.stacks, parsed.names.size, Form { direction: :top_down })
   for choice in choices {
     if choice is some(number) { view.outline.select(number % view.outline.tree.nodes.size) }
     (function, direction) = (view.selected_function(), view.direction())
@@ -82,7 +82,7 @@ test "a function with no merged row gives way to the nearest that it hangs from"
   parsed = profile_of("main;f;g;h;f;x 1")
   (direction, path, nearest) =
     each((Direction.top_down, "main;f;g;h", "main;f"), (Direction.inverted, "x;f;h;g", "x;f"))
-  var view = View.new(parsed.stacks, parsed.names.size, direction)
+  var view = View.new(parsed.stacks, parsed.names.size, Form { direction })
   view.go_to(parsed, path)
   for expected in [nearest, path, nearest] {
     view.toggle_merged()

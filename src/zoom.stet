@@ -23,7 +23,7 @@ pub fn View.zoomed(self) -> View {
   callers = @callers_outside_branch()
   stacks = @selected_stacks().map(at => @cut_at_branch(at, callers))
   prove @has_in_branch(stacks)
-  var inner = View.new(stacks, @times.size, @direction(), @is_merged())
+  var inner = View.new(stacks, @times.size, @outline.form())
   proof zoom_has_same_samples(self, inner)
   proof zoom_is_one_row(self, inner, path[callers.size..])
 
@@ -73,7 +73,7 @@ pub fn View.is_filled_by_branch(self) -> Bool {
 
   // A row that has all of the samples has all of the stacks.
   proof tree.only_all_stacks_have_all_samples(@outline.tree.stacks, @direction(), path)
-  @outline.selected_node().samples == @samples and @callers_outside_branch().is_empty()
+  @outline.selected_node().samples == @samples and not @zoom_cuts_callers()
 }
 
 // Comes back from the view that `zoomed` returned, and takes over its direction, its function and
@@ -108,10 +108,13 @@ pub fn View.return_from(edit self, inner: View) {
   @outline.set_trimmed(inner.is_trimmed())
 }
 
-// The functions above the selected row, which zooming removes from the start of each stack.
+// Whether zooming into the selected row removes any callers from the start of its stacks.
+pub fn View.zoom_cuts_callers(self) -> Bool {
+  @direction() is :top_down and @outline.selected_node().depth > 0
+}
+
+// The callers that it removes, which are the functions above the selected row.
 fn View.callers_outside_branch(self) -> List<FunctionId> {
-  match @direction() {
-    :top_down => copy @outline.selected_path()[..@outline.selected_node().depth]
-    :inverted => []
-  }
+  if not @zoom_cuts_callers() { return [] }
+  copy @outline.selected_path()[..@outline.selected_node().depth]
 }

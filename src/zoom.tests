@@ -7,7 +7,8 @@ fn View.lines(self, parsed: Profile) -> List<Text> {
 
 test "a zoom into a merged row cuts each of its real stacks before the call that the row kept" {
   parsed = profile_of(mutual)
-  var view = View.new(parsed.stacks, parsed.names.size, :top_down, is_merged: true)
+  var view =
+    View.new(parsed.stacks, parsed.names.size, Form { direction: :top_down, is_merged: true })
   view.go_to(parsed, "main;f")
   expect view.zoomed().lines(parsed) == ["f;g;f;g;x", "f;g;f", "f;g"]
 
@@ -17,7 +18,8 @@ test "a zoom into a merged row cuts each of its real stacks before the call that
 
 test "a zoom into a merged, inverted row keeps its real stacks whole" {
   parsed = profile_of("a;f;b;f 1\nb;f 1\na;f 1")
-  var view = View.new(parsed.stacks, parsed.names.size, :inverted, is_merged: true)
+  var view =
+    View.new(parsed.stacks, parsed.names.size, Form { direction: :inverted, is_merged: true })
   view.go_to(parsed, "f;a")
   expect view.zoomed().lines(parsed) == ["a;f;b;f", "a;f"]
 }
