@@ -36,8 +36,12 @@ pub fn row(shown: Tree, stacks: [Stack], function: FunctionId, left: [Size]) -> 
     id < shown.nodes.size and shown.nodes[id].function == function
   }
 
+  claim (result is not none) == shown.has_function(function)
+
   var rows = List<NodeId>()
   for id, node in shown.nodes {
+    invariant rows.is_empty() == every seen in shown.nodes[..id] { seen.function != function }
+
     if node.function == function { rows.push(id) }
   }
 
@@ -53,6 +57,7 @@ pub fn row(shown: Tree, stacks: [Stack], function: FunctionId, left: [Size]) -> 
   var tied = List<NodeId>()
   for at, id in rows {
     invariant every kept in tied { rows.has(kept) }
+    invariant tied.is_empty() == every rank in ranks[..at] { rank != best }
 
     if ranks[at] == best { tied.push(id) }
   }
@@ -63,7 +68,7 @@ pub fn row(shown: Tree, stacks: [Stack], function: FunctionId, left: [Size]) -> 
 // Returns the one of these rows that's highest with everything open. They're in the tree's order,
 // which goes a level at a time, and within a level is that of the screen.
 fn highest(shown: Tree, rows: [NodeId]) -> NodeId? {
-  claim if result is some(id) { rows.has(id) }
+  claim if result is some(id) { rows.has(id) } else { rows.is_empty() }
 
   // `above` is the best row so far, or the one that it hangs from at the level that's been reached.
   var best = try rows.last(), above = best

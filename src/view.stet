@@ -222,15 +222,28 @@ fn View.change_form(edit self, form: Form) {
 }
 
 fn View.land_inverting(self, edit other: Outline) {
-  // A top row of an inverted tree has all of the function's own time, and leads to its callers.
-  is_inverted = other.tree.direction is :inverted
-  if is_inverted and other.tree.find([@selected_function()]) is some(top) {
-    other.select(top)
-  } else {
-    @land(edit other, @selected_function(), @selected_stacks())
-  }
+  proved require is_outline_of(other, @stacks.value) and other.form().is_merged == @is_merged()
 
-  if is_inverted { other.set_open(true) }
+  other.select(@counterpart(other) else never)
+  if other.tree.direction is :inverted { other.set_open(true) }
+}
+
+// Chooses one of the selected function's rows in the tree of the other direction.
+fn View.counterpart(self, other: Outline) -> NodeId? {
+  proved require is_outline_of(other, @stacks.value) and other.form().is_merged == @is_merged()
+
+  // **Inverting always finds a row,** and it's one of my function's.
+  claim result is some(row)
+    and row < other.tree.nodes.size
+    and other.tree.nodes[row].function == @selected_function()
+
+  function = @selected_function()
+
+  // A top row of an inverted tree has all of the function's own time, and leads to its callers.
+  if other.tree.direction is :inverted and other.tree.find([function]) is some(top) { return top }
+
+  proof both_directions_have_function(self, other)
+  landing.row(other.tree.value, @stacks_of(other), function, @selected_stacks())
 }
 
 fn View.land_merging(self, edit other: Outline) {

@@ -31,3 +31,20 @@ pub proof fn merged_rows_are_sound(view: View, id: NodeId) {
 pub proof fn rows_have_all_samples(view: View) {
   claim view.outline.tree.stacks.sum(stack => stack.samples) == view.samples
 }
+
+// The selected function is on one of its tree's stacks, and the other direction has the same
+// stacks.
+proof fn both_directions_have_function(view: View, other: Outline) {
+  require is_outline_of(other, view.stacks.value) and other.form().is_merged == view.is_merged()
+
+  claim other.tree.has_function(view.selected_function())
+
+  spec node = view.outline.selected_node()
+  tree.rows_have_stacks(view.outline.tree.value)
+  prove any stack in view.outline.tree.stacks { stack.frames.value.has(node.function) }
+  prove every at, stack in view.outline.tree.stacks {
+    other.tree.stacks[at].frames.value == stack.frames.value
+  }
+
+  tree.has_every_function(other.tree.value, node.function)
+}
