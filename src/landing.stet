@@ -40,6 +40,7 @@ pub fn row(shown: Tree, stacks: [Stack], function: FunctionId, left: [Size]) -> 
 
   var rows = List<NodeId>()
   for id, node in shown.nodes {
+    invariant every found in rows { found < id and shown.nodes[found].function == function }
     invariant rows.is_empty() == every seen in shown.nodes[..id] { seen.function != function }
 
     if node.function == function { rows.push(id) }
@@ -60,6 +61,11 @@ pub fn row(shown: Tree, stacks: [Stack], function: FunctionId, left: [Size]) -> 
     invariant tied.is_empty() == every rank in ranks[..at] { rank != best }
 
     if ranks[at] == best { tied.push(id) }
+  }
+
+  // So whichever of them is highest is one of the function's.
+  prove every id in tied {
+    id < shown.nodes.size and shown.nodes[id].function == function
   }
 
   highest(shown, tied)
