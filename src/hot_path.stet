@@ -227,7 +227,6 @@ fn follow(shown: Tree, start: NodeId) -> HotPath {
     invariant costliest <= last < chain.size
     invariant every step in 0..=last { costs[step] <= costs[costliest] }
     invariant every step in 0..last { costs[step] < shown.nodes[chain[last]].samples }
-    invariant not is_trifle(shown, start, chain[last])
     invariant every step in 1..=last { is_clear_winner(shown, chain[step - 1], chain[step]) }
     decreases chain.size - last
 

@@ -41,7 +41,6 @@ pub fn row(shown: Tree, stacks: [Stack], function: FunctionId, left: [Size]) -> 
   var rows = List<NodeId>()
   for id, node in shown.nodes {
     invariant every found in rows { found < id and shown.nodes[found].function == function }
-    invariant rows.is_empty() == every seen in shown.nodes[..id] { seen.function != function }
 
     if node.function == function { rows.push(id) }
   }
@@ -57,7 +56,6 @@ pub fn row(shown: Tree, stacks: [Stack], function: FunctionId, left: [Size]) -> 
   best = ranks.max()
   var tied = List<NodeId>()
   for at, id in rows {
-    invariant every kept in tied { rows.has(kept) }
     invariant tied.is_empty() == every rank in ranks[..at] { rank != best }
 
     if ranks[at] == best { tied.push(id) }

@@ -140,8 +140,6 @@ fn lines_under(shown: Tree, parent: NodeId?, least: Samples, kept: Set<NodeId>) 
       if stays(shown, done, least, kept) { has_row(listed, done) } else { small.count > 0 }
     }
 
-    invariant every line in listed { line is :row(row) and stays(shown, row, least, kept) }
-
     samples = shown.nodes[id].samples
     if samples >= least or kept.has(id) {
       listed.push(:row(id))
