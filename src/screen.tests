@@ -1,5 +1,6 @@
 // What the screen shows and what the keys do, in general. Each feature has its tests in features/.
 import ./demo
+import ./features/messages { own_code }
 import ./fixtures { branching, example, mutual }
 import ./user { Typing, User, down, left, page_down, page_up, right }
 
@@ -176,7 +177,39 @@ test "no key stops with a bug, on a screen of any size" (first: ScreenSize, then
   }
 }
 
-test "the tour in README.md" {
+test "the example in README.md" {
+  lines = """
+    main;load_config 5
+    main;render;draw_text 12
+    main;render;format_date 8
+    main;render;format_date;load_timezone 60
+    main;save;format_date;load_timezone 15
+    """
+  var user = User(lines)
+  expect user.sees("p").lines()[1..11].join("\n") == """
+      Total            Own          Function
+     100.0% ███████   0.0%        » ▾ main
+      80.0% █████▋    0.0%        » ├─▾ render
+      68.0% ████▊     8.0% ▌      » │ ├─▾ format_date
+      60.0% ████▎    60.0% ████▎  » │ │ └─· load_timezone
+      12.0% ▉        12.0% ▉        │ └─· draw_text
+      15.0% █         0.0%          ├─▾ save
+      15.0% █         0.0%          │ └─▾ format_date
+      15.0% █        15.0% █        │   └─· load_timezone
+       5.0% ▍         5.0% ▍        └─· load_config
+    """
+  expect user.lands("") == ("main;render;format_date;load_timezone", own_code)
+  expect user.sees("i").lines()[1..7].join("\n") == """
+      Total            Own          Function, then its callers
+      75.0% █████▎   75.0% █████▎   ▾ load_timezone
+                     75.0% █████▎   └─▸ format_date
+      12.0% ▉        12.0% ▉        ▸ draw_text
+      83.0% █████▊    8.0% ▌        ▸ format_date
+       5.0% ▍         5.0% ▍        ▸ load_config
+    """
+}
+
+test "the tour of the demo in README.md" {
   var user = User.of(demo.open(), (80, 24))
   expect user.is_on("p") == "▾ compile_regex" and user.sees("").contains("the time spreads out")
   expect user.sees("z").contains("4,483 samples (37.3% of all)")
