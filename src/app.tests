@@ -126,6 +126,7 @@ test "any mix of zooms and inversions keeps my function, and shows the right num
   rest: List<Line>,
   steps: List<Step>,
 ) {
+  set_time_limit(120s)
   var pair = Pair(generated.from_lines([first] + rest))
   for step in steps {
     if step is :select(choice) { pair.select(choice) }

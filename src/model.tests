@@ -14,11 +14,11 @@ pub fn Sampled.in_order(self, is_inverted: Bool) -> List<Text> {
 }
 
 pub fn has_path(stack: Sampled, path: [Text], is_inverted: Bool) -> Bool {
-  stack.in_order(is_inverted).starts_with(path)
+  if is_inverted { stack.names.ends_with(path.reversed()) } else { stack.names.starts_with(path) }
 }
 
 pub fn samples_of(stacks: [Sampled], is_counted: fn(Sampled) -> Bool) -> Int {
-  stacks.filter(is_counted).sum(stack => stack.count)
+  stacks.sum(stack => if is_counted(stack) { stack.count } else { 0 })
 }
 
 // A call that merging keeps: where it is in the real stack, and how many calls it stands for.
@@ -39,10 +39,6 @@ pub fn Sampled.kept(self) -> List<Kept> {
 }
 
 pub fn Sampled.merged(self) -> Sampled { Sampled { ..self, names: @kept().map(call => call.name) } }
-
-fn Sampled.as_shown(self, is_merged: Bool) -> Sampled {
-  if is_merged { @merged() } else { self }
-}
 
 // The paths of the rows under this one, in the order of the screen. The heaviest comes first, and
 // of equal ones, the first in the file.
@@ -83,19 +79,34 @@ pub data Model {
 pub data Zoom { stacks: List<Sampled>, was_inverted: Bool, was_merged: Bool, row: List<Text> }
 
 // The stacks that the rows are made from. A function's times come from the real ones.
-pub fn Model.shown(self) -> List<Sampled> { @stacks.map(stack => stack.as_shown(@is_merged)) }
+pub fn Model.shown(self) -> List<Sampled> {
+  if @is_merged { @stacks.map(stack => stack.merged()) } else { @stacks }
+}
 
-// The real stacks that are in this row.
+// Whether this real stack is in the row.
+fn Model.is_in(self, stack: Sampled, path: [Text]) -> Bool {
+  if @is_merged {
+    has_path(stack.merged(), path, @is_inverted)
+  } else {
+    has_path(stack, path, @is_inverted)
+  }
+}
+
 pub fn Model.stacks_in(self, path: [Text]) -> List<Sampled> {
-  @stacks.filter(stack => has_path(stack.as_shown(@is_merged), path, @is_inverted))
+  @stacks.filter(stack => @is_in(stack, path))
 }
 
 pub fn Model.whole(self) -> Int { samples_of(@stacks, _ => true) }
 
-pub fn Model.through(self, path: [Text]) -> Int { samples_of(@stacks_in(path), _ => true) }
+pub fn Model.through(self, path: [Text]) -> Int {
+  samples_of(@stacks, stack => @is_in(stack, path))
+}
 
 pub fn Model.ending(self, path: [Text]) -> Int {
-  samples_of(@shown(), stack => stack.in_order(@is_inverted) == path)
+  samples_of(@stacks, stack => {
+    @is_in(stack, path)
+      and (if @is_merged { stack.kept().size } else { stack.names.size }) == path.size
+  })
 }
 
 pub fn Model.total(self, name: Str) -> Int { samples_of(@stacks, stack => stack.names.has(name)) }
